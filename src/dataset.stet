@@ -1,0 +1,75 @@
+// Reads the dataset that a new store starts from. README.md gives its format.
+import json { Json }
+import ./records { Field, FieldName, Kind, Record, RecordDate, RecordId }
+
+pub data Dataset is Json { records: List<Row> }
+
+pub data Row is Json {
+  id: RecordId,
+  kind: Kind,
+  owner: RecordId?,
+  date: RecordDate?,
+  fields: Map<FieldName, Text> = Map(),
+  links: Map<FieldName, RecordId> = Map(),
+}
+
+pub data BadRecord { id: RecordId, problem: Text }
+
+pub BadRecord is Shown {
+  fn text(self) -> Text { "record {@id} {@problem}" }
+}
+
+// Fails unless the records fit together.
+pub fn Dataset.to_records(self) -> Map<RecordId, Record> {
+  var all = Map<RecordId, Record>()
+  for row in @records {
+    if all.has(row.id) { fail BadRecord { id: row.id, problem: "appears twice" } }
+    if row.problem() is some(problem) { fail BadRecord { id: row.id, problem } }
+    all[row.id] = row.to_record()
+  }
+
+  for id, record in all {
+    if reference_problem(record, all) is some(problem) { fail BadRecord { id, problem } }
+  }
+
+  all
+}
+
+fn Row.problem(self) -> Text? {
+  if @links.any((name, _) => @fields.has(name)) { return "has a field and a link of one name" }
+  match @kind {
+    :address => if @owner is not none or @date is not none or not @links.is_empty() {
+      return "is an address, which has no owner, date or links"
+    }
+    :customer => if @owner is not none or @date is none { return "needs a date and no owner" }
+    :order | :invoice | :review | :subscription => if @owner is none or @date is none {
+      return "needs an owner and a date"
+    }
+  }
+
+  none
+}
+
+fn Row.to_record(self) -> Record {
+  texts = @fields.map((name, text) => Field { name, value: :text(text) })
+  links = @links.map((name, id) => Field { name, value: :link(id) })
+  owner: RecordId? = if @kind is :customer { @id } else { @owner }
+  Record { kind: @kind, owner, date: @date, fields: texts + links }
+}
+
+// An address is the only thing that two customers may have in common.
+fn reference_problem(record: Record, all: Map<RecordId, Record>) -> Text? {
+  if record.owner is some(owner) and all.get(owner)?.kind != some(:customer) {
+    return "has an owner that isn't a customer"
+  }
+
+  for field in record.fields {
+    id = field.target() else continue
+    target = all.get(id) else return "links to {id}, which doesn't exist"
+    if target.kind is not :address and target.owner != record.owner {
+      return "links to {id}, which is another customer's"
+    }
+  }
+
+  none
+}

@@ -1,0 +1,58 @@
+// erasure-console --port N [--dataset FILE] [--data DIR]
+//
+// A console on which a privacy officer plans and confirms the erasure of a customer's data.
+import cli
+import net
+import settings
+import system
+import tasks
+import server/config
+import server/listener
+import server/rules
+import server/saved_state
+import ./dataset { Dataset }
+import ./state { database }
+import ./talk
+
+data Options is cli.Cli {
+  port: net.Port,      // where to listen, on this machine
+  dataset: cli.File?,  // the records that a new store starts from
+  data: cli.File?,     // the folder that holds the store (data by default)
+}
+
+// The dataset is loaded in one change, so that a crash can't leave half of it.
+const store_options = saved_state.Options { max_change_bytes: system.no_limit }
+
+fn load_dataset(file: cli.File?) {
+  path = file?.path() else fail config.exit_error(2, "a new store needs --dataset")
+  records = settings.json_file<Dataset>(path).to_records() catch dataset.BadRecord(bad) {
+    fail config.exit_error(2, "the dataset can't be used: {bad}")
+  }
+
+  database.change(rules.no_caller(), (state, _) => state.load(records))
+}
+
+fn run_listener(port: net.Port) {
+  has_listened = listener.serve(
+    "127.0.0.1",
+    port,
+    talk.options,
+    number => Console.line("listening on 127.0.0.1:{number}"),
+    connection => talk.handle_connection(edit connection),
+    talk.send_goodbye,
+  )
+  if not has_listened { tasks.quit(1) }
+}
+
+// The exit code is 2 for a bad setting or file, 3 if the store is in use, 4 if it's damaged, and 1
+// for any other failure.
+fn main() {
+  system.private_file_modes()  // so that this machine's other users can't read what it saves
+  options = cli.read<Options>("erasure-console")
+  data: Path = options.data?.path() else "data"
+  with saved_state.Store = database.open_in(data, store_options) {
+    // Loading it a second time would bring back what has been erased.
+    if not database.state().is_loaded { load_dataset(options.dataset) }
+    database.upkeep().run(() => run_listener(options.port))
+  }
+}

@@ -1,0 +1,40 @@
+// The retailer's records: customers, their addresses, and all that they've ordered, written or
+// subscribed to.
+import json { Json }
+import time
+
+// Ids and field names appear in plans, letters and the log, so they mustn't be personal data.
+pub type RecordId = Text where is_word(it), "must be 1 to 64 letters, digits, - or _"
+pub type FieldName = Text where is_word(it), "must be 1 to 64 letters, digits, - or _"
+
+fn is_word(text: Str) -> Bool {
+  1 <= text.size <= 64 and text.bytes.all(c => c is 'a'..='z' | 'A'..='Z' | '0'..='9' | '-' | '_')
+}
+
+pub type Kind = customer | address | order | invoice | review | subscription
+pub Kind is Json
+
+// This leaves room in the calendar for the longest retention period.
+pub type RecordDate = time.Date where it.year < 9899, "must be before the year 9899"
+
+pub type Value = text(Text) | link(RecordId)
+
+pub data Field { name: FieldName, value: Value }
+
+pub data Record {
+  kind: Kind,
+
+  // A customer's own record is owned by itself. An address has no owner, since several customers
+  // may link to it.
+  owner: RecordId?,
+
+  date: RecordDate?,  // Retention periods count from this. An address has none.
+  fields: List<Field>,
+}
+
+pub fn Field.target(self) -> RecordId? {
+  match @value {
+    :link(id) => id
+    :text(_) => none
+  }
+}

@@ -1,0 +1,11 @@
+// Why a command was refused. No message repeats what the client typed or a stored value.
+
+pub type Rejection = unknown
+
+pub fn Rejection.reply(self) -> Text {
+  explanation = match self {
+    :unknown => "unknown: there's no such command"
+  }
+
+  "ERR {explanation}\n"
+}
