@@ -1,6 +1,7 @@
 // erasure-console --port N [--dataset FILE] [--data DIR]
 //
 // A console on which a privacy officer plans and confirms the erasure of a customer's data.
+// OFFICERS says who may sign in, as name:token pairs with commas between them.
 import cli
 import net
 import settings
@@ -32,13 +33,13 @@ fn load_dataset(file: cli.File?) {
   database.change(rules.no_caller(), (state, _) => state.load(records))
 }
 
-fn run_listener(port: net.Port) {
+fn run_listener(port: net.Port, officers: config.Tokens) {
   has_listened = listener.serve(
     "127.0.0.1",
     port,
     talk.options,
     number => Console.line("listening on 127.0.0.1:{number}"),
-    connection => talk.handle_connection(edit connection),
+    connection => talk.handle_connection(edit connection, officers),
     talk.send_goodbye,
   )
   if not has_listened { tasks.quit(1) }
@@ -49,10 +50,11 @@ fn run_listener(port: net.Port) {
 fn main() {
   system.private_file_modes()  // so that this machine's other users can't read what it saves
   options = cli.read<Options>("erasure-console")
+  officers = config.tokens_from_env("OFFICERS")
   data: Path = options.data?.path() else "data"
   with saved_state.Store = database.open_in(data, store_options) {
     // Loading it a second time would bring back what has been erased.
     if not database.state().is_loaded { load_dataset(options.dataset) }
-    database.upkeep().run(() => run_listener(options.port))
+    database.upkeep().run(() => run_listener(options.port, officers))
   }
 }

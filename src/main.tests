@@ -5,12 +5,19 @@ with scenarios
 
 const sample_dataset: [u8] = embed "../sample/dataset.json"
 
+const olga = "token-for-olga-0123456789"
+const paul = "token-for-paul-0123456789"
+
+// Starts the server, with Olga signed in on the connection "a".
 fn with_server(scenario: fn()) {
   scenarios.run(
     main,
-    settings: ["--port", "8090", "--dataset", "dataset.json"],
+    settings: ["--port", "8090", "--dataset", "dataset.json", "OFFICERS=olga:{olga},paul:{paul}"],
     files: [("dataset.json", sample_dataset)],
-    scenario,
+    () => {
+      sign_in("a")
+      scenario()
+    },
   )
 }
 
@@ -18,6 +25,31 @@ fn with_server(scenario: fn()) {
 // there wasn't one.
 fn send(connection: Str, line: Str) -> Text {
   write_bytes(connection, "{line}\n", 10s).bytes().utf8_lossy().trim_end()
+}
+
+fn sign_in(connection: Str, token: Str = olga) {
+  expect send(connection, "LOGIN {token}").starts_with("OK signed in")
+}
+
+test "nothing runs until an officer has signed in" {
+  with_server(() => {
+    for i, first in ["FIND Ben Vogel", "LOGIN wrong", "LOGIN", "", "LOGIN {olga}x"] {
+      reply = write_bytes("stranger-{i}", "{first}\nLOGIN {olga}\nFIND Ben Vogel\n", 1s)
+      expect reply.bytes() == "ERR denied: begin with LOGIN and an officer's token\n"
+      expect reply.is_closed()
+    }
+
+    expect send("b", "login {paul}\r") == "OK signed in as paul; HELP lists the commands"
+  })
+}
+
+test "an officer's typing mistake is explained, and the session goes on" {
+  with_server(() => {
+    expect send("a", "FNID Ben Vogel") == "ERR unknown: there's no such command; HELP lists them"
+    expect send("a", "FIND") == "ERR usage: FIND name-or-email"
+    expect send("a", "HELP").contains("FIND name-or-email")
+    expect write_bytes("a", "QUIT\n", 1s).is_closed()
+  })
 }
 
 test "a customer is found by a whole name or e-mail address, in any case" {
@@ -37,7 +69,8 @@ test "the dataset is only read once" {
     power_loss()
     scenarios.remove_file("dataset.json")
     start([])
-    expect send("a", "FIND Ben Vogel").ends_with("OK 1 found")
+    sign_in("b")
+    expect send("b", "FIND Ben Vogel").ends_with("OK 1 found")
   })
 }
 

@@ -1,15 +1,41 @@
 // Parses a line into a command, and lays out replies. README.md lists the commands.
 import ./rejection { Rejection }
 
+pub type Request = help | quit | query(Query)
+
 pub type Query = find(contact: Text)
 
-pub fn parse(line: [u8]) -> Query {
+table Verb | usage: Str           | purpose: Str {
+  find     | "FIND name-or-email" | "find a customer"
+  help     | "HELP"               | "show this list"
+  quit     | "QUIT"               | "close the connection"
+}
+
+pub fn help() -> Reply {
+  lines = Verb.all.map(verb => "{verb.usage.pad_end(38)}{verb.purpose}")
+  Reply { lines, summary: "{lines.size} commands" }
+}
+
+// Returns the token.
+pub fn parse_login(line: [u8]) -> Text? {
+  [verb, token] = (try line.utf8()).words().list() else return none
+  if verb.equals_no_case_ascii("login") { token } else { none }
+}
+
+pub fn parse(line: [u8]) -> Request {
   text = line.utf8() else fail Rejection.unknown
-  (verb, rest) = text.trim().cut(' ')
+  (first, rest) = text.trim().cut(' ')
+  verb = Verb.from_name(first.lower_ascii()) else fail Rejection.unknown
   arguments = (rest else "").trim()
-  match (verb.upper_ascii()[..], arguments.words().list()[..]) {
-    ("FIND", [_, ..]) => :find(arguments)
-    else => fail Rejection.unknown
+  parse_arguments(verb, arguments) else fail Rejection.usage(verb.usage)
+}
+
+fn parse_arguments(verb: Verb, arguments: Str) -> Request? {
+  match (verb, arguments.words().list()[..]) {
+    (:find, [_, ..]) => :query(:find(arguments))
+    (:help, []) => :help
+    (:quit, []) => :quit
+    else => none
   }
 }
 

@@ -1,5 +1,7 @@
-// Handles one connection: it reads each line, runs it, and sends the reply.
+// Handles one connection: it signs the officer in, and then runs each line and sends the reply.
 import net
+import server/auth_throttle
+import server/config
 import server/listener
 import ./protocol
 import ./queries
@@ -9,13 +11,46 @@ const max_line_size = 4_096
 
 pub const options: listener.Options = listener.Options { idle_timeout: 15m, shutdown_timeout: 10s }
 
-pub fn handle_connection(edit connection: listener.Connection) {
+pub fn handle_connection(edit connection: listener.Connection, officers: config.Tokens) {
+  _ = sign_in(edit connection, officers) else return
   loop {
-    connection.mark_idle()  // A shutdown doesn't wait for a connection that is between commands.
-    line = connection.read_line(max_line_size)
-    query = protocol.parse(line) catch e { return connection.send(e.reply()) }
-    connection.send(queries.run(database.state(), query).text())
+    line = next_line(edit connection)
+    request = protocol.parse(line) catch e {
+      connection.send(e.reply())
+      continue
+    }
+
+    match request {
+      :help => connection.send(protocol.help().text())
+      :quit => return connection.send("OK goodbye\n")
+      :query(query) => connection.send(queries.run(database.state(), query).text())
+    }
   }
+}
+
+fn next_line(edit connection: listener.Connection) -> List<u8> {
+  connection.mark_idle()  // A shutdown doesn't wait for a connection that is between commands.
+  connection.read_line(max_line_size)
+}
+
+// Returns the officer's name. A client gets one try, and it has to be the first line, so that
+// nothing that speaks another protocol can reach a command.
+fn sign_in(edit connection: listener.Connection, officers: config.Tokens) -> Text? {
+  outcome: auth_throttle.Outcome<Text> = match protocol.parse_login(next_line(edit connection)) {
+    some(token) => auth_throttle.verify_token_text(connection.socket, token, officers)
+    none => :invalid
+  }
+
+  match outcome {
+    :valid(officer) => {
+      connection.send("OK signed in as {officer}; HELP lists the commands\n")
+      return officer
+    }
+    :invalid => connection.send("ERR denied: begin with LOGIN and an officer's token\n")
+    :try_later => connection.send("ERR busy: try again later\n")
+  }
+
+  none
 }
 
 pub fn send_goodbye(socket: net.Conn, reason: listener.EndReason) {
