@@ -1,5 +1,7 @@
 // These tests run the real main on a simulated network, disk and clock, with the sample files.
-import server/scenarios { checkpoint, power_loss, send_sigterm, start, write_bytes }
+import tasks
+import time
+import server/scenarios { checkpoint, move_clock, power_loss, send_sigterm, start, write_bytes }
 
 with scenarios
 
@@ -8,17 +10,23 @@ const sample_dataset: [u8] = embed "../sample/dataset.json"
 const olga = "token-for-olga-0123456789"
 const paul = "token-for-paul-0123456789"
 
-// Starts the server, with Olga signed in on the connection "a".
+// Starts the server, with Olga signed in on the connection "a", on 8 January 2027.
 fn with_server(scenario: fn()) {
   scenarios.run(
     main,
     settings: ["--port", "8090", "--dataset", "dataset.json", "OFFICERS=olga:{olga},paul:{paul}"],
     files: [("dataset.json", sample_dataset)],
     () => {
+      set_day("2027-01-08")
       sign_in("a")
       scenario()
     },
   )
+}
+
+fn set_day(day: Str) {
+  noon = time.parse("{day}T11:00:00Z") else panic("that's a date")
+  move_clock(noon - Moment.from_ms(checkpoint().at))
 }
 
 // Sends a line on the named connection, which stays open. Returns the reply, which is empty if
@@ -81,5 +89,67 @@ test "a shutdown doesn't wait for an idle client" {
     send_sigterm()
     expect since.exit_codes() == [0]
     expect checkpoint().at - since.at < 1000
+  })
+}
+
+// ## Requests
+
+// Returns the log's lines without their numbers and times.
+fn log(connection: Str) -> List<Text> {
+  send(connection, "LOG")
+    .lines()
+    .filter(line => line.starts_with("  "))
+    .map(line => { line.words().list()[2..].join(" ") })
+}
+
+test "a request records its checks, and the log says who did what" {
+  with_server(() => {
+    sign_in("b", paul)
+    expect send("a", "OPEN C-1") == "OK opened REQ-1 for C-1"
+    expect send("a", "VERIFY REQ-1 email_reply passed").starts_with("OK")
+    expect send("b", "VERIFY REQ-1 postident failed").starts_with("OK")
+    expect send("a", "REQUESTS") == "  REQ-1 C-1 opened 2027-01-08 failed\nOK 1 listed"
+    expect send("b", "CANCEL REQ-1") == "OK canceled REQ-1"
+    expect send("a", "VERIFY REQ-1 postident passed") == "ERR closed: the request has ended"
+    expect send("a", "OPEN C-1") == "OK opened REQ-2 for C-1"
+    expect log("a") == [
+      "olga opened REQ-1 for C-1",
+      "olga checked the identity for REQ-1 by email_reply: passed",
+      "paul checked the identity for REQ-1 by postident: failed",
+      "paul canceled REQ-1",
+      "olga opened REQ-2 for C-1",
+    ]
+  })
+}
+
+test "a request has to name a customer, and a check has to name a method" {
+  with_server(() => {
+    for id in ["O-1", "C-9"] {
+      expect send("a", "OPEN {id}") == "ERR missing: there's no such customer"
+    }
+
+    expect send("a", "CANCEL REQ-1") == "ERR missing: there's no such request"
+    expect send("a", "VERIFY REQ-1 L01X00T47 passed").starts_with("ERR usage: VERIFY")
+    expect send("a", "VERIFY REQ-1 postident maybe").starts_with("ERR usage: VERIFY")
+    expect log("a").is_empty()
+  })
+}
+
+test "when two officers open a request for one customer, only one succeeds" {
+  with_server(() => {
+    sign_in("b", paul)
+    replies = simulate(only: [], () => tasks.map(["a", "b"], name => send(name, "OPEN C-2")))
+    expect replies.sorted()
+      == ["ERR exists: this customer already has REQ-1", "OK opened REQ-1 for C-2"]
+  })
+}
+
+test "a long list comes in pages" {
+  with_server(() => {
+    _ = send("a", "OPEN C-1" + "\nVERIFY REQ-1 postident failed".repeat(100))
+    expect send("a", "LOG").ends_with("OK 100 listed, more after 100")
+    expect send("a", "LOG 1").ends_with("OK 100 listed")
+    expect send("a", "LOG 100").starts_with("  101 2027-01-08T")
+    expect send("a", "REQUESTS REQ-1") == "OK 0 listed"
   })
 }

@@ -1,19 +1,37 @@
 // Parses a line into a command, and lays out replies. README.md lists the commands.
+import ./records { RecordId }
 import ./rejection { Rejection }
+import ./requests { Method, RequestId }
 
-pub type Request = help | quit | query(Query)
+pub type Line = help | quit | query(Query) | command(Command)
 
-pub type Query = find(contact: Text)
+pub type Query = find(contact: Text) | requests(after: RequestId?) | log(after: Int?)
 
-table Verb | usage: Str           | purpose: Str {
-  find     | "FIND name-or-email" | "find a customer"
-  help     | "HELP"               | "show this list"
-  quit     | "QUIT"               | "close the connection"
+pub type Command =
+  | open(customer: RecordId)
+  | verify(request: RequestId, method: Method, has_passed: Bool)
+  | cancel(request: RequestId)
+
+table Verb | usage: Str                            | purpose: Str {
+  find     | "FIND name-or-email"                  | "find a customer"
+  open     | "OPEN customer"                       | "open an erasure request"
+  verify   | "VERIFY request method passed|failed" | "record an identity check"
+  cancel   | "CANCEL request"                      | "end a request without erasing"
+  requests | "REQUESTS [after]"                    | "list the requests"
+  log      | "LOG [after]"                         | "show who did what"
+  help     | "HELP"                                | "show this list"
+  quit     | "QUIT"                                | "close the connection"
+}
+
+const methods_hint: Text = "a method is one of " + Method.all.map(method => method.name).join(", ")
+
+fn Verb.explain(self) -> Text {
+  if self is :verify { "{@usage}, where {methods_hint}" } else { @usage }
 }
 
 pub fn help() -> Reply {
   lines = Verb.all.map(verb => "{verb.usage.pad_end(38)}{verb.purpose}")
-  Reply { lines, summary: "{lines.size} commands" }
+  Reply { lines: lines + ["In VERIFY, {methods_hint}."], summary: "{lines.size} commands" }
 }
 
 // Returns the token.
@@ -22,21 +40,33 @@ pub fn parse_login(line: [u8]) -> Text? {
   if verb.equals_no_case_ascii("login") { token } else { none }
 }
 
-pub fn parse(line: [u8]) -> Request {
+pub fn parse(line: [u8]) -> Line {
   text = line.utf8() else fail Rejection.unknown
   (first, rest) = text.trim().cut(' ')
   verb = Verb.from_name(first.lower_ascii()) else fail Rejection.unknown
   arguments = (rest else "").trim()
-  parse_arguments(verb, arguments) else fail Rejection.usage(verb.usage)
+  parse_arguments(verb, arguments) else fail Rejection.usage(verb.explain())
 }
 
-fn parse_arguments(verb: Verb, arguments: Str) -> Request? {
+fn parse_arguments(verb: Verb, arguments: Str) -> Line? {
   match (verb, arguments.words().list()[..]) {
     (:find, [_, ..]) => :query(:find(arguments))
+    (:open, [customer]) => :command(:open(try RecordId.of(customer)))
+    (:verify, [id, method, outcome]) if outcome is "passed" | "failed" =>
+      :command(:verify(try parse_request(id), try Method.from_name(method), outcome == "passed"))
+    (:cancel, [id]) => :command(:cancel(try parse_request(id)))
+    (:requests, []) => :query(:requests(none))
+    (:requests, [after]) => :query(:requests(try parse_request(after)))
+    (:log, []) => :query(:log(none))
+    (:log, [after]) => :query(:log(try after.parse_digits(10)))
     (:help, []) => :help
     (:quit, []) => :quit
     else => none
   }
+}
+
+fn parse_request(word: Str) -> RequestId? {
+  RequestId(try (try word.strip_prefix("REQ-")).parse_digits(10))
 }
 
 // A reply is any number of indented lines, and then one that begins with OK or ERR.

@@ -1,11 +1,16 @@
 // The commands that only read.
 import ./protocol { Query, Reply }
 import ./records { Field }
+import ./requests { RequestId }
 import ./state { State }
+
+const page_size = 100
 
 pub fn run(state: State, query: Query) -> Reply {
   match query {
     :find(contact) => find(state, contact)
+    :requests(after) => list_requests(state, after)
+    :log(after) => list_log(state, after)
   }
 }
 
@@ -23,4 +28,28 @@ fn describe_field(field: Field) -> Text {
     :text(text) => "{field.name}={protocol.quote(text)}"
     :link(id) => "{field.name}->{id}"
   }
+}
+
+// ## Lists
+
+fn list_requests(state: State, after: RequestId?) -> Reply {
+  rows = state.requests.all().after(after).limit(page_size + 1).to_list()
+  page(rows.map(((id, request)) => {
+    "{requests.label(id)} {request.customer} opened {request.opened} {request.status.name}"
+  }))
+}
+
+fn list_log(state: State, after: Int?) -> Reply {
+  rows = state.log.all().after(after).limit(page_size + 1).to_list()
+  page(
+    rows.map(((number, entry)) => "{number} {entry.at} {entry.officer} {entry.event.describe()}")
+  )
+}
+
+// Each line begins with its key. One line more than a page holds means that the list goes on.
+fn page(take lines: List<Text>) -> Reply {
+  if lines.size <= page_size { return Reply { summary: "{lines.size} listed", lines } }
+  lines.truncate(page_size)
+  (last_key, _) = lines[page_size - 1].cut(' ')
+  Reply { summary: "{page_size} listed, more after {last_key}", lines }
 }

@@ -1,9 +1,13 @@
 // The stored tables, and the rules that every change to them has to follow.
 import sha256
+import time
 import unicode
 import server/saved_state
 import server/store
+import ./audit
 import ./records { Record, RecordId }
+import ./rejection { Rejection }
+import ./requests { Request, RequestId }
 
 pub data RecordIndexes { contact: store.Index<[u8; 32]> }
 
@@ -20,10 +24,21 @@ pub RecordIndexes is store.Indexes<RecordId, Record> {
 // It's a hash because an index limits the size of its keys.
 fn contact_key(text: Str) -> [u8; 32] { sha256.sha256(unicode.name_key(text)) }
 
+pub data RequestIndexes { active_for: store.Index<RecordId> }
+
+pub RequestIndexes is store.Indexes<RequestId, Request> {
+  fn add_keys(edit self, _id: RequestId, request: Request) {
+    if request.is_active() { @active_for.add_unique(request.customer) }
+  }
+}
+
 pub type State {
   pub readonly is_loaded: Bool = false,
   pub readonly records: store.Table<RecordId, Record, store.InMemory, RecordIndexes> =
     store.Table(),
+  pub readonly requests: store.Table<RequestId, Request, store.InMemory, RequestIndexes> =
+    store.Table(),
+  pub readonly log: store.Table<Int, audit.Entry> = store.Table(),
 }
 
 pub State is store.Tables
@@ -32,7 +47,9 @@ pub const database = saved_state.Database<State>.new()
 
 pub State is saved_state.Stored {
   // This runs after every change, and nothing is saved if a rule is broken.
-  fn rules(_before: State, _after: State, edit _tx: saved_state.Tx) {}
+  fn rules(before: State, after: State, edit tx: saved_state.Tx) {
+    tx.guard_rule("the log is only added to", after.log.all_old_rows(before.log, _ => false))
+  }
 }
 
 // ## Records
@@ -49,3 +66,28 @@ pub fn State.find_customers(self, contact: Str) -> List<RecordId> {
   matches = @records.all_with_key(it => it.contact, contact_key(contact)).values()
   Set.of(matches.filter_map(record => record.owner)).keys().sorted()
 }
+
+// ## Requests
+
+pub fn State.request(self, id: RequestId) -> Request {
+  @requests.get(id) else fail Rejection.no_request
+}
+
+pub fn State.open_request(edit self, customer: RecordId, today: time.Date) -> RequestId {
+  if @records.get(customer)?.kind != some(:customer) { fail Rejection.no_customer }
+  if @requests.find(it => it.active_for, customer) is some((active, _)) {
+    fail Rejection.exists(active)
+  }
+
+  id = RequestId(@requests.size() + 1)
+  @requests.insert(id, Request(customer, today))
+  id
+}
+
+pub fn State.update_request(edit self, id: RequestId, change: fn(edit Request) fails Rejection) {
+  if not @requests.update(id, change) { fail Rejection.no_request }
+}
+
+// ## The log
+
+pub fn State.add_to_log(edit self, take entry: audit.Entry) { @log.insert(@log.size() + 1, entry) }

@@ -1,10 +1,14 @@
 // Handles one connection: it signs the officer in, and then runs each line and sends the reply.
+import error
 import net
 import server/auth_throttle
 import server/config
 import server/listener
-import ./protocol
+import server/rules
+import ./commands
+import ./protocol { Command, Reply }
 import ./queries
+import ./rejection { Rejection }
 import ./state { database }
 
 const max_line_size = 4_096
@@ -12,20 +16,42 @@ const max_line_size = 4_096
 pub const options: listener.Options = listener.Options { idle_timeout: 15m, shutdown_timeout: 10s }
 
 pub fn handle_connection(edit connection: listener.Connection, officers: config.Tokens) {
-  _ = sign_in(edit connection, officers) else return
+  officer = sign_in(edit connection, officers) else return
   loop {
     line = next_line(edit connection)
-    request = protocol.parse(line) catch e {
-      connection.send(e.reply())
+    reply = respond(line, officer) catch e {
+      match e {
+        Rejection(reason) => connection.send(reason.reply())
+        error.Error(failure) => {
+          Log.line("can't save a change: {failure}")
+          connection.send("ERR down: that may not have been saved; check, and send it again\n")
+        }
+      }
+
       continue
     }
 
-    match request {
-      :help => connection.send(protocol.help().text())
-      :quit => return connection.send("OK goodbye\n")
-      :query(query) => connection.send(queries.run(database.state(), query).text())
-    }
+    some(answer) = reply else return connection.send("OK goodbye\n")
+    connection.send(answer.text())
   }
+}
+
+// Returns none if the officer has quit.
+fn respond(line: [u8], officer: Str) -> Reply? {
+  match protocol.parse(line) {
+    :help => protocol.help()
+    :quit => none
+    :query(query) => queries.run(database.state(), query)
+    :command(command) => run_command(command, officer)
+  }
+}
+
+// Returns once the change is on disk.
+fn run_command(command: Command, officer: Str) -> Reply {
+  database.change(
+    rules.no_caller(),
+    (state, tx) => commands.run(edit state, command, officer, tx.now),
+  )
 }
 
 fn next_line(edit connection: listener.Connection) -> List<u8> {

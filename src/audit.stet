@@ -1,0 +1,22 @@
+// The log of who did what. An event has only ids, counts and fixed words, and no place for a
+// field's value.
+import ./records { RecordId }
+import ./requests { Method, RequestId }
+
+pub type Event =
+  | opened(request: RequestId, customer: RecordId)
+  | checked(request: RequestId, method: Method, has_passed: Bool)
+  | canceled(request: RequestId)
+
+pub data Entry { at: Moment, officer: Text, event: Event }
+
+pub fn Event.describe(self) -> Text {
+  match self {
+    :opened(request, customer) => "opened {requests.label(request)} for {customer}"
+    :checked(request, method, has_passed) => {
+      outcome = if has_passed { "passed" } else { "failed" }
+      "checked the identity for {requests.label(request)} by {method.name}: {outcome}"
+    }
+    :canceled(request) => "canceled {requests.label(request)}"
+  }
+}

@@ -1,0 +1,50 @@
+// An erasure request, from its opening to its end.
+import time
+import server/store
+import ./records { RecordId }
+import ./rejection { Rejection }
+
+pub type RequestId = distinct Int
+
+pub fn label(id: RequestId) -> Text { "REQ-{id}" }
+
+// How the customer's identity was checked. There's no free text, so that no passport number or
+// e-mail address ends up in the log.
+pub type Method = id_document | postident | account_login | email_reply
+
+pub type Status =
+  | unverified  // No identity check has been recorded.
+  | failed      // The latest check failed.
+  | verified    // The latest check passed.
+  | canceled
+
+pub type Request {
+  pub readonly customer: RecordId,
+  pub readonly opened: time.Date,
+  pub readonly status: Status = :unverified,
+}
+
+pub Request is store.Row
+
+pub fn Request.new(customer: RecordId, opened: time.Date) -> Request {
+  Request { customer, opened }
+}
+
+pub fn Request.is_active(self) -> Bool { @status is not :canceled }
+
+pub fn Request.record_check(edit self, has_passed: Bool) {
+  @check_unconfirmed()
+  @status = if has_passed { :verified } else { :failed }
+}
+
+pub fn Request.cancel(edit self) {
+  @check_unconfirmed()
+  @status = :canceled
+}
+
+fn Request.check_unconfirmed(self) {
+  match @status {
+    :unverified | :failed | :verified => {}
+    :canceled => fail Rejection.closed
+  }
+}
