@@ -53,5 +53,8 @@
      "links": {"home": "A-4"}},
     {"id": "M-3", "kind": "subscription", "owner": "C-4", "date": "2023-01-15",
      "fields": {"list": "garden tips", "email": "a.krueger@example.com"}}
+  ],
+  "holds": [
+    {"record": "O-4", "ground": "litigation"}
   ]
 }

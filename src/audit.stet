@@ -1,5 +1,6 @@
 // The log of who did what. An event has only ids, counts and fixed words, and no place for a
 // field's value.
+import ./holds { Hold, HoldId }
 import ./records { RecordId }
 import ./requests { Method, RequestId }
 
@@ -7,6 +8,8 @@ pub type Event =
   | opened(request: RequestId, customer: RecordId)
   | checked(request: RequestId, method: Method, has_passed: Bool)
   | canceled(request: RequestId)
+  | placed(id: HoldId, hold: Hold)
+  | released(id: HoldId, hold: Hold)
 
 pub data Entry { at: Moment, officer: Text, event: Event }
 
@@ -18,5 +21,7 @@ pub fn Event.describe(self) -> Text {
       "checked the identity for {requests.label(request)} by {method.name}: {outcome}"
     }
     :canceled(request) => "canceled {requests.label(request)}"
+    :placed(id, hold) => "placed {holds.label(id)} on {hold.record} for {hold.ground.name}"
+    :released(id, hold) => "released {holds.label(id)} on {hold.record}"
   }
 }

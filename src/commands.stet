@@ -22,5 +22,7 @@ fn apply(edit state: State, command: Command, now: Moment) -> audit.Event {
       state.update_request(id, request => request.cancel())
       :canceled(id)
     }
+    :hold(hold) => :placed(state.place_hold(hold), hold)
+    :release(id) => :released(id, state.release_hold(id))
   }
 }

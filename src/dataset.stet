@@ -1,8 +1,9 @@
 // Reads the dataset that a new store starts from. README.md gives its format.
 import json { Json }
+import ./holds { Hold }
 import ./records { Field, FieldName, Kind, Record, RecordDate, RecordId }
 
-pub data Dataset is Json { records: List<Row> }
+pub data Dataset is Json { records: List<Row>, holds: List<Hold> = [] }
 
 pub data Row is Json {
   id: RecordId,
@@ -19,7 +20,7 @@ pub BadRecord is Shown {
   fn text(self) -> Text { "record {@id} {@problem}" }
 }
 
-// Fails unless the records fit together.
+// Fails unless the records and holds fit together.
 pub fn Dataset.to_records(self) -> Map<RecordId, Record> {
   var all = Map<RecordId, Record>()
   for row in @records {
@@ -30,6 +31,12 @@ pub fn Dataset.to_records(self) -> Map<RecordId, Record> {
 
   for id, record in all {
     if reference_problem(record, all) is some(problem) { fail BadRecord { id, problem } }
+  }
+
+  for hold in @holds {
+    if not all.has(hold.record) {
+      fail BadRecord { id: hold.record, problem: "has a hold, but doesn't exist" }
+    }
   }
 
   all

@@ -35,3 +35,8 @@ test "each kind of record needs its own parts" {
   expect problem_with(`{"id": "A-1", "kind": "address", "links": {"resident": "C-1"}}`)
     == "record A-1 is an address, which has no owner, date or links"
 }
+
+test "a hold on a misspelled id is refused" {
+  dataset = Dataset { records: [], holds: [Hold { record: "O-1", ground: :litigation }] }
+  expect dataset.to_records() fails BadRecord { id: "O-1", .. }
+}

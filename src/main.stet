@@ -26,11 +26,12 @@ const store_options = saved_state.Options { max_change_bytes: system.no_limit }
 
 fn load_dataset(file: cli.File?) {
   path = file?.path() else fail config.exit_error(2, "a new store needs --dataset")
-  records = settings.json_file<Dataset>(path).to_records() catch dataset.BadRecord(bad) {
+  given = settings.json_file<Dataset>(path)
+  records = given.to_records() catch dataset.BadRecord(bad) {
     fail config.exit_error(2, "the dataset can't be used: {bad}")
   }
 
-  database.change(rules.no_caller(), (state, _) => state.load(records))
+  database.change(rules.no_caller(), (state, _) => state.load(records, given.holds))
 }
 
 fn run_listener(port: net.Port, officers: config.Tokens) {

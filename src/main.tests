@@ -153,3 +153,17 @@ test "a long list comes in pages" {
     expect send("a", "REQUESTS REQ-1") == "OK 0 listed"
   })
 }
+
+// ## Holds
+
+test "each hold is released by itself, and its number isn't used again" {
+  with_server(() => {
+    expect send("a", "HOLD O-4 tax_audit") == "OK placed HOLD-2 on O-4 for tax_audit"
+    expect send("a", "RELEASE HOLD-2") == "OK released HOLD-2 on O-4"
+    expect send("a", "RELEASE HOLD-2") == "ERR missing: there's no such hold"
+    expect send("a", "HOLD A-1 official_order") == "OK placed HOLD-3 on A-1 for official_order"
+    expect send("a", "HOLD O-9 litigation") == "ERR missing: there's no such record"
+    expect send("a", "HOLD O-1 whim").starts_with("ERR usage: HOLD")
+    expect send("a", "HOLDS") == "  HOLD-1 O-4 litigation\n  HOLD-3 A-1 official_order\nOK 2 listed"
+  })
+}

@@ -1,22 +1,32 @@
 // Parses a line into a command, and lays out replies. README.md lists the commands.
+import ./holds { Ground, Hold, HoldId }
 import ./records { RecordId }
 import ./rejection { Rejection }
 import ./requests { Method, RequestId }
 
 pub type Line = help | quit | query(Query) | command(Command)
 
-pub type Query = find(contact: Text) | requests(after: RequestId?) | log(after: Int?)
+pub type Query =
+  | find(contact: Text)
+  | requests(after: RequestId?)
+  | holds(after: HoldId?)
+  | log(after: Int?)
 
 pub type Command =
   | open(customer: RecordId)
   | verify(request: RequestId, method: Method, has_passed: Bool)
   | cancel(request: RequestId)
+  | hold(Hold)
+  | release(HoldId)
 
 table Verb | usage: Str                            | purpose: Str {
   find     | "FIND name-or-email"                  | "find a customer"
   open     | "OPEN customer"                       | "open an erasure request"
   verify   | "VERIFY request method passed|failed" | "record an identity check"
   cancel   | "CANCEL request"                      | "end a request without erasing"
+  hold     | "HOLD record ground"                  | "stop a record from being erased"
+  release  | "RELEASE hold"                        | "end a hold"
+  holds    | "HOLDS [after]"                       | "list the holds"
   requests | "REQUESTS [after]"                    | "list the requests"
   log      | "LOG [after]"                         | "show who did what"
   help     | "HELP"                                | "show this list"
@@ -24,14 +34,20 @@ table Verb | usage: Str                            | purpose: Str {
 }
 
 const methods_hint: Text = "a method is one of " + Method.all.map(method => method.name).join(", ")
+const grounds_hint: Text = "a ground is one of " + Ground.all.map(ground => ground.name).join(", ")
 
 fn Verb.explain(self) -> Text {
-  if self is :verify { "{@usage}, where {methods_hint}" } else { @usage }
+  match self {
+    :verify => "{@usage}, where {methods_hint}"
+    :hold => "{@usage}, where {grounds_hint}"
+    else => @usage
+  }
 }
 
 pub fn help() -> Reply {
   lines = Verb.all.map(verb => "{verb.usage.pad_end(38)}{verb.purpose}")
-  Reply { lines: lines + ["In VERIFY, {methods_hint}."], summary: "{lines.size} commands" }
+  hints: List<Text> = ["In VERIFY, {methods_hint}.", "In HOLD, {grounds_hint}."]
+  Reply { lines: lines + hints, summary: "{lines.size} commands" }
 }
 
 // Returns the token.
@@ -55,6 +71,13 @@ fn parse_arguments(verb: Verb, arguments: Str) -> Line? {
     (:verify, [id, method, outcome]) if outcome is "passed" | "failed" =>
       :command(:verify(try parse_request(id), try Method.from_name(method), outcome == "passed"))
     (:cancel, [id]) => :command(:cancel(try parse_request(id)))
+    (:hold, [record, ground]) => :command(:hold(Hold {
+      record: try RecordId.of(record),
+      ground: try Ground.from_name(ground),
+    }))
+    (:release, [id]) => :command(:release(try parse_hold(id)))
+    (:holds, []) => :query(:holds(none))
+    (:holds, [after]) => :query(:holds(try parse_hold(after)))
     (:requests, []) => :query(:requests(none))
     (:requests, [after]) => :query(:requests(try parse_request(after)))
     (:log, []) => :query(:log(none))
@@ -67,6 +90,10 @@ fn parse_arguments(verb: Verb, arguments: Str) -> Line? {
 
 fn parse_request(word: Str) -> RequestId? {
   RequestId(try (try word.strip_prefix("REQ-")).parse_digits(10))
+}
+
+fn parse_hold(word: Str) -> HoldId? {
+  HoldId(try (try word.strip_prefix("HOLD-")).parse_digits(10))
 }
 
 // A reply is any number of indented lines, and then one that begins with OK or ERR.

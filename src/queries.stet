@@ -1,4 +1,5 @@
 // The commands that only read.
+import ./holds { HoldId }
 import ./protocol { Query, Reply }
 import ./records { Field }
 import ./requests { RequestId }
@@ -10,6 +11,7 @@ pub fn run(state: State, query: Query) -> Reply {
   match query {
     :find(contact) => find(state, contact)
     :requests(after) => list_requests(state, after)
+    :holds(after) => list_holds(state, after)
     :log(after) => list_log(state, after)
   }
 }
@@ -37,6 +39,11 @@ fn list_requests(state: State, after: RequestId?) -> Reply {
   page(rows.map(((id, request)) => {
     "{requests.label(id)} {request.customer} opened {request.opened} {request.status.name}"
   }))
+}
+
+fn list_holds(state: State, after: HoldId?) -> Reply {
+  rows = state.holds.all().after(after).limit(page_size + 1).to_list()
+  page(rows.map(((id, hold)) => "{holds.label(id)} {hold.record} {hold.ground.name}"))
 }
 
 fn list_log(state: State, after: Int?) -> Reply {

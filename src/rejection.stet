@@ -1,13 +1,23 @@
 // Why a command was refused. No message repeats what the client typed or a stored value.
 import ./requests { RequestId }
 
-pub type Rejection = unknown | usage(Text) | no_customer | no_request | exists(RequestId) | closed
+pub type Rejection =
+  | unknown
+  | usage(Text)
+  | no_customer
+  | no_record
+  | no_hold
+  | no_request
+  | exists(RequestId)
+  | closed
 
 pub fn Rejection.reply(self) -> Text {
   explanation = match self {
     :unknown => "unknown: there's no such command; HELP lists them"
     :usage(usage) => "usage: {usage}"
     :no_customer => "missing: there's no such customer"
+    :no_record => "missing: there's no such record"
+    :no_hold => "missing: there's no such hold"
     :no_request => "missing: there's no such request"
     :exists(id) => "exists: this customer already has {requests.label(id)}"
     :closed => "closed: the request has ended"

@@ -5,6 +5,7 @@ import unicode
 import server/saved_state
 import server/store
 import ./audit
+import ./holds { Hold, HoldId }
 import ./records { Record, RecordId }
 import ./rejection { Rejection }
 import ./requests { Request, RequestId }
@@ -24,6 +25,12 @@ pub RecordIndexes is store.Indexes<RecordId, Record> {
 // It's a hash because an index limits the size of its keys.
 fn contact_key(text: Str) -> [u8; 32] { sha256.sha256(unicode.name_key(text)) }
 
+pub data HoldIndexes { record: store.Index<RecordId> }
+
+pub HoldIndexes is store.Indexes<HoldId, Hold> {
+  fn add_keys(edit self, _id: HoldId, hold: Hold) { @record.add(hold.record) }
+}
+
 pub data RequestIndexes { active_for: store.Index<RecordId> }
 
 pub RequestIndexes is store.Indexes<RequestId, Request> {
@@ -36,6 +43,8 @@ pub type State {
   pub readonly is_loaded: Bool = false,
   pub readonly records: store.Table<RecordId, Record, store.InMemory, RecordIndexes> =
     store.Table(),
+  pub readonly holds: store.Table<HoldId, Hold, store.InMemory, HoldIndexes> = store.Table(),
+  holds_placed: Int = 0,
   pub readonly requests: store.Table<RequestId, Request, store.InMemory, RequestIndexes> =
     store.Table(),
   pub readonly log: store.Table<Int, audit.Entry> = store.Table(),
@@ -54,10 +63,11 @@ pub State is saved_state.Stored {
 
 // ## Records
 
-pub fn State.load(edit self, records: Map<RecordId, Record>) {
+pub fn State.load(edit self, records: Map<RecordId, Record>, first_holds: [Hold]) {
   require not @is_loaded
 
   for id, record in records { @records.insert(id, record) }
+  for hold in first_holds { _ = @place_hold(hold) }
   @is_loaded = true
 }
 
@@ -65,6 +75,22 @@ pub fn State.load(edit self, records: Map<RecordId, Record>) {
 pub fn State.find_customers(self, contact: Str) -> List<RecordId> {
   matches = @records.all_with_key(it => it.contact, contact_key(contact)).values()
   Set.of(matches.filter_map(record => record.owner)).keys().sorted()
+}
+
+// ## Holds
+
+pub fn State.place_hold(edit self, hold: Hold) -> HoldId {
+  if not @records.has(hold.record) { fail Rejection.no_record }
+  @holds_placed += 1
+  id = HoldId(@holds_placed)
+  @holds.insert(id, hold)
+  id
+}
+
+pub fn State.release_hold(edit self, id: HoldId) -> Hold {
+  hold = @holds.get(id) else fail Rejection.no_hold
+  @holds.remove(id)
+  hold
 }
 
 // ## Requests
