@@ -26,6 +26,8 @@ const store_options = saved_state.Options { max_change_bytes: system.no_limit }
 
 fn load_dataset(file: cli.File?) {
   path = file?.path() else fail config.exit_error(2, "a new store needs --dataset")
+
+  // allow(mass-assignment): the dataset is the operator's, and gives the whole of each hold
   given = settings.json_file<Dataset>(path)
   records = given.to_records() catch dataset.BadRecord(bad) {
     fail config.exit_error(2, "the dataset can't be used: {bad}")

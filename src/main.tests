@@ -167,3 +167,57 @@ test "each hold is released by itself, and its number isn't used again" {
     expect send("a", "HOLDS") == "  HOLD-1 O-4 litigation\n  HOLD-3 A-1 official_order\nOK 2 listed"
   })
 }
+
+// ## Inspecting
+
+// Opens a request on the connection "a", records a passed check, and returns the request's id.
+fn verified_request(customer: Str) -> Text {
+  ["OK", "opened", id, ..] = send("a", "OPEN {customer}").words().list() else panic("OPEN failed")
+  expect send("a", "VERIFY {id} id_document passed").starts_with("OK")
+  id
+}
+
+// Returns the line that begins each record in a reply.
+fn headings(reply: Str) -> List<Text> {
+  reply.lines()
+    .filter(line => line.starts_with("  ") and line[2] != ' ')
+    .map(line => Text(line.trim()))
+}
+
+test "records are shown only while the latest identity check has passed" {
+  with_server(() => {
+    refusal = "ERR unverified: the customer's identity check has to pass first"
+    _ = send("a", "OPEN C-4")
+    expect send("a", "INSPECT REQ-1") == refusal
+    _ = send("a", "VERIFY REQ-1 postident passed")
+    expect send("a", "INSPECT REQ-1") == `
+        C-4 customer of 2023-01-15
+          name="Anna Krüger"
+          email="a.krueger@example.com"
+          home->A-4
+        M-3 subscription of 2023-01-15
+          list="garden tips"
+          email="a.krueger@example.com"
+        A-4 address
+          street="Rebgasse 21"
+          town="79098 Freiburg"
+      OK 3 records
+      `
+
+    _ = send("a", "VERIFY REQ-1 postident failed")
+    expect send("a", "INSPECT REQ-1") == refusal
+  })
+}
+
+test "a shared address doesn't bring in the other customer's records" {
+  with_server(() => {
+    _ = send("a", "HOLD I-3 tax_audit")
+    expect headings(send("a", "INSPECT {verified_request("C-2")}")) == [
+      "C-2 customer of 2020-06-01",
+      "I-3 invoice of 2026-08-31, held for tax_audit",
+      "M-2 subscription of 2020-06-01",
+      "O-3 order of 2026-08-30",
+      "A-1 address, shared with another customer",
+    ]
+  })
+}

@@ -8,6 +8,7 @@ pub type Line = help | quit | query(Query) | command(Command)
 
 pub type Query =
   | find(contact: Text)
+  | inspect(RequestId)
   | requests(after: RequestId?)
   | holds(after: HoldId?)
   | log(after: Int?)
@@ -23,6 +24,7 @@ table Verb | usage: Str                            | purpose: Str {
   find     | "FIND name-or-email"                  | "find a customer"
   open     | "OPEN customer"                       | "open an erasure request"
   verify   | "VERIFY request method passed|failed" | "record an identity check"
+  inspect  | "INSPECT request"                     | "show the linked records"
   cancel   | "CANCEL request"                      | "end a request without erasing"
   hold     | "HOLD record ground"                  | "stop a record from being erased"
   release  | "RELEASE hold"                        | "end a hold"
@@ -70,6 +72,7 @@ fn parse_arguments(verb: Verb, arguments: Str) -> Line? {
     (:open, [customer]) => :command(:open(try RecordId.of(customer)))
     (:verify, [id, method, outcome]) if outcome is "passed" | "failed" =>
       :command(:verify(try parse_request(id), try Method.from_name(method), outcome == "passed"))
+    (:inspect, [id]) => :query(:inspect(try parse_request(id)))
     (:cancel, [id]) => :command(:cancel(try parse_request(id)))
     (:hold, [record, ground]) => :command(:hold(Hold {
       record: try RecordId.of(record),

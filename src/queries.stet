@@ -1,4 +1,5 @@
 // The commands that only read.
+import ./dossier
 import ./holds { HoldId }
 import ./protocol { Query, Reply }
 import ./records { Field }
@@ -10,6 +11,7 @@ const page_size = 100
 pub fn run(state: State, query: Query) -> Reply {
   match query {
     :find(contact) => find(state, contact)
+    :inspect(id) => inspect(state, id)
     :requests(after) => list_requests(state, after)
     :holds(after) => list_holds(state, after)
     :log(after) => list_log(state, after)
@@ -23,6 +25,23 @@ fn find(state: State, contact: Str) -> Reply {
   })
 
   Reply { lines, summary: "{lines.size} found" }
+}
+
+fn inspect(state: State, id: RequestId) -> Reply {
+  request = state.request(id)
+  request.check_verified()
+  entries = dossier.gather(state, request.customer).entries
+  var lines = List<Text>()
+  for record_id, entry in entries {
+    var heading = "{record_id} {entry.record.kind.name}"
+    if entry.record.date is some(date) { heading.add(" of {date}") }
+    if entry.is_shared { heading.add(", shared with another customer") }
+    if entry.hold is some(ground) { heading.add(", held for {ground.name}") }
+    lines.push(heading)
+    for field in entry.record.fields { lines.push("  {describe_field(field)}") }
+  }
+
+  Reply { lines, summary: entries.size.with_noun("record", "records") }
 }
 
 fn describe_field(field: Field) -> Text {

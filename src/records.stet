@@ -38,3 +38,5 @@ pub fn Field.target(self) -> RecordId? {
     :text(_) => none
   }
 }
+
+pub fn Record.targets(self) -> List<RecordId> { @fields.filter_map(field => field.target()) }

@@ -9,6 +9,7 @@ pub type Rejection =
   | no_hold
   | no_request
   | exists(RequestId)
+  | unverified
   | closed
 
 pub fn Rejection.reply(self) -> Text {
@@ -20,6 +21,7 @@ pub fn Rejection.reply(self) -> Text {
     :no_hold => "missing: there's no such hold"
     :no_request => "missing: there's no such request"
     :exists(id) => "exists: this customer already has {requests.label(id)}"
+    :unverified => "unverified: the customer's identity check has to pass first"
     :closed => "closed: the request has ended"
   }
 

@@ -42,6 +42,15 @@ pub fn Request.cancel(edit self) {
   @status = :canceled
 }
 
+// Fails unless an officer may see and erase the customer's records.
+pub fn Request.check_verified(self) {
+  match @status {
+    :verified => {}
+    :unverified | :failed => fail Rejection.unverified
+    :canceled => fail Rejection.closed
+  }
+}
+
 fn Request.check_unconfirmed(self) {
   match @status {
     :unverified | :failed | :verified => {}

@@ -5,16 +5,22 @@ import unicode
 import server/saved_state
 import server/store
 import ./audit
-import ./holds { Hold, HoldId }
+import ./holds { Ground, Hold, HoldId }
 import ./records { Record, RecordId }
 import ./rejection { Rejection }
 import ./requests { Request, RequestId }
 
-pub data RecordIndexes { contact: store.Index<[u8; 32]> }
+pub data RecordIndexes {
+  owner: store.Index<RecordId>,
+  target: store.Index<RecordId>,
+  contact: store.Index<[u8; 32]>,
+}
 
 pub RecordIndexes is store.Indexes<RecordId, Record> {
   fn add_keys(edit self, _id: RecordId, record: Record) {
+    if record.owner is some(owner) { @owner.add(owner) }
     for field in record.fields {
+      if field.value is :link(target) { @target.add(target) }
       if field.name is "name" | "email" and field.value is :text(text) {
         @contact.add(contact_key(text))
       }
@@ -77,7 +83,24 @@ pub fn State.find_customers(self, contact: Str) -> List<RecordId> {
   Set.of(matches.filter_map(record => record.owner)).keys().sorted()
 }
 
+pub fn State.records_of(self, customer: RecordId) -> List<(RecordId, Record)> {
+  @records.all_with_key(it => it.owner, customer).to_list()
+}
+
+pub fn State.is_linked_from_others(self, id: RecordId, customer: RecordId) -> Bool {
+  for row in @records.all_with_key(it => it.target, id) {
+    if row.value().owner != some(customer) { return true }
+  }
+
+  false
+}
+
 // ## Holds
+
+// Returns the ground of the record's oldest hold.
+pub fn State.hold_on(self, id: RecordId) -> Ground? {
+  @holds.all_with_key(it => it.record, id).limit(1).values().first()?.ground
+}
 
 pub fn State.place_hold(edit self, hold: Hold) -> HoldId {
   if not @records.has(hold.record) { fail Rejection.no_record }
