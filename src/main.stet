@@ -1,4 +1,4 @@
-// erasure-console --port N [--dataset FILE] [--data DIR]
+// erasure-console --port N --policy FILE [--dataset FILE] [--data DIR]
 //
 // A console on which a privacy officer plans and confirms the erasure of a customer's data.
 // OFFICERS says who may sign in, as name:token pairs with commas between them.
@@ -12,17 +12,28 @@ import server/listener
 import server/rules
 import server/saved_state
 import ./dataset { Dataset }
+import ./policy { Policy }
 import ./state { database }
 import ./talk
 
 data Options is cli.Cli {
   port: net.Port,      // where to listen, on this machine
+  policy: cli.File,    // the retention policy
   dataset: cli.File?,  // the records that a new store starts from
   data: cli.File?,     // the folder that holds the store (data by default)
 }
 
 // The dataset is loaded in one change, so that a crash can't leave half of it.
 const store_options = saved_state.Options { max_change_bytes: system.no_limit }
+
+fn read_policy(file: cli.File) -> Policy {
+  policy = settings.json_file<Policy>(file.path())
+  if policy.problem() is some(problem) {
+    fail config.exit_error(2, "the policy can't be used: {problem}")
+  }
+
+  policy
+}
 
 fn load_dataset(file: cli.File?) {
   path = file?.path() else fail config.exit_error(2, "a new store needs --dataset")
@@ -36,13 +47,13 @@ fn load_dataset(file: cli.File?) {
   database.change(rules.no_caller(), (state, _) => state.load(records, given.holds))
 }
 
-fn run_listener(port: net.Port, officers: config.Tokens) {
+fn run_listener(port: net.Port, officers: config.Tokens, policy: Policy) {
   has_listened = listener.serve(
     "127.0.0.1",
     port,
     talk.options,
     number => Console.line("listening on 127.0.0.1:{number}"),
-    connection => talk.handle_connection(edit connection, officers),
+    connection => talk.handle_connection(edit connection, officers, policy),
     talk.send_goodbye,
   )
   if not has_listened { tasks.quit(1) }
@@ -54,10 +65,11 @@ fn main() {
   system.private_file_modes()  // so that this machine's other users can't read what it saves
   options = cli.read<Options>("erasure-console")
   officers = config.tokens_from_env("OFFICERS")
+  policy = read_policy(options.policy)
   data: Path = options.data?.path() else "data"
   with saved_state.Store = database.open_in(data, store_options) {
     // Loading it a second time would bring back what has been erased.
     if not database.state().is_loaded { load_dataset(options.dataset) }
-    database.upkeep().run(() => run_listener(options.port, officers))
+    database.upkeep().run(() => run_listener(options.port, officers, policy))
   }
 }

@@ -2,10 +2,9 @@
 import tasks
 import time
 import server/scenarios { checkpoint, move_clock, power_loss, send_sigterm, start, write_bytes }
+import ./samples
 
 with scenarios
-
-const sample_dataset: [u8] = embed "../sample/dataset.json"
 
 const olga = "token-for-olga-0123456789"
 const paul = "token-for-paul-0123456789"
@@ -14,8 +13,16 @@ const paul = "token-for-paul-0123456789"
 fn with_server(scenario: fn()) {
   scenarios.run(
     main,
-    settings: ["--port", "8090", "--dataset", "dataset.json", "OFFICERS=olga:{olga},paul:{paul}"],
-    files: [("dataset.json", sample_dataset)],
+    settings: [
+      "--port",
+      "8090",
+      "--policy",
+      "policy.json",
+      "--dataset",
+      "dataset.json",
+      "OFFICERS=olga:{olga},paul:{paul}",
+    ],
+    files: [("dataset.json", samples.dataset_file), ("policy.json", samples.policy_file)],
     () => {
       set_day("2027-01-08")
       sign_in("a")
@@ -219,5 +226,53 @@ test "a shared address doesn't bring in the other customer's records" {
       "O-3 order of 2026-08-30",
       "A-1 address, shared with another customer",
     ]
+  })
+}
+
+// ## Planning
+
+test "a plan says what becomes of every field, and changes nothing" {
+  with_server(() => {
+    id = verified_request("C-1")
+    before = send("a", "INSPECT {id}")
+    expect send("a", "PLAN {id}") == `
+        C-1 customer: stays so that references to it still work
+          delete: name, email, phone, home
+        I-1 invoice: removed
+          delete: billed_to, amount, iban, order, bill_to
+        I-2 invoice: retained
+          restrict until 2033-12-31 (§ 147 AO, § 14b UStG): billed_to, amount, order, bill_to
+          delete: iban
+        M-1 subscription: removed
+          delete: list, email
+        O-1 order: stays, cut off from the customer
+          keep: items, total
+          blank: recipient
+          delete: delivery_note, ship_to
+        O-2 order: retained
+          restrict until 2031-12-31 (§ 257 HGB): items, total, recipient, ship_to
+          delete: delivery_note
+        R-1 review: stays, cut off from the customer
+          keep: product, stars
+          blank: author, text
+          delete: order
+        A-1 address: untouched, shared with another customer
+        A-2 address: retained
+          restrict until 2033-12-31 (§ 147 AO, § 14b UStG): street, town
+      OK nothing has been erased yet
+      `
+    expect send("a", "INSPECT {id}") == before
+  })
+}
+
+test "the server doesn't start on a policy that can't be used" {
+  with_server(() => {
+    send_sigterm()
+    scenarios.write_file(
+      "policy.json",
+      samples.policy_file.replace(`["amount", "iban"]`, `["ibna"]`),
+    )
+    result = scenarios.run_command("--port 8090 --policy policy.json")
+    expect result.exit_code == 2 and result.stderr.contains("invoice.ibna")
   })
 }

@@ -9,6 +9,7 @@ pub type Line = help | quit | query(Query) | command(Command)
 pub type Query =
   | find(contact: Text)
   | inspect(RequestId)
+  | plan(RequestId)
   | requests(after: RequestId?)
   | holds(after: HoldId?)
   | log(after: Int?)
@@ -25,6 +26,7 @@ table Verb | usage: Str                            | purpose: Str {
   open     | "OPEN customer"                       | "open an erasure request"
   verify   | "VERIFY request method passed|failed" | "record an identity check"
   inspect  | "INSPECT request"                     | "show the linked records"
+  plan     | "PLAN request"                        | "show what an erasure would do today"
   cancel   | "CANCEL request"                      | "end a request without erasing"
   hold     | "HOLD record ground"                  | "stop a record from being erased"
   release  | "RELEASE hold"                        | "end a hold"
@@ -73,6 +75,7 @@ fn parse_arguments(verb: Verb, arguments: Str) -> Line? {
     (:verify, [id, method, outcome]) if outcome is "passed" | "failed" =>
       :command(:verify(try parse_request(id), try Method.from_name(method), outcome == "passed"))
     (:inspect, [id]) => :query(:inspect(try parse_request(id)))
+    (:plan, [id]) => :query(:plan(try parse_request(id)))
     (:cancel, [id]) => :command(:cancel(try parse_request(id)))
     (:hold, [record, ground]) => :command(:hold(Hold {
       record: try RecordId.of(record),

@@ -1,6 +1,10 @@
 // The commands that only read.
+import time
 import ./dossier
 import ./holds { HoldId }
+import ./plan
+import ./plan_text
+import ./policy { Policy }
 import ./protocol { Query, Reply }
 import ./records { Field }
 import ./requests { RequestId }
@@ -8,10 +12,11 @@ import ./state { State }
 
 const page_size = 100
 
-pub fn run(state: State, query: Query) -> Reply {
+pub fn run(state: State, query: Query, policy: Policy, today: time.Date) -> Reply {
   match query {
     :find(contact) => find(state, contact)
     :inspect(id) => inspect(state, id)
+    :plan(id) => show_plan(state, id, policy, today)
     :requests(after) => list_requests(state, after)
     :holds(after) => list_holds(state, after)
     :log(after) => list_log(state, after)
@@ -49,6 +54,13 @@ fn describe_field(field: Field) -> Text {
     :text(text) => "{field.name}={protocol.quote(text)}"
     :link(id) => "{field.name}->{id}"
   }
+}
+
+fn show_plan(state: State, id: RequestId, policy: Policy, today: time.Date) -> Reply {
+  request = state.request(id)
+  request.check_verified()
+  proposed = plan.make(dossier.gather(state, request.customer), policy, today)
+  Reply { lines: plan_text.lines(proposed), summary: "nothing has been erased yet" }
 }
 
 // ## Lists

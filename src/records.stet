@@ -19,17 +19,21 @@ pub type RecordDate = time.Date where it.year < 9899, "must be before the year 9
 
 pub type Value = text(Text) | link(RecordId)
 
-pub data Field { name: FieldName, value: Value }
+pub data Field { name: FieldName, value: Value, restricted_until: time.Date? = none }
 
 pub data Record {
   kind: Kind,
 
   // A customer's own record is owned by itself. An address has no owner, since several customers
-  // may link to it.
+  // may link to it. Nor has a record that an erasure left anonymous.
   owner: RecordId?,
 
-  date: RecordDate?,  // Retention periods count from this. An address has none.
+  // Retention periods count from this. An address has none, and it's erased with a record's last
+  // personal field.
+  date: RecordDate?,
+
   fields: List<Field>,
+  blanked: List<FieldName> = [],  // The fields that are still there, but have no value.
 }
 
 pub fn Field.target(self) -> RecordId? {

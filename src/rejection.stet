@@ -1,4 +1,5 @@
 // Why a command was refused. No message repeats what the client typed or a stored value.
+import ./records { FieldName, Kind }
 import ./requests { RequestId }
 
 pub type Rejection =
@@ -11,6 +12,7 @@ pub type Rejection =
   | exists(RequestId)
   | unverified
   | closed
+  | uncovered(Kind, FieldName)
 
 pub fn Rejection.reply(self) -> Text {
   explanation = match self {
@@ -23,6 +25,7 @@ pub fn Rejection.reply(self) -> Text {
     :exists(id) => "exists: this customer already has {requests.label(id)}"
     :unverified => "unverified: the customer's identity check has to pass first"
     :closed => "closed: the request has ended"
+    :uncovered(kind, field) => "policy: it doesn't say what to do with {kind.name}.{field}"
   }
 
   "ERR {explanation}\n"

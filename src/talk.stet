@@ -5,7 +5,9 @@ import server/auth_throttle
 import server/config
 import server/listener
 import server/rules
+import ./calendar
 import ./commands
+import ./policy { Policy }
 import ./protocol { Command, Reply }
 import ./queries
 import ./rejection { Rejection }
@@ -15,11 +17,15 @@ const max_line_size = 4_096
 
 pub const options: listener.Options = listener.Options { idle_timeout: 15m, shutdown_timeout: 10s }
 
-pub fn handle_connection(edit connection: listener.Connection, officers: config.Tokens) {
+pub fn handle_connection(
+  edit connection: listener.Connection,
+  officers: config.Tokens,
+  policy: Policy,
+) {
   officer = sign_in(edit connection, officers) else return
   loop {
     line = next_line(edit connection)
-    reply = respond(line, officer) catch e {
+    reply = respond(line, officer, policy) catch e {
       match e {
         Rejection(reason) => connection.send(reason.reply())
         error.Error(failure) => {
@@ -37,11 +43,11 @@ pub fn handle_connection(edit connection: listener.Connection, officers: config.
 }
 
 // Returns none if the officer has quit.
-fn respond(line: [u8], officer: Str) -> Reply? {
+fn respond(line: [u8], officer: Str, policy: Policy) -> Reply? {
   match protocol.parse(line) {
     :help => protocol.help()
     :quit => none
-    :query(query) => queries.run(database.state(), query)
+    :query(query) => queries.run(database.state(), query, policy, calendar.day_of(Clock.now()))
     :command(command) => run_command(command, officer)
   }
 }

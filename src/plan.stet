@@ -1,0 +1,167 @@
+// Decides what becomes of each field and record in a dossier. It changes nothing itself.
+import time
+import ./dossier { Dossier, Entry }
+import ./holds { Ground }
+import ./policy { Policy, Retention }
+import ./records { Field, Record, RecordId }
+import ./rejection { Rejection }
+
+pub data Plan { customer: RecordId, steps: List<Step> }
+
+// A shared or held record has no decisions, since it's left as it is.
+pub data Step { id: RecordId, before: Record, fate: Fate, decisions: List<Decision> }
+
+pub type Fate =
+  | shared  // It's an address that another customer uses too.
+  | held(Ground)
+  | retained    // Some of its fields can't go yet.
+  | referenced  // Its personal data goes, but the request or a retained record refers to it.
+  | anonymous   // It stays, with nothing that leads to the customer.
+  | removed
+
+pub data Decision { field: Field, action: Action }
+
+pub type Action = delete | blank | keep | barred(Bar)
+
+// What stops a field from being erased today.
+pub type Bar = hold(Ground) | retention(Retention)
+
+pub fn make(dossier: Dossier, policy: Policy, today: time.Date) -> Plan {
+  pins = find_pins(dossier, policy, today)
+  var steps = List<Step>()
+  for id, entry in dossier.entries {
+    steps.push(plan_record(id, entry, pins.get(id), dossier, policy, today))
+  }
+
+  Plan { customer: dossier.customer, steps }
+}
+
+// ## What can't go yet
+
+fn own_bar(entry: Entry, field: Field, dossier: Dossier, policy: Policy, today: time.Date) -> Bar? {
+  if entry.hold is some(ground) { return :hold(ground) }
+
+  // Without this link, no later plan could find the address once its hold was released.
+  if field.value is :link(id)
+      and dossier.entries.get(id) is some(target)
+      and target.record.kind is :address
+      and target.hold is some(ground) {
+    return :hold(ground)
+  }
+
+  :retention(try policy.retention_for(entry.record.kind, field.name, try entry.record.date, today))
+}
+
+// A link that has to stay pins the record that it leads to. Returns each one's strongest pin.
+fn find_pins(dossier: Dossier, policy: Policy, today: time.Date) -> Map<RecordId, Bar> {
+  var pins = Map<RecordId, Bar>()
+  for _, entry in dossier.entries {
+    for field in entry.record.fields {
+      target = field.target() else continue
+      bar = own_bar(entry, field, dossier, policy, today) else continue
+      if pins.get(target) is some(other) and other.lasts_as_long_as(bar) { continue }
+      pins[target] = bar
+    }
+  }
+
+  pins
+}
+
+fn Bar.lasts_as_long_as(self, other: Bar) -> Bool {
+  match (self, other) {
+    (:hold(_), _) => true
+    (:retention(_), :hold(_)) => false
+    (:retention(mine), :retention(theirs)) => mine.until >= theirs.until
+  }
+}
+
+// ## One record
+
+fn plan_record(
+  id: RecordId,
+  entry: Entry,
+  pin: Bar?,
+  dossier: Dossier,
+  policy: Policy,
+  today: time.Date,
+) -> Step {
+  record = entry.record
+  if untouched_fate(entry, pin) is some(fate) {
+    return Step { id, before: record, fate, decisions: [] }
+  }
+
+  var decisions = List<Decision>()
+  for field in record.fields {
+    // An address is part of what links to it, so its fields stay as long as the link does. Any
+    // other record that's pinned only has to go on existing.
+    bar = if record.kind is :address { pin } else { own_bar(entry, field, dossier, policy, today) }
+    action: Action = match bar {
+      some(reason) => :barred(reason)
+      none => erasure_for(record, field, policy)
+    }
+
+    decisions.push(Decision { field, action })
+  }
+
+  fate: Fate = if decisions.any(decision => decision.action is :barred(_)) {
+    :retained
+  } else if pin is not none or record.kind is :customer {
+    :referenced
+  } else if record.blanked.is_empty() and decisions.all(decision => decision.action is :delete) {
+    :removed
+  } else {
+    :anonymous
+  }
+
+  Step { id, before: record, fate, decisions }
+}
+
+fn untouched_fate(entry: Entry, pin: Bar?) -> Fate? {
+  if entry.hold is some(ground) { return :held(ground) }
+  if entry.is_shared { return :shared }
+  if entry.record.kind is :address and pin is some(:hold(ground)) { return :held(ground) }
+  none
+}
+
+// A field that the policy doesn't know stops the plan, since either guess could break the law.
+fn erasure_for(record: Record, field: Field, policy: Policy) -> Action {
+  treatment =
+    policy.treatment(record.kind, field.name) else fail Rejection.uncovered(record.kind, field.name)
+  match treatment {
+    :delete => :delete
+    :blank => :blank
+    :keep => if field.value is :link(_) { :blank } else { :keep }  // A link could identify someone.
+  }
+}
+
+// ## The outcome
+
+// Returns the record as it will be stored, or none if it's removed.
+pub fn Step.after(self) -> Record? {
+  erased = Record {
+    ..@before,
+    fields: @decisions.filter_map(decision => decision.field_after()),
+    blanked: @before.blanked + @decisions.filter_map(decision => decision.blanked_name()),
+  }
+
+  match @fate {
+    :shared | :held(_) => @before
+    :retained => erased
+    :referenced => Record { ..erased, date: none }
+    :anonymous => Record { ..erased, date: none, owner: none }
+    :removed => none
+  }
+}
+
+fn Decision.field_after(self) -> Field? {
+  match @action {
+    :delete | :blank => none
+    :keep => Field { ..@field, restricted_until: none }
+    :barred(:retention(retention)) => Field { ..@field, restricted_until: retention.until }
+    :barred(:hold(_)) => @field
+  }
+}
+
+fn Decision.blanked_name(self) -> records.FieldName? {
+  if @action is :blank { @field.name } else { none }
+}
