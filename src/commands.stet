@@ -1,23 +1,34 @@
 // The commands that write. Each one edits a draft of the State, which is discarded if the command
 // is rejected.
+import time
 import ./audit
 import ./calendar
+import ./erasure
+import ./policy { Policy }
 import ./protocol { Command, Reply }
 import ./state { State }
 
-pub fn run(edit state: State, command: Command, officer: Str, now: Moment) -> Reply {
-  event = apply(edit state, command, now)
+pub fn run(
+  edit state: State,
+  command: Command,
+  policy: Policy,
+  officer: Str,
+  now: Moment,
+) -> Reply {
+  event = apply(edit state, command, policy, calendar.day_of(now))
   state.add_to_log(audit.Entry { at: now, officer, event })
   Reply { summary: event.describe() }
 }
 
-fn apply(edit state: State, command: Command, now: Moment) -> audit.Event {
+fn apply(edit state: State, command: Command, policy: Policy, today: time.Date) -> audit.Event {
   match command {
-    :open(customer) => :opened(state.open_request(customer, calendar.day_of(now)), customer)
+    :open(customer) => :opened(state.open_request(customer, today), customer)
     :verify(id, method, has_passed) => {
       state.update_request(id, request => request.record_check(has_passed))
       :checked(id, method, has_passed)
     }
+    :confirm(id, code) =>
+      :confirmed(id, erasure.confirm(edit state, id, code, policy, today).tally())
     :cancel(id) => {
       state.update_request(id, request => request.cancel())
       :canceled(id)

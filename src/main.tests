@@ -231,11 +231,17 @@ test "a shared address doesn't bring in the other customer's records" {
 
 // ## Planning
 
+fn plan_code(id: Str) -> Text {
+  reply = send("a", "PLAN {id}")
+  (_, code) = reply.cut_text("CONFIRM {id} ")
+  code else panic("there's no plan: {reply}")
+}
+
 test "a plan says what becomes of every field, and changes nothing" {
   with_server(() => {
     id = verified_request("C-1")
     before = send("a", "INSPECT {id}")
-    expect send("a", "PLAN {id}") == `
+    expect send("a", "PLAN {id}").replace(plan_code(id), "CODE") == `
         C-1 customer: stays so that references to it still work
           delete: name, email, phone, home
         I-1 invoice: removed
@@ -259,7 +265,7 @@ test "a plan says what becomes of every field, and changes nothing" {
         A-1 address: untouched, shared with another customer
         A-2 address: retained
           restrict until 2033-12-31 (§ 147 AO, § 14b UStG): street, town
-      OK nothing has been erased yet
+      OK to carry this out, send CONFIRM REQ-1 CODE
       `
     expect send("a", "INSPECT {id}") == before
   })
@@ -274,5 +280,85 @@ test "the server doesn't start on a policy that can't be used" {
     )
     result = scenarios.run_command("--port 8090 --policy policy.json")
     expect result.exit_code == 2 and result.stderr.contains("invoice.ibna")
+  })
+}
+
+// ## Confirming
+
+fn confirm(id: Str) -> Text {
+  reply = send("a", "CONFIRM {id} {plan_code(id)}")
+  expect reply.lines().last() is some(last) and last.starts_with("OK confirmed")
+  reply
+}
+
+test "a confirmed plan is carried out, and restricted values are no longer shown" {
+  with_server(() => {
+    id = verified_request("C-2")
+    expect confirm(id).ends_with("OK confirmed REQ-1: 5 fields deleted, 0 blanked, 8 restricted")
+    expect send("a", "INSPECT {id}") == `
+        C-2 customer
+        I-3 invoice of 2026-08-31
+          billed_to (restricted until 2034-12-31)
+          amount (restricted until 2034-12-31)
+          order (restricted until 2034-12-31)
+          bill_to (restricted until 2034-12-31)
+        O-3 order of 2026-08-30
+          items (restricted until 2032-12-31)
+          total (restricted until 2032-12-31)
+          recipient (restricted until 2032-12-31)
+          ship_to (restricted until 2032-12-31)
+        A-1 address, shared with another customer
+          only restricted links lead here
+      OK 4 records
+      `
+    expect send("a", "FIND ben.vogel@example.org") == "OK 0 found"
+    for line in ["CANCEL {id}", "VERIFY {id} postident failed"] {
+      expect send("a", line).starts_with("ERR confirmed")
+    }
+  })
+}
+
+test "erasing one resident of an address changes nothing for the other" {
+  with_server(() => {
+    ben = verified_request("C-2")
+    before = send("a", "INSPECT {ben}")
+    _ = confirm(verified_request("C-1"))
+    expect send("a", "INSPECT {ben}") == before.replace(", shared with another customer", "")
+  })
+}
+
+test "a code confirms only the plan that was shown" {
+  with_server(() => {
+    id = verified_request("C-1")
+    code = plan_code(id)
+    expect send("a", "CONFIRM {verified_request("C-4")} {code}").starts_with("ERR stale")
+    _ = send("a", "HOLD M-1 litigation")
+    expect send("a", "CONFIRM {id} {code}").starts_with("ERR stale")
+    _ = send("a", "RELEASE HOLD-2")
+    set_day("2032-01-01")
+    expect send("a", "CONFIRM {id} {code}").starts_with("ERR stale")
+
+    later_code = plan_code(id)
+    _ = send("a", "VERIFY {id} postident failed")
+    expect send("a", "CONFIRM {id} {later_code}").starts_with("ERR unverified")
+    expect send("a", "FIND anna.liest@example.net").ends_with("OK 1 found")
+  })
+}
+
+test "a hold that races with a confirmation either stops it or finds the record gone" {
+  with_server(() => {
+    sign_in("b", paul)
+    id = verified_request("C-4")
+    code = plan_code(id)
+    (confirmed, placed) = simulate(
+      only: [],
+      () => tasks.all(
+        () => send("a", "CONFIRM {id} {code}"),
+        () => send("b", "HOLD M-3 litigation"),
+      ),
+    )
+    was_held = placed.starts_with("OK") and confirmed.starts_with("ERR stale")
+    was_erased = placed.starts_with("ERR missing") and confirmed.contains("OK confirmed")
+    expect was_held or was_erased
   })
 }

@@ -136,6 +136,20 @@ fn erasure_for(record: Record, field: Field, policy: Policy) -> Action {
 
 // ## The outcome
 
+// Whether the plan leaves nothing to erase later.
+pub fn Plan.is_final(self) -> Bool { @steps.all(step => step.fate is not :held(_) | :retained) }
+
+pub data Tally { deleted: Size, blanked: Size, restricted: Size }
+
+pub fn Plan.tally(self) -> Tally {
+  actions = @steps.flat_map(step => step.decisions.map(decision => decision.action))
+  Tally {
+    deleted: actions.count(action => action is :delete),
+    blanked: actions.count(action => action is :blank),
+    restricted: actions.count(action => action is :barred(:retention(_))),
+  }
+}
+
 // Returns the record as it will be stored, or none if it's removed.
 pub fn Step.after(self) -> Record? {
   erased = Record {

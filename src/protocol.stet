@@ -17,6 +17,7 @@ pub type Query =
 pub type Command =
   | open(customer: RecordId)
   | verify(request: RequestId, method: Method, has_passed: Bool)
+  | confirm(request: RequestId, code: Text)
   | cancel(request: RequestId)
   | hold(Hold)
   | release(HoldId)
@@ -27,6 +28,7 @@ table Verb | usage: Str                            | purpose: Str {
   verify   | "VERIFY request method passed|failed" | "record an identity check"
   inspect  | "INSPECT request"                     | "show the linked records"
   plan     | "PLAN request"                        | "show what an erasure would do today"
+  confirm  | "CONFIRM request code"                | "carry out the plan that has this code"
   cancel   | "CANCEL request"                      | "end a request without erasing"
   hold     | "HOLD record ground"                  | "stop a record from being erased"
   release  | "RELEASE hold"                        | "end a hold"
@@ -76,6 +78,7 @@ fn parse_arguments(verb: Verb, arguments: Str) -> Line? {
       :command(:verify(try parse_request(id), try Method.from_name(method), outcome == "passed"))
     (:inspect, [id]) => :query(:inspect(try parse_request(id)))
     (:plan, [id]) => :query(:plan(try parse_request(id)))
+    (:confirm, [id, code]) => :command(:confirm(try parse_request(id), code))
     (:cancel, [id]) => :command(:cancel(try parse_request(id)))
     (:hold, [record, ground]) => :command(:hold(Hold {
       record: try RecordId.of(record),

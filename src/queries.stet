@@ -1,9 +1,8 @@
 // The commands that only read.
 import time
 import ./dossier
+import ./erasure
 import ./holds { HoldId }
-import ./plan
-import ./plan_text
 import ./policy { Policy }
 import ./protocol { Query, Reply }
 import ./records { Field }
@@ -36,6 +35,12 @@ fn inspect(state: State, id: RequestId) -> Reply {
   request = state.request(id)
   request.check_verified()
   entries = dossier.gather(state, request.customer).entries
+
+  // A shared address is never marked as restricted, since the other customer still uses it.
+  fields = entries.values().flat_map(entry => entry.record.fields)
+  in_use =
+    Set.of(fields.filter(field => not field.is_restricted()).filter_map(field => field.target()))
+
   var lines = List<Text>()
   for record_id, entry in entries {
     var heading = "{record_id} {entry.record.kind.name}"
@@ -43,13 +48,20 @@ fn inspect(state: State, id: RequestId) -> Reply {
     if entry.is_shared { heading.add(", shared with another customer") }
     if entry.hold is some(ground) { heading.add(", held for {ground.name}") }
     lines.push(heading)
+    if entry.is_shared and not in_use.has(record_id) {
+      lines.push("  only restricted links lead here")
+      continue
+    }
+
     for field in entry.record.fields { lines.push("  {describe_field(field)}") }
+    for name in entry.record.blanked { lines.push("  {name} (blank)") }
   }
 
   Reply { lines, summary: entries.size.with_noun("record", "records") }
 }
 
 fn describe_field(field: Field) -> Text {
+  if field.restricted_until is some(until) { return "{field.name} (restricted until {until})" }
   match field.value {
     :text(text) => "{field.name}={protocol.quote(text)}"
     :link(id) => "{field.name}->{id}"
@@ -57,10 +69,11 @@ fn describe_field(field: Field) -> Text {
 }
 
 fn show_plan(state: State, id: RequestId, policy: Policy, today: time.Date) -> Reply {
-  request = state.request(id)
-  request.check_verified()
-  proposed = plan.make(dossier.gather(state, request.customer), policy, today)
-  Reply { lines: plan_text.lines(proposed), summary: "nothing has been erased yet" }
+  proposal = erasure.propose(state, id, policy, today)
+  Reply {
+    lines: proposal.lines,
+    summary: "to carry this out, send CONFIRM {requests.label(id)} {proposal.code}",
+  }
 }
 
 // ## Lists

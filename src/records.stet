@@ -36,6 +36,8 @@ pub data Record {
   blanked: List<FieldName> = [],  // The fields that are still there, but have no value.
 }
 
+pub fn Field.is_restricted(self) -> Bool { @restricted_until is not none }
+
 pub fn Field.target(self) -> RecordId? {
   match @value {
     :link(id) => id

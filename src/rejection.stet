@@ -11,7 +11,9 @@ pub type Rejection =
   | no_request
   | exists(RequestId)
   | unverified
+  | confirmed
   | closed
+  | stale
   | uncovered(Kind, FieldName)
 
 pub fn Rejection.reply(self) -> Text {
@@ -24,6 +26,8 @@ pub fn Rejection.reply(self) -> Text {
     :no_request => "missing: there's no such request"
     :exists(id) => "exists: this customer already has {requests.label(id)}"
     :unverified => "unverified: the customer's identity check has to pass first"
+    :confirmed => "confirmed: the erasure has already been carried out"
+    :stale => "stale: that isn't the code of today's plan; look at PLAN again"
     :closed => "closed: the request has ended"
     :uncovered(kind, field) => "policy: it doesn't say what to do with {kind.name}.{field}"
   }

@@ -16,6 +16,8 @@ pub type Status =
   | unverified  // No identity check has been recorded.
   | failed      // The latest check failed.
   | verified    // The latest check passed.
+  | retaining   // An erasure was confirmed, and some data has to stay for now.
+  | done
   | canceled
 
 pub type Request {
@@ -30,7 +32,7 @@ pub fn Request.new(customer: RecordId, opened: time.Date) -> Request {
   Request { customer, opened }
 }
 
-pub fn Request.is_active(self) -> Bool { @status is not :canceled }
+pub fn Request.is_active(self) -> Bool { @status is not :done | :canceled }
 
 pub fn Request.record_check(edit self, has_passed: Bool) {
   @check_unconfirmed()
@@ -42,18 +44,24 @@ pub fn Request.cancel(edit self) {
   @status = :canceled
 }
 
+pub fn Request.confirm(edit self, is_final: Bool) {
+  @check_verified()
+  @status = if is_final { :done } else { :retaining }
+}
+
 // Fails unless an officer may see and erase the customer's records.
 pub fn Request.check_verified(self) {
   match @status {
-    :verified => {}
+    :verified | :retaining => {}
     :unverified | :failed => fail Rejection.unverified
-    :canceled => fail Rejection.closed
+    :done | :canceled => fail Rejection.closed
   }
 }
 
 fn Request.check_unconfirmed(self) {
   match @status {
     :unverified | :failed | :verified => {}
-    :canceled => fail Rejection.closed
+    :retaining => fail Rejection.confirmed
+    :done | :canceled => fail Rejection.closed
   }
 }

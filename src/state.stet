@@ -6,6 +6,7 @@ import server/saved_state
 import server/store
 import ./audit
 import ./holds { Ground, Hold, HoldId }
+import ./plan { Plan }
 import ./records { Record, RecordId }
 import ./rejection { Rejection }
 import ./requests { Request, RequestId }
@@ -21,7 +22,9 @@ pub RecordIndexes is store.Indexes<RecordId, Record> {
     if record.owner is some(owner) { @owner.add(owner) }
     for field in record.fields {
       if field.value is :link(target) { @target.add(target) }
-      if field.name is "name" | "email" and field.value is :text(text) {
+      if field.name is "name" | "email"
+          and field.value is :text(text)
+          and not field.is_restricted() {
         @contact.add(contact_key(text))
       }
     }
@@ -83,6 +86,16 @@ pub fn State.load(edit self, records: Map<RecordId, Record>, first_holds: [Hold]
 pub fn State.find_customers(self, contact: Str) -> List<RecordId> {
   matches = @records.all_with_key(it => it.contact, contact_key(contact)).values()
   Set.of(matches.filter_map(record => record.owner)).keys().sorted()
+}
+
+// This is the only thing that changes a record once it's loaded.
+pub fn State.carry_out(edit self, plan: Plan) {
+  for step in plan.steps {
+    match step.after() {
+      some(record) => if record != step.before { @records.put(step.id, record) }
+      none => @records.remove(step.id)
+    }
+  }
 }
 
 pub fn State.records_of(self, customer: RecordId) -> List<(RecordId, Record)> {

@@ -48,15 +48,15 @@ fn respond(line: [u8], officer: Str, policy: Policy) -> Reply? {
     :help => protocol.help()
     :quit => none
     :query(query) => queries.run(database.state(), query, policy, calendar.day_of(Clock.now()))
-    :command(command) => run_command(command, officer)
+    :command(command) => run_command(command, officer, policy)
   }
 }
 
 // Returns once the change is on disk.
-fn run_command(command: Command, officer: Str) -> Reply {
+fn run_command(command: Command, officer: Str, policy: Policy) -> Reply {
   database.change(
     rules.no_caller(),
-    (state, tx) => commands.run(edit state, command, officer, tx.now),
+    (state, tx) => commands.run(edit state, command, policy, officer, tx.now),
   )
 }
 

@@ -1,0 +1,39 @@
+// Proposes a request's plan, and carries it out once an officer has confirmed it.
+import codec
+import sha256
+import time
+import ./dossier
+import ./plan { Plan }
+import ./plan_text
+import ./policy { Policy }
+import ./rejection { Rejection }
+import ./requests { RequestId }
+import ./state { State }
+
+// The code is a digest of the lines that the officer is shown, so it confirms no other plan.
+pub data Proposal { plan: Plan, lines: List<Text>, code: Text }
+
+pub fn propose(state: State, id: RequestId, policy: Policy, today: time.Date) -> Proposal {
+  request = state.request(id)
+  request.check_verified()
+  proposed = plan.make(dossier.gather(state, request.customer), policy, today)
+  lines = plan_text.lines(proposed)
+  digest = sha256.sha256("{id}\n{lines.join("\n")}")
+  Proposal { plan: proposed, lines, code: codec.hex(digest[..6]) }
+}
+
+// The plan is made again here, since a hold or the date may have changed it since it was shown.
+pub fn confirm(
+  edit state: State,
+  id: RequestId,
+  code: Str,
+  policy: Policy,
+  today: time.Date,
+) -> Plan {
+  proposal = propose(state, id, policy, today)
+  if proposal.code != code { fail Rejection.stale }
+
+  state.carry_out(proposal.plan)
+  state.update_request(id, request => request.confirm(proposal.plan.is_final()))
+  proposal.plan
+}
