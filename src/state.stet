@@ -1,4 +1,4 @@
-// The stored tables, and the rules that every change to them has to follow.
+// The stored tables. safeguards.stet has the rules that every change to them has to follow.
 import sha256
 import time
 import unicode
@@ -10,6 +10,7 @@ import ./plan { Plan }
 import ./records { Record, RecordId }
 import ./rejection { Rejection }
 import ./requests { Request, RequestId }
+import ./safeguards
 
 pub data RecordIndexes {
   owner: store.Index<RecordId>,
@@ -68,7 +69,7 @@ pub const database = saved_state.Database<State>.new()
 pub State is saved_state.Stored {
   // This runs after every change, and nothing is saved if a rule is broken.
   fn rules(before: State, after: State, edit tx: saved_state.Tx) {
-    tx.guard_rule("the log is only added to", after.log.all_old_rows(before.log, _ => false))
+    safeguards.guard(before, after, edit tx)
   }
 }
 

@@ -1,0 +1,69 @@
+// The rules that every change has to follow before it's saved. They look only at the State before
+// and after it, and use nothing of the planner's, so that they'd stop a mistake in a plan.
+import server/saved_state
+import ./records { Record, RecordId }
+import ./state { State }
+
+pub fn guard(before: State, after: State, edit tx: saved_state.Tx) {
+  tx.guard_rule("the log is only added to", after.log.all_old_rows(before.log, _ => false))
+  tx.guard_rule("no reference is broken", references_hold(before, after))
+  if not before.is_loaded { return }
+
+  holds_are_respected = after.records.all_changes(before.records, (id, previous, _) => {
+    previous is none or previous is some(record) and not is_held(before, id, record)
+  })
+
+  tx.guard_rule("a record under a hold isn't changed", holds_are_respected)
+
+  customer = confirmed_customer(before, after)
+  only_theirs = after.records.all_changes(before.records, (id, previous, _) => {
+    customer is some(owner)
+      and previous is some(record)
+      and belongs_only_to(before, id, record, owner)
+  })
+
+  tx.guard_rule("only a verified customer's own records change, on confirmation", only_theirs)
+}
+
+fn references_hold(before: State, after: State) -> Bool {
+  records_fit = after.records.all_changes(before.records, (id, previous, current) => match current {
+    some(record) => record.targets().all(target => after.records.has(target))
+      and (record.owner is none or record.owner is some(owner) and after.records.has(owner))
+
+    // Owners and requests refer only to customers, whose numbers always stay.
+    none => previous?.kind != some(:customer)
+      and after.records.count_by(it => it.target, id) == 0
+      and after.holds.count_by(it => it.record, id) == 0
+  })
+
+  records_fit
+    and after.holds.all_new_values(before.holds, hold => hold.record, id => after.records.has(id))
+}
+
+fn is_held(state: State, id: RecordId, record: Record) -> Bool {
+  if has_hold(state, id, record) { return true }
+  record.kind is :address
+    and state.records
+      .all_with_key(it => it.target, id)
+      .to_list()
+      .any(((user, linking)) => has_hold(state, user, linking))
+}
+
+fn has_hold(state: State, id: RecordId, record: Record) -> Bool {
+  state.holds.count_by(it => it.record, id) > 0
+    or (record.owner is some(owner) and state.holds.count_by(it => it.record, owner) > 0)
+}
+
+// Returns the customer whose erasure this change logs as confirmed, if their identity was verified.
+fn confirmed_customer(before: State, after: State) -> RecordId? {
+  entry = try after.log.get(before.log.size() + 1)
+  :confirmed(id, _) = entry.event else return none
+  request = try before.requests.get(id)
+  if request.status is :verified | :retaining { request.customer } else { none }
+}
+
+fn belongs_only_to(state: State, id: RecordId, record: Record, customer: RecordId) -> Bool {
+  if record.kind is not :address { return record.owner == some(customer) }
+  users = state.records.all_with_key(it => it.target, id).values()
+  not users.is_empty() and users.all(user => user.owner == some(customer))
+}
