@@ -6,6 +6,7 @@ import ./calendar
 import ./erasure
 import ./policy { Policy }
 import ./protocol { Command, Reply }
+import ./requests
 import ./state { State }
 
 pub fn run(
@@ -15,9 +16,21 @@ pub fn run(
   officer: Str,
   now: Moment,
 ) -> Reply {
+  // An officer whose reply was lost can send the same confirmation again.
+  if command is :confirm(id, code)
+      and state.latest_letter(id) is some(letter)
+      and letter.code == code {
+    return Reply { lines: letter.lines, summary: "already confirmed {requests.label(id)}" }
+  }
+
   event = apply(edit state, command, policy, calendar.day_of(now))
   state.add_to_log(audit.Entry { at: now, officer, event })
-  Reply { summary: event.describe() }
+  var reply = Reply { summary: event.describe() }
+  if event is :confirmed(id, _) {
+    reply.lines = (state.latest_letter(id) else panic("a confirmation writes a letter")).lines
+  }
+
+  reply
 }
 
 fn apply(edit state: State, command: Command, policy: Policy, today: time.Date) -> audit.Event {

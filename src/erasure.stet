@@ -3,12 +3,13 @@ import codec
 import sha256
 import time
 import ./dossier
+import ./letter
 import ./plan { Plan }
 import ./plan_text
 import ./policy { Policy }
 import ./rejection { Rejection }
 import ./requests { RequestId }
-import ./state { State }
+import ./state { Letter, State }
 
 // The code is a digest of the lines that the officer is shown, so it confirms no other plan.
 pub data Proposal { plan: Plan, lines: List<Text>, code: Text }
@@ -35,5 +36,7 @@ pub fn confirm(
 
   state.carry_out(proposal.plan)
   state.update_request(id, request => request.confirm(proposal.plan.is_final()))
+  lines = letter.write(id, state.request(id).opened, proposal.plan, today)
+  state.add_letter(id, Letter { code, lines })
   proposal.plan
 }

@@ -362,3 +362,20 @@ test "a hold that races with a confirmation either stops it or finds the record 
     expect was_held or was_erased
   })
 }
+
+// ## Letters
+
+test "a confirmation returns the letter, and repeating it returns the same one" {
+  with_server(() => {
+    id = verified_request("C-4")
+    code = plan_code(id)
+    expect send("a", "LETTER {id}") == "ERR missing: there's no such letter"
+    (letter, _) = confirm(id).cut_text("OK confirmed")
+    expect letter.contains("- your account: name, email, home") and not letter.contains("Until")
+
+    set_day("2027-01-09")
+    expect send("a", "CONFIRM {id} {code}") == "{letter}OK already confirmed REQ-1"
+    expect send("a", "LETTER {id}") == "{letter}OK letter 1 of 1"
+    expect send("a", "REQUESTS").contains("done") and log("a").size == 3
+  })
+}

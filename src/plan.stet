@@ -3,7 +3,7 @@ import time
 import ./dossier { Dossier, Entry }
 import ./holds { Ground }
 import ./policy { Policy, Retention }
-import ./records { Field, Record, RecordId }
+import ./records { Field, FieldName, Record, RecordId }
 import ./rejection { Rejection }
 
 pub data Plan { customer: RecordId, steps: List<Step> }
@@ -150,6 +150,10 @@ pub fn Plan.tally(self) -> Tally {
   }
 }
 
+pub fn Step.names_where(self, test: fn(Action) -> Bool) -> List<FieldName> {
+  @decisions.filter(decision => test(decision.action)).map(decision => decision.field.name)
+}
+
 // Returns the record as it will be stored, or none if it's removed.
 pub fn Step.after(self) -> Record? {
   erased = Record {
@@ -176,6 +180,6 @@ fn Decision.field_after(self) -> Field? {
   }
 }
 
-fn Decision.blanked_name(self) -> records.FieldName? {
+fn Decision.blanked_name(self) -> FieldName? {
   if @action is :blank { @field.name } else { none }
 }

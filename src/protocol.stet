@@ -10,6 +10,7 @@ pub type Query =
   | find(contact: Text)
   | inspect(RequestId)
   | plan(RequestId)
+  | letter(request: RequestId, number: Int?)
   | requests(after: RequestId?)
   | holds(after: HoldId?)
   | log(after: Int?)
@@ -29,6 +30,7 @@ table Verb | usage: Str                            | purpose: Str {
   inspect  | "INSPECT request"                     | "show the linked records"
   plan     | "PLAN request"                        | "show what an erasure would do today"
   confirm  | "CONFIRM request code"                | "carry out the plan that has this code"
+  letter   | "LETTER request [number]"             | "show the latest letter, or an earlier one"
   cancel   | "CANCEL request"                      | "end a request without erasing"
   hold     | "HOLD record ground"                  | "stop a record from being erased"
   release  | "RELEASE hold"                        | "end a hold"
@@ -79,6 +81,8 @@ fn parse_arguments(verb: Verb, arguments: Str) -> Line? {
     (:inspect, [id]) => :query(:inspect(try parse_request(id)))
     (:plan, [id]) => :query(:plan(try parse_request(id)))
     (:confirm, [id, code]) => :command(:confirm(try parse_request(id), code))
+    (:letter, [id]) => :query(:letter(try parse_request(id), none))
+    (:letter, [id, number]) => :query(:letter(try parse_request(id), try number.parse_digits(10)))
     (:cancel, [id]) => :command(:cancel(try parse_request(id)))
     (:hold, [record, ground]) => :command(:hold(Hold {
       record: try RecordId.of(record),

@@ -6,6 +6,7 @@ import ./holds { HoldId }
 import ./policy { Policy }
 import ./protocol { Query, Reply }
 import ./records { Field }
+import ./rejection { Rejection }
 import ./requests { RequestId }
 import ./state { State }
 
@@ -16,6 +17,7 @@ pub fn run(state: State, query: Query, policy: Policy, today: time.Date) -> Repl
     :find(contact) => find(state, contact)
     :inspect(id) => inspect(state, id)
     :plan(id) => show_plan(state, id, policy, today)
+    :letter(id, number) => show_letter(state, id, number)
     :requests(after) => list_requests(state, after)
     :holds(after) => list_holds(state, after)
     :log(after) => list_log(state, after)
@@ -74,6 +76,13 @@ fn show_plan(state: State, id: RequestId, policy: Policy, today: time.Date) -> R
     lines: proposal.lines,
     summary: "to carry this out, send CONFIRM {requests.label(id)} {proposal.code}",
   }
+}
+
+fn show_letter(state: State, id: RequestId, wanted: Int?) -> Reply {
+  count = state.letters.count_under(id)
+  number = wanted else count
+  letter = state.letters.get((id, number)) else fail Rejection.no_letter
+  Reply { lines: letter.lines, summary: "letter {number} of {count}" }
 }
 
 // ## Lists

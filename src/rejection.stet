@@ -9,6 +9,7 @@ pub type Rejection =
   | no_record
   | no_hold
   | no_request
+  | no_letter
   | exists(RequestId)
   | unverified
   | confirmed
@@ -24,6 +25,7 @@ pub fn Rejection.reply(self) -> Text {
     :no_record => "missing: there's no such record"
     :no_hold => "missing: there's no such hold"
     :no_request => "missing: there's no such request"
+    :no_letter => "missing: there's no such letter"
     :exists(id) => "exists: this customer already has {requests.label(id)}"
     :unverified => "unverified: the customer's identity check has to pass first"
     :confirmed => "confirmed: the erasure has already been carried out"

@@ -49,6 +49,9 @@ pub RequestIndexes is store.Indexes<RequestId, Request> {
   }
 }
 
+// A request has a letter for each plan that was confirmed, numbered from 1. `code` is that plan's.
+pub data Letter { code: Text, lines: List<Text> }
+
 pub type State {
   pub readonly is_loaded: Bool = false,
   pub readonly records: store.Table<RecordId, Record, store.InMemory, RecordIndexes> =
@@ -57,6 +60,7 @@ pub type State {
   holds_placed: Int = 0,
   pub readonly requests: store.Table<RequestId, Request, store.InMemory, RequestIndexes> =
     store.Table(),
+  pub readonly letters: store.Table<(RequestId, Int), Letter> = store.Table(),
   pub readonly log: store.Table<Int, audit.Entry> = store.Table(),
 }
 
@@ -151,6 +155,16 @@ pub fn State.open_request(edit self, customer: RecordId, today: time.Date) -> Re
 
 pub fn State.update_request(edit self, id: RequestId, change: fn(edit Request) fails Rejection) {
   if not @requests.update(id, change) { fail Rejection.no_request }
+}
+
+// ## Letters
+
+pub fn State.add_letter(edit self, id: RequestId, take letter: Letter) {
+  @letters.insert((id, @letters.count_under(id) + 1), letter)
+}
+
+pub fn State.latest_letter(self, id: RequestId) -> Letter? {
+  @letters.get((id, @letters.count_under(id)))
 }
 
 // ## The log

@@ -1,0 +1,71 @@
+import ./dossier
+import ./samples { day, sample_policy, sample_state }
+
+fn letter_to(customer: records.RecordId, today: Str = "2027-01-08") -> Text {
+  made = plan.make(dossier.gather(sample_state(), customer), sample_policy(), day(today))
+  write(RequestId(1), day("2027-01-04"), made, day(today)).join("\n")
+}
+
+test "the letter says what was erased, what remains and why" {
+  expect letter_to("C-1") == `
+    Date: 2027-01-08
+    Reference: REQ-1, customer number C-1
+
+    Dear customer,
+
+    We have dealt with your request of 2027-01-04 to erase your personal data
+    (Art. 17 GDPR).
+
+    We have erased:
+      - your account: name, email, phone, home
+      - 1 invoice: billed to, amount, iban, order, bill to
+      - 1 invoice: iban
+      - 1 subscription: list, email
+      - 1 order: recipient, delivery note, ship to
+      - 1 order: delivery note
+      - 1 review: author, text, order
+
+    Until 2031-12-31, we keep the following for one purpose only, because
+    commercial law requires us to keep business correspondence (§ 257 HGB):
+      - order O-2: items, total, recipient, ship to
+
+    Until 2033-12-31, we keep the following for one purpose only, because tax
+    law requires us to keep invoices (§ 147 AO, § 14b UStG):
+      - invoice I-2: billed to, amount, order, bill to
+      - address A-2: street, town
+
+    These details don't identify you, and stay with no link to you:
+      - 1 order: items, total
+      - 1 review: product, stars
+
+    Another customer uses these too, so they stay. Nothing ties them to you,
+    apart from anything listed above:
+      - address A-1
+
+    When a reason for keeping your data ends, we will erase that data and write
+    to you again.
+
+    We keep your customer number, this letter and a log of our steps, to show
+    that we handled your request. You may complain to a data protection
+    authority (Art. 77 GDPR) or go to court (Art. 79 GDPR).
+
+    Yours sincerely,
+    The privacy office
+    `
+}
+
+test "the letter explains a hold" {
+  expect letter_to("C-3").contains(`
+    We can't erase the following while it's needed for a legal dispute (Art.
+    17(3) GDPR):
+      - order O-4: all of it
+      - address A-3: all of it
+    `)
+}
+
+test "the letter mentions a record that stays only because another refers to it" {
+  expect letter_to("C-1", "2032-01-01").contains(`
+    These stay under your customer number, with the records we have to keep:
+      - order O-2: items, total
+    `)
+}
