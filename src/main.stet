@@ -13,6 +13,7 @@ import server/rules
 import server/saved_state
 import ./dataset { Dataset }
 import ./policy { Policy }
+import ./purge
 import ./state { database }
 import ./talk
 
@@ -24,7 +25,7 @@ data Options is cli.Cli {
 }
 
 // The dataset is loaded in one change, so that a crash can't leave half of it.
-const store_options = saved_state.Options { max_change_bytes: system.no_limit }
+const store_options = saved_state.Options { max_change_bytes: system.no_limit, erase_within: 1h }
 
 fn read_policy(file: cli.File) -> Policy {
   policy = settings.json_file<Policy>(file.path())
@@ -45,6 +46,14 @@ fn load_dataset(file: cli.File?) {
   }
 
   database.change(rules.no_caller(), (state, _) => state.load(records, given.holds))
+}
+
+// The last run may have ended between saving an erasure and purging it.
+// If this fails, as on a full disk, the store tries again within `erase_within`.
+fn finish_erasing() {
+  purge.catch_up_with(database.state()) catch e {
+    Log.line("can't yet remove erased data from the disk: {e}")
+  }
 }
 
 fn run_listener(port: net.Port, officers: config.Tokens, policy: Policy) {
@@ -69,7 +78,7 @@ fn main() {
   data: Path = options.data?.path() else "data"
   with saved_state.Store = database.open_in(data, store_options) {
     // Loading it a second time would bring back what has been erased.
-    if not database.state().is_loaded { load_dataset(options.dataset) }
+    if database.state().is_loaded { finish_erasing() } else { load_dataset(options.dataset) }
     database.upkeep().run(() => run_listener(options.port, officers, policy))
   }
 }

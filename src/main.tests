@@ -379,3 +379,80 @@ test "a confirmation returns the letter, and repeating it returns the same one" 
     expect send("a", "REQUESTS").contains("done") and log("a").size == 3
   })
 }
+
+// ## Gone for good
+
+const erased_values: List<Text> = [
+  "a.krueger@example.com", "garden tips", "Rebgasse 21", "79098 Freiburg",
+]
+
+fn is_on_disk(value: Str) -> Bool { scenarios.count_files_containing(value) > 0 }
+
+test "erased values are in no file, no log and no letter" {
+  with_server(() => {
+    scenarios.remove_file("dataset.json")
+    since = checkpoint()
+    expect erased_values.all(value => is_on_disk(value))
+    for value in erased_values {
+      for verb in ["", "FIND ", "OPEN ", "HOLD M-3 "] { _ = send("a", "{verb}{value}") }
+    }
+
+    id = verified_request("C-4")
+    told = send("a", "PLAN {id}") + confirm(id) + send("a", "LOG")
+    for value in erased_values {
+      expect not is_on_disk(value) and not since.was_logged(value) and not told.contains(value)
+    }
+  })
+}
+
+test "a restart doesn't bring erased records back from the dataset" {
+  with_server(() => {
+    _ = confirm(verified_request("C-4"))
+    power_loss()
+    start([])
+    sign_in("b")
+    expect send("b", "FIND a.krueger@example.com") == "OK 0 found"
+    expect send("b", "LETTER REQ-1").ends_with("OK letter 1 of 1")
+  })
+}
+
+// This runs many times, each with a different fault inside `simulate`: a crash, a power loss, a
+// full disk or a failed sync, at each write and sync in turn.
+test "whatever fails, an erasure happens whole or not at all, and a repeat finishes it" {
+  with_server(() => {
+    scenarios.remove_file("dataset.json")
+    id = verified_request("C-4")
+    code = plan_code(id)
+    before = send("a", "INSPECT {id}")
+    reply = simulate(() => send("a", "CONFIRM {id} {code}"))
+    was_confirmed = reply.contains("OK confirmed")
+    if was_confirmed { expect not erased_values.any(value => is_on_disk(value)) }
+
+    sign_in("b")
+    if send("b", "LETTER {id}").starts_with("ERR missing") {
+      expect not was_confirmed and send("b", "INSPECT {id}") == before
+    } else {
+      expect send("b", "FIND a.krueger@example.com") == "OK 0 found"
+      expect not erased_values.any(value => is_on_disk(value))
+    }
+
+    expect send("b", "CONFIRM {id} {code}").contains("Yours sincerely")
+    expect log("b").count(line => line.contains("confirmed")) == 1
+    expect not erased_values.any(value => is_on_disk(value))
+  })
+}
+
+test "no letter is shown while the values that it calls erased are still on the disk" {
+  with_server(() => {
+    scenarios.remove_file("dataset.json")
+    id = verified_request("C-4")
+    code = plan_code(id)
+    _ = simulate(
+      replay: "task_panic(Disk.sync_yielding, 1)",
+      () => send("a", "CONFIRM {id} {code}"),
+    )
+    sign_in("b")
+    expect send("b", "LETTER {id}").contains("Yours sincerely")
+    expect not erased_values.any(value => is_on_disk(value))
+  })
+}

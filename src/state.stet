@@ -61,6 +61,7 @@ pub type State {
   pub readonly requests: store.Table<RequestId, Request, store.InMemory, RequestIndexes> =
     store.Table(),
   pub readonly letters: store.Table<(RequestId, Int), Letter> = store.Table(),
+  pub purged_erasures: Int = 0,
   pub readonly log: store.Table<Int, audit.Entry> = store.Table(),
 }
 

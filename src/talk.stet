@@ -8,7 +8,8 @@ import server/rules
 import ./calendar
 import ./commands
 import ./policy { Policy }
-import ./protocol { Command, Reply }
+import ./protocol { Command, Query, Reply }
+import ./purge
 import ./queries
 import ./rejection { Rejection }
 import ./state { database }
@@ -47,17 +48,26 @@ fn respond(line: [u8], officer: Str, policy: Policy) -> Reply? {
   match protocol.parse(line) {
     :help => protocol.help()
     :quit => none
-    :query(query) => queries.run(database.state(), query, policy, calendar.day_of(Clock.now()))
+    :query(query) => run_query(query, policy)
     :command(command) => run_command(command, officer, policy)
   }
 }
 
+fn run_query(query: Query, policy: Policy) -> Reply {
+  state = database.state()
+  if query is :letter(_, _) { purge.catch_up_with(state) }
+  queries.run(state, query, policy, calendar.day_of(Clock.now()))
+}
+
 // Returns once the change is on disk.
 fn run_command(command: Command, officer: Str, policy: Policy) -> Reply {
-  database.change(
+  reply = database.change(
     rules.no_caller(),
     (state, tx) => commands.run(edit state, command, policy, officer, tx.now),
   )
+
+  if command is :confirm(_, _) { purge.catch_up_with(database.state()) }
+  reply
 }
 
 fn next_line(edit connection: listener.Connection) -> List<u8> {
