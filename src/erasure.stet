@@ -12,7 +12,9 @@ import ./requests { RequestId }
 import ./state { Letter, State }
 
 // The code is a digest of the lines that the officer is shown, so it confirms no other plan.
-pub data Proposal { plan: Plan, lines: List<Text>, code: Text }
+// A first plan is always due, since the customer is owed a letter even if nothing can go. A later
+// one is due when it would change a record or finish the request.
+pub data Proposal { plan: Plan, lines: List<Text>, code: Text, is_due: Bool }
 
 pub fn propose(state: State, id: RequestId, policy: Policy, today: time.Date) -> Proposal {
   request = state.request(id)
@@ -20,7 +22,8 @@ pub fn propose(state: State, id: RequestId, policy: Policy, today: time.Date) ->
   proposed = plan.make(dossier.gather(state, request.customer), policy, today)
   lines = plan_text.lines(proposed)
   digest = sha256.sha256("{id}\n{lines.join("\n")}")
-  Proposal { plan: proposed, lines, code: codec.hex(digest[..6]) }
+  is_due = request.status is :verified or proposed.changes_records() or proposed.is_final()
+  Proposal { plan: proposed, lines, code: codec.hex(digest[..6]), is_due }
 }
 
 // The plan is made again here, since a hold or the date may have changed it since it was shown.
@@ -33,6 +36,7 @@ pub fn confirm(
 ) -> Plan {
   proposal = propose(state, id, policy, today)
   if proposal.code != code { fail Rejection.stale }
+  if not proposal.is_due { fail Rejection.early }
 
   state.carry_out(proposal.plan)
   state.update_request(id, request => request.confirm(proposal.plan.is_final()))

@@ -456,3 +456,56 @@ test "no letter is shown while the values that it calls erased are still on the 
     expect not erased_values.any(value => is_on_disk(value))
   })
 }
+
+// ## Following up
+
+test "restricted data is erased by follow-up plans as each period ends" {
+  with_server(() => {
+    id = verified_request("C-1")
+    _ = confirm(id)
+    expect send("a", "OPEN C-1") == "ERR exists: this customer already has REQ-1"
+    set_day("2031-12-31")
+    expect send("a", "DUE") == "OK 0 listed"
+    expect send("a", "PLAN {id}").ends_with("OK nothing more can be erased today")
+
+    for day in ["2032-01-01", "2034-01-01"] {
+      set_day(day)
+      expect send("a", "DUE") == "  REQ-1 C-1\nOK 1 listed"
+      _ = confirm(id)
+      expect send("a", "DUE") == "OK 0 listed"
+    }
+
+    expect send("a", "REQUESTS").contains("done")
+    expect send("a", "LETTER {id}").contains("- 1 address: street, town")
+    expect send("a", "LETTER {id} 1").ends_with("OK letter 1 of 3")
+    expect send("a", "INSPECT {verified_request("C-1")}") == "  C-1 customer\nOK 1 record"
+  })
+}
+
+test "a held record is erased only when its last hold has been released" {
+  with_server(() => {
+    id = verified_request("C-3")
+    _ = send("a", "HOLD O-4 tax_audit")
+    _ = confirm(id)
+    _ = send("a", "RELEASE HOLD-1")
+    expect send("a", "DUE") == "OK 0 listed"
+    expect send("a", "INSPECT {id}").contains(`street="Möwenstieg 8"`)
+    _ = send("a", "RELEASE HOLD-2")
+    expect send("a", "DUE") == "  REQ-1 C-3\nOK 1 listed"
+    expect confirm(id).contains("- 1 address: street, town")
+  })
+}
+
+test "a shared address goes with the last customer who used it" {
+  with_server(() => {
+    scenarios.remove_file("dataset.json")
+    ben = verified_request("C-2")
+    _ = confirm(ben)
+    _ = confirm(verified_request("C-1"))
+    expect send("a", "DUE") == "  REQ-1 C-2\nOK 1 listed"
+    expect confirm(ben).contains("- address A-1: street, town") and is_on_disk("Lindenweg 12")
+    set_day("2035-01-01")
+    _ = confirm(ben)
+    expect not is_on_disk("Lindenweg 12")
+  })
+}

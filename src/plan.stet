@@ -139,6 +139,8 @@ fn erasure_for(record: Record, field: Field, policy: Policy) -> Action {
 // Whether the plan leaves nothing to erase later.
 pub fn Plan.is_final(self) -> Bool { @steps.all(step => step.fate is not :held(_) | :retained) }
 
+pub fn Plan.changes_records(self) -> Bool { @steps.any(step => step.after() != some(step.before)) }
+
 pub data Tally { deleted: Size, blanked: Size, restricted: Size }
 
 pub fn Plan.tally(self) -> Tally {

@@ -12,6 +12,7 @@ pub type Query =
   | plan(RequestId)
   | letter(request: RequestId, number: Int?)
   | requests(after: RequestId?)
+  | due(after: RequestId?)
   | holds(after: HoldId?)
   | log(after: Int?)
 
@@ -36,6 +37,7 @@ table Verb | usage: Str                            | purpose: Str {
   release  | "RELEASE hold"                        | "end a hold"
   holds    | "HOLDS [after]"                       | "list the holds"
   requests | "REQUESTS [after]"                    | "list the requests"
+  due      | "DUE [after]"                         | "list the requests with more to erase today"
   log      | "LOG [after]"                         | "show who did what"
   help     | "HELP"                                | "show this list"
   quit     | "QUIT"                                | "close the connection"
@@ -93,6 +95,8 @@ fn parse_arguments(verb: Verb, arguments: Str) -> Line? {
     (:holds, [after]) => :query(:holds(try parse_hold(after)))
     (:requests, []) => :query(:requests(none))
     (:requests, [after]) => :query(:requests(try parse_request(after)))
+    (:due, []) => :query(:due(none))
+    (:due, [after]) => :query(:due(try parse_request(after)))
     (:log, []) => :query(:log(none))
     (:log, [after]) => :query(:log(try after.parse_digits(10)))
     (:help, []) => :help

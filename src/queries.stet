@@ -19,6 +19,7 @@ pub fn run(state: State, query: Query, policy: Policy, today: time.Date) -> Repl
     :plan(id) => show_plan(state, id, policy, today)
     :letter(id, number) => show_letter(state, id, number)
     :requests(after) => list_requests(state, after)
+    :due(after) => list_due(state, after, policy, today)
     :holds(after) => list_holds(state, after)
     :log(after) => list_log(state, after)
   }
@@ -72,10 +73,13 @@ fn describe_field(field: Field) -> Text {
 
 fn show_plan(state: State, id: RequestId, policy: Policy, today: time.Date) -> Reply {
   proposal = erasure.propose(state, id, policy, today)
-  Reply {
-    lines: proposal.lines,
-    summary: "to carry this out, send CONFIRM {requests.label(id)} {proposal.code}",
+  summary = if proposal.is_due {
+    "to carry this out, send CONFIRM {requests.label(id)} {proposal.code}"
+  } else {
+    "nothing more can be erased today"
   }
+
+  Reply { lines: proposal.lines, summary }
 }
 
 fn show_letter(state: State, id: RequestId, wanted: Int?) -> Reply {
@@ -92,6 +96,25 @@ fn list_requests(state: State, after: RequestId?) -> Reply {
   page(rows.map(((id, request)) => {
     "{requests.label(id)} {request.customer} opened {request.opened} {request.status.name}"
   }))
+}
+
+// Each request is planned afresh, because a date, a release, a new policy or a neighbor's erasure
+// can all make it due.
+fn list_due(state: State, after: RequestId?, policy: Policy, today: time.Date) -> Reply {
+  var lines = List<Text>()
+  for row in state.requests.all().after(after) {
+    if lines.size > page_size { break }
+    if row.value().status is not :retaining { continue }
+    heading = "{requests.label(row.key())} {row.value().customer}"
+    proposal = erasure.propose(state, row.key(), policy, today) catch e {
+      lines.push("{heading} {e.explain()}")
+      continue
+    }
+
+    if proposal.is_due { lines.push(heading) }
+  }
+
+  page(lines)
 }
 
 fn list_holds(state: State, after: HoldId?) -> Reply {

@@ -15,10 +15,13 @@ pub type Rejection =
   | confirmed
   | closed
   | stale
+  | early
   | uncovered(Kind, FieldName)
 
-pub fn Rejection.reply(self) -> Text {
-  explanation = match self {
+pub fn Rejection.reply(self) -> Text { "ERR {@explain()}\n" }
+
+pub fn Rejection.explain(self) -> Text {
+  match self {
     :unknown => "unknown: there's no such command; HELP lists them"
     :usage(usage) => "usage: {usage}"
     :no_customer => "missing: there's no such customer"
@@ -30,9 +33,8 @@ pub fn Rejection.reply(self) -> Text {
     :unverified => "unverified: the customer's identity check has to pass first"
     :confirmed => "confirmed: the erasure has already been carried out"
     :stale => "stale: that isn't the code of today's plan; look at PLAN again"
+    :early => "early: nothing more can be erased today"
     :closed => "closed: the request has ended"
     :uncovered(kind, field) => "policy: it doesn't say what to do with {kind.name}.{field}"
   }
-
-  "ERR {explanation}\n"
 }

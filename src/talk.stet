@@ -1,4 +1,5 @@
 // Handles one connection: it signs the officer in, and then runs each line and sends the reply.
+import cores
 import error
 import net
 import server/auth_throttle
@@ -29,6 +30,7 @@ pub fn handle_connection(
     reply = respond(line, officer, policy) catch e {
       match e {
         Rejection(reason) => connection.send(reason.reply())
+        listener.EndReason(reason) => fail reason
         error.Error(failure) => {
           Log.line("can't save a change: {failure}")
           connection.send("ERR down: that may not have been saved; check, and send it again\n")
@@ -56,7 +58,10 @@ fn respond(line: [u8], officer: Str, policy: Policy) -> Reply? {
 fn run_query(query: Query, policy: Policy) -> Reply {
   state = database.state()
   if query is :letter(_, _) { purge.catch_up_with(state) }
-  queries.run(state, query, policy, calendar.day_of(Clock.now()))
+  today = calendar.day_of(Clock.now())
+
+  // This lets other officers work during a long query, such as DUE.
+  cores.compute(() => queries.run(state, query, policy, today)) else fail listener.EndReason.aborted
 }
 
 // Returns once the change is on disk.
