@@ -44,6 +44,13 @@ pub data Retention { until: time.Date, basis: Text, reason: Text }
 // ## Periods
 
 pub fn Rule.last_day(self, date: RecordDate) -> time.Date {
+  // A period runs for its full number of months, and ends on the day of the month that it began
+  // on, or on the last day of a month that's too short for that.
+  spec first_month = 12 * date.year + if @from is :year_end { 12 } else { date.month }
+  spec first_day = if @from is :year_end { 31 } else { date.day }
+  claim 12 * result.year + result.month == first_month + 12 * @years + @months
+  claim result.day == min(first_day, time.days_in_month(result.year, result.month))
+
   start = match @from {
     :record_date => date
     :year_end => time.Date { year: date.year, month: 12, day: 31 }
@@ -56,6 +63,20 @@ pub fn Rule.covers(self, kind: Kind, field: FieldName) -> Bool {
   @kind == kind and @fields.has(field)
 }
 
+pub spec fn Rule.is_running(
+  self,
+  kind: Kind,
+  field: FieldName,
+  date: RecordDate,
+  today: time.Date,
+) -> Bool {
+  @kind == kind and @fields.has(field) and today <= @last_day(date)
+}
+
+spec fn Retention.is_from(self, rule: Rule, date: RecordDate) -> Bool {
+  @until == rule.last_day(date) and @basis == rule.basis and @reason == rule.reason
+}
+
 // Returns the longest period that covers a field, or none if they have all ended. Of two that end
 // on the same day, the first is named.
 pub fn Policy.retention_for(
@@ -65,6 +86,20 @@ pub fn Policy.retention_for(
   date: RecordDate,
   today: time.Date,
 ) -> Retention? {
+  // No period that's still running outlasts the answer.
+  claim every rule in @retention {
+    if rule.is_running(kind, field, date, today) {
+      result is some(found) and rule.last_day(date) <= found.until
+    }
+  }
+
+  // Nothing is retained without a running period, and the reason that's given is that period's.
+  claim if result is some(found) {
+    any rule in @retention {
+      rule.is_running(kind, field, date, today) and found.is_from(rule, date)
+    }
+  }
+
   var longest: Retention? = none
   for rule in @retention {
     if not rule.covers(kind, field) { continue }
