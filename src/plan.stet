@@ -1,4 +1,6 @@
 // Decides what becomes of each field and record in a dossier. It changes nothing itself.
+part plan_promises
+
 import time
 import ./dossier { Dossier, Entry }
 import ./holds { Ground }
@@ -8,8 +10,13 @@ import ./rejection { Rejection }
 
 pub data Plan { customer: RecordId, steps: List<Step> }
 
-// A shared or held record has no decisions, since it's left as it is.
-pub data Step { id: RecordId, before: Record, fate: Fate, decisions: List<Decision> }
+pub data Step {
+  id: RecordId,
+  before: Record,
+  after: Record?,  // It's none if the record is removed.
+  fate: Fate,
+  decisions: List<Decision>,  // A shared or held record has none, since it's left as it is.
+}
 
 pub type Fate =
   | shared  // It's an address that another customer uses too.
@@ -27,9 +34,63 @@ pub type Action = delete | blank | keep | barred(Bar)
 pub type Bar = hold(Ground) | retention(Retention)
 
 pub fn make(dossier: Dossier, policy: Policy, today: time.Date) -> Plan {
+  // plan_promises.stet defines the terms of these claims.
+  claim if succeeds {
+    every step in result.steps {
+      dossier.entries.get(step.id) is some(entry) and step.respects(entry)
+    }
+  }
+
+  claim if succeeds {
+    every step in result.steps {
+      step.obeys(policy, today) and step.restricts_long_enough(dossier, policy, today)
+    }
+  }
+
+  claim if succeeds {
+    every step in result.steps {
+      dossier.entries.get(step.id) is some(entry)
+        and step.erases_the_rest(entry, dossier, policy, today)
+    }
+  }
+
+  // No link that stays leads to a record that goes.
+  claim if succeeds {
+    every step in result.steps {
+      every target in result.steps {
+        if step.before.kind is not :address
+            and step.fate is not :shared
+            and step.still_links_to(target.id) {
+          target.can_be_linked_to()
+        }
+      }
+    }
+  }
+
+  // There's a plan whenever the policy knows the fields, with a step for each record and no others.
+  claim if dossier.entries.values().all(entry => knows_every_field(policy, entry.record)) {
+    succeeds
+  }
+
+  claim if succeeds { result.steps.map(step => step.id) == dossier.entries.keys() }
+
   pins = find_pins(dossier, policy, today)
   var steps = List<Step>()
   for id, entry in dossier.entries {
+    invariant every step in steps {
+      if pins.has(step.id) { step.can_be_linked_to() }
+    }
+
+    invariant every step in steps {
+      every target: RecordId {
+        if step.before.kind is not :address
+            and step.fate is not :shared
+            and step.still_links_to(target) {
+          pins.has(target)
+        }
+      }
+    }
+
     steps.push(plan_record(id, entry, pins.get(id), dossier, policy, today))
   }
 
@@ -54,6 +115,14 @@ fn own_bar(entry: Entry, field: Field, dossier: Dossier, policy: Policy, today: 
 
 // A link that has to stay pins the record that it leads to. Returns each one's strongest pin.
 fn find_pins(dossier: Dossier, policy: Policy, today: time.Date) -> Map<RecordId, Bar> {
+  claim every _, entry in dossier.entries {
+    every field in entry.record.fields {
+      if field.value is :link(id) and own_bar(entry, field, dossier, policy, today) is not none {
+        result.has(id)
+      }
+    }
+  }
+
   var pins = Map<RecordId, Bar>()
   for _, entry in dossier.entries {
     for field in entry.record.fields {
@@ -85,17 +154,39 @@ fn plan_record(
   policy: Policy,
   today: time.Date,
 ) -> Step {
+  claim if succeeds { result.id == id and result.respects(entry) }
+  claim if succeeds { result.obeys(policy, today) }
+  claim if succeeds { result.restricts_long_enough(dossier, policy, today) }
+  claim if knows_every_field(policy, entry.record) { succeeds }
+  claim if succeeds { result.erases_the_rest(entry, dossier, policy, today) }
+  claim if succeeds and pin is not none { result.can_be_linked_to() }
+  claim if succeeds and entry.record.kind is not :address and result.fate is not :shared {
+    every target: RecordId {
+      if result.still_links_to(target) {
+        any field in entry.record.fields {
+          field.value == :link(target) and own_bar(entry, field, dossier, policy, today) is not none
+        }
+      }
+    }
+  }
+
   record = entry.record
   if untouched_fate(entry, pin) is some(fate) {
-    return Step { id, before: record, fate, decisions: [] }
+    return Step { id, before: record, after: record, fate, decisions: [] }
   }
 
   var decisions = List<Decision>()
-  for field in record.fields {
-    // An address is part of what links to it, so its fields stay as long as the link does. Any
-    // other record that's pinned only has to go on existing.
-    bar = if record.kind is :address { pin } else { own_bar(entry, field, dossier, policy, today) }
-    action: Action = match bar {
+  for at, field in record.fields {
+    invariant decisions.size == at and every i in 0..at {
+      decisions[i].field == record.fields[i]
+        and decisions[i].follows(
+          bar_on(entry, record.fields[i], pin, dossier, policy, today),
+          record,
+          policy,
+        )
+    }
+
+    action: Action = match bar_on(entry, field, pin, dossier, policy, today) {
       some(reason) => :barred(reason)
       none => erasure_for(record, field, policy)
     }
@@ -113,7 +204,20 @@ fn plan_record(
     :anonymous
   }
 
-  Step { id, before: record, fate, decisions }
+  Step { id, before: record, after: record_after(record, fate, decisions), fate, decisions }
+}
+
+// An address is part of what links to it, so its fields stay as long as the link does. Any other
+// record that's pinned only has to go on existing.
+fn bar_on(
+  entry: Entry,
+  field: Field,
+  pin: Bar?,
+  dossier: Dossier,
+  policy: Policy,
+  today: time.Date,
+) -> Bar? {
+  if entry.record.kind is :address { pin } else { own_bar(entry, field, dossier, policy, today) }
 }
 
 fn untouched_fate(entry: Entry, pin: Bar?) -> Fate? {
@@ -134,38 +238,15 @@ fn erasure_for(record: Record, field: Field, policy: Policy) -> Action {
   }
 }
 
-// ## The outcome
-
-// Whether the plan leaves nothing to erase later.
-pub fn Plan.is_final(self) -> Bool { @steps.all(step => step.fate is not :held(_) | :retained) }
-
-pub fn Plan.changes_records(self) -> Bool { @steps.any(step => step.after() != some(step.before)) }
-
-pub data Tally { deleted: Size, blanked: Size, restricted: Size }
-
-pub fn Plan.tally(self) -> Tally {
-  actions = @steps.flat_map(step => step.decisions.map(decision => decision.action))
-  Tally {
-    deleted: actions.count(action => action is :delete),
-    blanked: actions.count(action => action is :blank),
-    restricted: actions.count(action => action is :barred(:retention(_))),
-  }
-}
-
-pub fn Step.names_where(self, test: fn(Action) -> Bool) -> List<FieldName> {
-  @decisions.filter(decision => test(decision.action)).map(decision => decision.field.name)
-}
-
-// Returns the record as it will be stored, or none if it's removed.
-pub fn Step.after(self) -> Record? {
+fn record_after(before: Record, fate: Fate, decisions: [Decision]) -> Record? {
   erased = Record {
-    ..@before,
-    fields: @decisions.filter_map(decision => decision.field_after()),
-    blanked: @before.blanked + @decisions.filter_map(decision => decision.blanked_name()),
+    ..before,
+    fields: decisions.filter_map(decision => decision.field_after()),
+    blanked: before.blanked + decisions.filter_map(decision => decision.blanked_name()),
   }
 
-  match @fate {
-    :shared | :held(_) => @before
+  match fate {
+    :shared | :held(_) => before
     :retained => erased
     :referenced => Record { ..erased, date: none }
     :anonymous => Record { ..erased, date: none, owner: none }
@@ -184,4 +265,26 @@ fn Decision.field_after(self) -> Field? {
 
 fn Decision.blanked_name(self) -> FieldName? {
   if @action is :blank { @field.name } else { none }
+}
+
+// ## Summaries
+
+// Whether the plan leaves nothing to erase later.
+pub fn Plan.is_final(self) -> Bool { @steps.all(step => step.fate is not :held(_) | :retained) }
+
+pub fn Plan.changes_records(self) -> Bool { @steps.any(step => step.after != some(step.before)) }
+
+pub data Tally { deleted: Size, blanked: Size, restricted: Size }
+
+pub fn Plan.tally(self) -> Tally {
+  actions = @steps.flat_map(step => step.decisions.map(decision => decision.action))
+  Tally {
+    deleted: actions.count(action => action is :delete),
+    blanked: actions.count(action => action is :blank),
+    restricted: actions.count(action => action is :barred(:retention(_))),
+  }
+}
+
+pub fn Step.names_where(self, test: fn(Action) -> Bool) -> List<FieldName> {
+  @decisions.filter(decision => test(decision.action)).map(decision => decision.field.name)
 }

@@ -22,7 +22,8 @@ fn broken_rule(
 
   var after = copy before, tx = saved_state.fake_tx("", Moment.epoch())
   record = before.records.get(id) else panic("it's in the sample")
-  bad = Plan { customer, steps: [Step { id, before: record, fate, decisions: [] }] }
+  left: Record? = if fate is :removed { none } else { Record { ..record, fields: [] } }
+  bad = Plan { customer, steps: [Step { id, before: record, after: left, fate, decisions: [] }] }
   after.carry_out(bad)
   after.add_to_log(audit.Entry {
     at: tx.now,

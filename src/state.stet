@@ -97,7 +97,7 @@ pub fn State.find_customers(self, contact: Str) -> List<RecordId> {
 // This is the only thing that changes a record once it's loaded.
 pub fn State.carry_out(edit self, plan: Plan) {
   for step in plan.steps {
-    match step.after() {
+    match step.after {
       some(record) => if record != step.before { @records.put(step.id, record) }
       none => @records.remove(step.id)
     }
