@@ -13,6 +13,18 @@ pub data Entry {
 }
 
 pub fn gather(state: State, customer: RecordId) -> Dossier {
+  // It has the customer's own records, as they're stored, and otherwise only what those link to.
+  claim every id, entry in result.entries {
+    state.records.row(id) == some(entry.record)
+      and (entry.record.owner == some(customer) or is_linked_from_own(state, id, customer))
+  }
+
+  claim every id: RecordId {
+    if state.records.row(id) is some(record) and record.owner == some(customer) {
+      result.entries.has(id)
+    }
+  }
+
   var entries = Map<RecordId, Entry>()
   customer_hold = state.hold_on(customer)
   owned = state.records_of(customer)
@@ -31,4 +43,12 @@ pub fn gather(state: State, customer: RecordId) -> Dossier {
   }
 
   Dossier { customer, entries }
+}
+
+spec fn is_linked_from_own(state: State, id: RecordId, customer: RecordId) -> Bool {
+  any own: RecordId {
+    state.records.row(own) is some(record)
+      and record.owner == some(customer)
+      and record.targets().has(id)
+  }
 }

@@ -17,6 +17,10 @@ import ./state { Letter, State }
 pub data Proposal { plan: Plan, lines: List<Text>, code: Text, is_due: Bool }
 
 pub fn propose(state: State, id: RequestId, policy: Policy, today: time.Date) -> Proposal {
+  claim if succeeds {
+    state.requests.row(id) is some(found) and found.status is :verified | :retaining
+  }
+
   request = state.request(id)
   request.check_verified()
   proposed = plan.make(dossier.gather(state, request.customer), policy, today)
@@ -34,6 +38,13 @@ pub fn confirm(
   policy: Policy,
   today: time.Date,
 ) -> Plan {
+  // Records are only touched for a verified request, and by today's plan if it has this code.
+  claim before State.carry_out(_, carried) {
+    any propose(_, asked, _, _) returned shown {
+      asked == id and shown.code == code and identical(shown.plan, carried)
+    }
+  }
+
   proposal = propose(state, id, policy, today)
   if proposal.code != code { fail Rejection.stale }
   if not proposal.is_due { fail Rejection.early }

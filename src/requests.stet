@@ -35,6 +35,8 @@ pub fn Request.new(customer: RecordId, opened: time.Date) -> Request {
 pub fn Request.is_active(self) -> Bool { @status is not :done | :canceled }
 
 pub fn Request.record_check(edit self, has_passed: Bool) {
+  claim if succeeds { (@status is :verified) == has_passed }
+
   @check_unconfirmed()
   @status = if has_passed { :verified } else { :failed }
 }

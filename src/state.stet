@@ -20,6 +20,10 @@ pub data RecordIndexes {
 
 pub RecordIndexes is store.Indexes<RecordId, Record> {
   fn add_keys(edit self, _id: RecordId, record: Record) {
+    claim every id: RecordId {
+      @owner.has(id) == ((old @owner).has(id) or record.owner == some(id))
+    }
+
     if record.owner is some(owner) { @owner.add(owner) }
     for field in record.fields {
       if field.value is :link(target) { @target.add(target) }
