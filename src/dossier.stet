@@ -25,6 +25,14 @@ pub fn gather(state: State, customer: RecordId) -> Dossier {
     }
   }
 
+  // No hold on a record or on its customer is overlooked.
+  claim every id, entry in result.entries {
+    if state.is_under_hold(id)
+        or (entry.record.owner == some(customer) and state.is_under_hold(customer)) {
+      entry.hold is not none
+    }
+  }
+
   var entries = Map<RecordId, Entry>()
   customer_hold = state.hold_on(customer)
   owned = state.records_of(customer)

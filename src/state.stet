@@ -100,6 +100,12 @@ pub fn State.find_customers(self, contact: Str) -> List<RecordId> {
 
 // This is the only thing that changes a record once it's loaded.
 pub fn State.carry_out(edit self, plan: Plan) {
+  // A record is either left alone, or becomes what a step of the plan says.
+  claim every id: RecordId {
+    identical(@records.row(id), (old @records).row(id))
+      or any step in plan.steps { step.id == id and @records.row(id) == step.after }
+  }
+
   for step in plan.steps {
     match step.after {
       some(record) => if record != step.before { @records.put(step.id, record) }
@@ -122,9 +128,15 @@ pub fn State.is_linked_from_others(self, id: RecordId, customer: RecordId) -> Bo
 
 // ## Holds
 
+pub spec fn State.is_under_hold(self, id: RecordId) -> Bool {
+  any hold_id: HoldId { @holds.row(hold_id) is some(hold) and hold.record == id }
+}
+
 // Returns the ground of the record's oldest hold.
 pub fn State.hold_on(self, id: RecordId) -> Ground? {
-  @holds.all_with_key(it => it.record, id).limit(1).values().first()?.ground
+  claim (result is not none) == @is_under_hold(id)
+
+  @holds.all_with_key(it => it.record, id).values().first()?.ground
 }
 
 pub fn State.place_hold(edit self, hold: Hold) -> HoldId {
