@@ -139,6 +139,10 @@ pub fn Policy.problem(self) -> Text? {
       return "an address has no period of its own, so retain the links to it instead"
     }
 
+    if rule.fields.is_empty() {
+      return "a retention rule for {rule.kind.name} names no fields"
+    }
+
     // A misspelled name would leave the real field unprotected.
     if rule.fields.first_where(name => @treatment(rule.kind, name) is none) is some(name) {
       return "retention names {rule.kind.name}.{name}, which on_erasure doesn't list"

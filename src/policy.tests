@@ -53,6 +53,7 @@ test "a policy that could be misread is refused" {
     == "retention names invoice.ibna, which on_erasure doesn't list"
   expect problem_after(`"invoice", "fields"`, `"address", "fields"`)
     .starts_with("an address has no")
+  expect problem_after(`["amount", "iban"]`, "[]") == "a retention rule for invoice names no fields"
   expect problem_after(`"years": 8, `, "").contains("needs a period")
   expect problem_after(`"years"`, `"yaers"`).contains("yaers")
   expect problem_after("tax law", `tax\nOK`).contains("must be one line")
