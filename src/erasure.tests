@@ -149,7 +149,23 @@ fn Shop.erase(edit self, customer: RecordId, year: Int) {
   id = @requests[customer]
   if not @state.request(id).is_active() { return }
   proposal = propose(@state, id, @policy, july(year))
-  if proposal.is_due { @run(:confirm(id, proposal.code), year) }
+  if not proposal.is_due { return }
+  @run(:confirm(id, proposal.code), year)
+  expect_full_account(@state, customer, @state.latest_letter(id)?.lines else [])
+}
+
+// The letter names each record that still leads to the customer, and each of its fields.
+fn expect_full_account(state: State, customer: RecordId, letter_lines: [Text]) {
+  for (id, record) in state.records_of(customer) {
+    about = letter_lines.filter(line => line.contains(" {id}: ")).join("\n")
+    expect id == customer or not about.is_empty()
+    for field in record.fields {
+      expect about.contains(field.name) or about.ends_with("all of it")
+      if field.target() is some(target) and target.starts_with("A") {
+        expect letter_lines.any(line => line.starts_with("  - address {target}"))
+      }
+    }
+  }
 }
 
 fn expect_agreement(shop: Shop, model: Model) {
