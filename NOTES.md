@@ -13,3 +13,18 @@
 5. No erased value is copied into the log.
 6. Nothing is erased until the customer's identity check has passed and an officer has confirmed that very plan.
 7. What the letter calls erased is gone for good, and the letter accounts for all that remains.
+
+## Other rules
+- The day is the one in Germany. A field is retained through its period's last day, and may go on the next.
+- Only the latest identity check counts. INSPECT, PLAN and CONFIRM need it to have passed, and a follow-up needs no new one.
+- A customer has one unfinished request at a time. A request is `retaining` until nothing is held or restricted, and then `done`.
+- Every plan uses the policy that the server was started with, so a new policy can move a restricted field's date either way.
+- A field that `on_erasure` doesn't list stops the plan when its turn comes. A link is blanked even if the policy says to keep it.
+- An address has no retention period of its own. It stays as long as a restricted or held link leads to it, or another customer uses it, and goes with its last user.
+- A link to a held address stays until the hold is released.
+- A held record is left unchanged, so it isn't marked as restricted, and INSPECT still shows it. INSPECT and FIND don't show or match restricted values.
+- A customer's number always stays, since their request refers to it. So does a record that a retained one links to, though its own personal fields go.
+- A record with kept or blanked fields stays, and loses its owner and date once nothing in it is retained and nothing retained links to it.
+- The log records changes, and not what an officer looked at. Every officer may use every command.
+- A wrong first line, a line of over 4,096 bytes or 15 idle minutes close the connection. A signed-in officer's mistake doesn't.
+- A retention period is 1 month to 100 years, and a record's date is before the year 9899.
