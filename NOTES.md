@@ -3,6 +3,7 @@
 ## Open questions
 - **Does a hold on a customer cover their other records?** The spec speaks only of "a record under a hold". Erasing can't be undone, so here it does.
 - **Who erases a restricted field when its date has passed?** Here an officer does, by confirming a follow-up plan. Nothing is erased by the clock alone.
+- **Does a record keep its date when only fields that the policy keeps are left?** Here it does while it's under the customer's number, which for the customer's own record is for good. Without it, a later policy's period couldn't protect those fields. The letter says so.
 - **Which language is the letter in?** English, like the spec. Its reasons are the policy's own words.
 
 ## Rules that must always hold
@@ -24,7 +25,7 @@
 - A link to a held address stays until the hold is released.
 - A held record is left unchanged, so it isn't marked as restricted, and INSPECT still shows it. INSPECT and FIND don't show or match restricted values.
 - A customer's number always stays, since their request refers to it. So does a record that a retained one links to, though its own personal fields go.
-- A record with kept or blanked fields stays, and loses its owner and date once nothing in it is retained and nothing retained links to it.
+- A record with kept or blanked fields stays, and loses its owner and date once nothing in it is retained and nothing retained links to it. One with no value left loses its date at once.
 - The log records changes, and not what an officer looked at. Every officer may use every command.
 - A wrong first line, a line of over 4,096 bytes or 15 idle minutes close the connection. A signed-in officer's mistake doesn't.
 - A retention period is 1 month to 100 years, and a record's date is before the year 9899.

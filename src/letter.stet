@@ -111,7 +111,9 @@ fn kept(plan: Plan) -> List<Text> {
     if step.fate is :anonymous { continue }
     names = step.names_where(action => action is :keep)
     if not names.is_empty() {
-      attached.push("{name_of(step)}: {list_names(names)}")
+      keeps_date = step.fate is :referenced and step.after?.date is not none
+      date = if keeps_date { ", its date" } else { "" }
+      attached.push("{name_of(step)}: {list_names(names)}{date}")
     } else if step.fate is :referenced and step.id != plan.customer {
       attached.push("{name_of(step)}: only its number")
     }

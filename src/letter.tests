@@ -66,6 +66,6 @@ test "the letter explains a hold" {
 test "the letter mentions a record that stays only because another refers to it" {
   expect letter_to("C-1", "2032-01-01").contains(`
     These stay under your customer number, with the records we have to keep:
-      - order O-2: items, total
+      - order O-2: items, total, its date
     `)
 }

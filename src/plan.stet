@@ -248,7 +248,9 @@ fn record_after(before: Record, fate: Fate, decisions: [Decision]) -> Record? {
   match fate {
     :shared | :held(_) => before
     :retained => erased
-    :referenced => Record { ..erased, date: none }
+
+    // A later policy may put a period on a field that's kept, and would count it from the date.
+    :referenced => if erased.fields.is_empty() { Record { ..erased, date: none } } else { erased }
     :anonymous => Record { ..erased, date: none, owner: none }
     :removed => none
   }

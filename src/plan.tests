@@ -36,6 +36,17 @@ test "an order that a retained invoice refers to loses its personal data, but st
       + "delete: delivery_note, ship_to"
 }
 
+test "a new policy's period protects the fields that an earlier plan kept" {
+  var state = sample_state()
+  state.carry_out(plan_on(state, "C-1", "2032-01-01"))
+
+  var longer = sample_policy()
+  longer.on_erasure[2] = policy.Treatments { kind: :order, delete: ["items", "total"] }
+  longer.retention[1].years = 10
+  expect make(dossier.gather(state, "C-1"), longer, day("2032-01-02")).about("O-2")
+    == "O-2 order: retained; restrict until 2035-12-31 (§ 257 HGB): items, total"
+}
+
 test "a held record is untouched, and so is the address that it links to" {
   plan = plan_on(sample_state(), "C-3")
   expect plan.fate_of("O-4") == :held(:litigation) and plan.fate_of("A-3") == :held(:litigation)

@@ -28,8 +28,8 @@ pub data Record {
   // may link to it. Nor has a record that an erasure left anonymous.
   owner: RecordId?,
 
-  // Retention periods count from this. An address has none, and it's erased with a record's last
-  // personal field.
+  // Retention periods count from this. An address has none, and it's erased with a record's owner
+  // or its last value.
   date: RecordDate?,
 
   fields: List<Field>,

@@ -1,0 +1,156 @@
+// A plain model of erasure, written from the rules in NOTES.md. It calls none of the program's
+// code.
+import time
+import ./dataset { Row }
+import ./holds { Hold }
+import ./policy { Policy, Rule }
+import ./records { Field, Record, RecordId }
+
+pub data Model {
+  rows: List<Row>,  // the dataset, whose dates the model never forgets
+  records: Map<RecordId, Record>,
+  policy: Policy,
+  today: time.Date,
+  holds: List<Hold> = [],
+}
+
+pub fn Model.new(rows: List<Row>, policy: Policy, today: time.Date) -> Model {
+  records = Map.of(rows, row => {
+    fields = row.fields.map((name, text) => Field { name, value: :text(text) })
+      + row.links.map((name, id) => Field { name, value: :link(id) })
+    owner: RecordId? = if row.kind is :customer { row.id } else { row.owner }
+    (row.id, Record { kind: row.kind, owner, date: row.date, fields })
+  })
+
+  Model { rows, records, policy, today }
+}
+
+// ## Links and holds
+
+fn Model.links_to(self, target: RecordId) -> List<(RecordId, Field)> {
+  var links = List<(RecordId, Field)>()
+  for id, record in @records {
+    for field in record.fields {
+      if field.value == :link(target) { links.push((id, field)) }
+    }
+  }
+
+  links
+}
+
+// Returns a record's owner, or everyone who links to an address.
+fn Model.users_of(self, id: RecordId) -> Set<RecordId> {
+  owned: List<RecordId> = if @records[id].kind is :address {
+    @links_to(id).map(link => link.0)
+  } else {
+    [id]
+  }
+
+  Set.of(owned.filter_map(each => @records[each].owner))
+}
+
+fn Model.holds_over(self, id: RecordId) -> List<Hold> {
+  record = @records[id]
+  direct = @holds.filter(hold => hold.record == id or some(hold.record) == record.owner)
+  if record.kind is not :address { return direct }
+  direct + @links_to(id).flat_map(link => @holds_over(link.0))
+}
+
+fn Model.holds_on_linked_address(self, field: Field) -> List<Hold> {
+  @holds.filter(
+    hold => field.value == :link(hold.record) and @records[hold.record].kind is :address
+  )
+}
+
+// ## Periods
+
+data Period { rule: Rule, last_day: time.Date }
+
+fn last_day(rule: Rule, date: time.Date) -> time.Date {
+  var year = Int(date.year), month = Int(date.month), day = Int(date.day)
+  if rule.from is :year_end { (month, day) = (12, 31) }
+  year += rule.years
+  for _ in 0..rule.months {
+    if month == 12 { (year, month) = (year + 1, 1) } else { month += 1 }
+  }
+
+  loop {
+    if time.Date.of(year, month, day) is some(last) { return last }
+    day -= 1
+  }
+}
+
+fn Model.running_periods(self, id: RecordId, field: Field) -> List<Period> {
+  kind = @records[id].kind
+  if kind is :address {
+    return @links_to(id).flat_map(link => @running_periods(link.0, link.1))
+  }
+
+  date = @rows.first_where(row => row.id == id)?.date else panic("only an address has no date")
+  @policy.retention
+    .filter(rule => rule.kind == kind and rule.fields.has(field.name))
+    .map(rule => Period { rule, last_day: last_day(rule, date) })
+    .filter(period => @today <= period.last_day)
+}
+
+fn Model.retained_until(self, id: RecordId, field: Field) -> time.Date? {
+  @running_periods(id, field).map(period => period.last_day).max()
+}
+
+// Returns the nearest day that's the last of some period.
+pub fn Model.next_last_day(self) -> time.Date? {
+  @records.keys()
+    .flat_map(id => @records[id].fields.flat_map(field => @running_periods(id, field)))
+    .map(period => period.last_day)
+    .min()
+}
+
+// ## Erasing
+
+type Outcome = waits_for_address | restricted(time.Date) | kept | blanked | deleted
+
+fn Model.outcome(self, id: RecordId, field: Field) -> Outcome {
+  if not @holds_on_linked_address(field).is_empty() { return :waits_for_address }
+  if @retained_until(id, field) is some(until) { return :restricted(until) }
+
+  listed = @policy.on_erasure.first_where(each => each.kind == @records[id].kind)
+    else panic("the policy lists every kind")
+  if listed.delete.has(field.name) { return :deleted }
+  if listed.keep.has(field.name) and field.value is :text(_) { :kept } else { :blanked }
+}
+
+fn Model.is_erasable(self, id: RecordId, customer: RecordId) -> Bool {
+  @users_of(id).keys() == [customer] and @holds_over(id).is_empty()
+}
+
+fn Model.is_retained(self, id: RecordId) -> Bool {
+  @records[id].fields.any(field => @outcome(id, field) is :waits_for_address | :restricted(_))
+}
+
+pub fn Model.erase(edit self, customer: RecordId) {
+  before = copy self
+  erasable = before.records.keys().filter(id => before.is_erasable(id, customer))
+  for id in erasable {
+    edit record = @records[id]
+    record.fields.clear()
+    for field in before.records[id].fields {
+      match before.outcome(id, field) {
+        :waits_for_address => record.fields.push(field)
+        :restricted(until) => record.fields.push(Field { ..field, restricted_until: until })
+        :kept => record.fields.push(Field { ..field, restricted_until: none })
+        :blanked => record.blanked.push(field.name)
+        :deleted => {}
+      }
+    }
+  }
+
+  for id in erasable {
+    is_needed = id == customer or before.is_retained(id) or not @links_to(id).is_empty()
+    edit record = @records[id]
+    if not is_needed { record.owner = none }
+    if not is_needed or record.fields.is_empty() { record.date = none }
+    if not is_needed and record.fields.is_empty() and record.blanked.is_empty() {
+      _ = @records.swap_remove(id)
+    }
+  }
+}

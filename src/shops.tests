@@ -1,0 +1,99 @@
+// Shops and policies for tests to generate.
+import time
+import ./dataset { Row }
+import ./policy { Policy, Rule, Start, Treatment, Treatments }
+import ./records { FieldName, Kind, RecordId }
+
+pub type Small = Int where 0 <= it <= 2
+pub type Months = Int where 1 <= it <= 13
+
+pub const first_year = 2027
+
+// ## Records
+
+// There are three customers and three addresses. A purchase may link to its customer's previous
+// one, or to the customer if it's their first.
+pub data Account { home: Place, age: Age }
+pub data Purchase { customer: Small, is_invoice: Bool, age: Age, place: Place, follows: Bool }
+pub data Age { years: Small, season: Small }
+
+// Without `own`, nearly every address would be shared.
+pub type Place = own | address(Small)
+
+fn Place.id_for(self, customer: Int) -> RecordId {
+  if self is :address(n) { "A{n}" } else { "A{customer}" }
+}
+
+fn Age.date(self) -> time.Date {
+  (month, day) = [(1, 31), (7, 1), (12, 31)][@season]
+  time.Date.of(first_year - @years, month, day) else panic("that's a date")
+}
+
+// No two values are alike, so one that ends up in the wrong place is noticed.
+fn new_row(id: RecordId, kind: Kind) -> Row {
+  var row = Row { id, kind, owner: none, date: none }
+  for name in ["note", "detail"] { row.fields[name] = "secret {name} of {id}" }
+  row
+}
+
+pub fn rows_for(accounts: [Account; 3], purchases: [Purchase]) -> List<Row> {
+  var rows = List<Row>(), latest = Map<RecordId, RecordId>()
+  for n, purchase in purchases {
+    owner: RecordId = "C{purchase.customer}"
+    var row = new_row("P{n}", if purchase.is_invoice { :invoice } else { :order })
+    row.owner = owner
+    row.date = purchase.age.date()
+    row.links["place"] = purchase.place.id_for(purchase.customer)
+    if purchase.follows { row.links["previous"] = latest.get(owner) else owner }
+    latest[owner] = row.id
+    rows.push(row)
+  }
+
+  for n, account in accounts {
+    var customer = new_row("C{n}", :customer)
+    customer.date = account.age.date()
+    customer.links["place"] = account.home.id_for(n)
+    rows += [customer, new_row("A{n}", :address)]
+  }
+
+  rows
+}
+
+// ## Policies
+
+const kinds: [Kind; 4] = [:order, :invoice, :customer, :address]
+const field_names: List<FieldName> = ["place", "note", "detail", "previous"]
+
+pub type FieldNumber = Int where 0 <= it <= 3
+
+// A period covers one field of a kind, or all of them.
+pub data Period { kind: Small, field: FieldNumber?, years: Small, months: Months, from: Start }
+
+// A note is always personal. A policy may say anything of the other fields.
+pub data Handling { blanks_note: Bool, detail: Treatment, links: Treatment }
+pub data Terms { periods: List<Period>, handlings: [Handling; 4] }
+
+fn Handling.treatments(self, kind: Kind) -> Treatments {
+  note: Treatment = if @blanks_note { :blank } else { :delete }
+  var listed = Treatments { kind }
+  for n, treatment in [@links, note, @detail, @links] {
+    match treatment {
+      :delete => listed.delete.push(field_names[n])
+      :blank => listed.blank.push(field_names[n])
+      :keep => listed.keep.push(field_names[n])
+    }
+  }
+
+  listed
+}
+
+pub fn Terms.policy(self) -> Policy {
+  Policy {
+    on_erasure: List.filled_by(kinds.size, n => @handlings[n].treatments(kinds[n])),
+    retention: List.filled_by(@periods.size, n => {
+      Period { kind, field, years, months, from } = @periods[n]
+      fields: List<FieldName> = if field is some(only) { [field_names[only]] } else { field_names }
+      Rule { kind: kinds[kind], fields, years, months, from, basis: "law {n}", reason: "of {n}" }
+    }),
+  }
+}
