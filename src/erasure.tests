@@ -3,8 +3,9 @@ import server/saved_state
 import ./commands
 import ./dataset { Dataset }
 import ./holds { Ground, Hold }
-import ./model { Model }
+import ./model { Model, Owed }
 import ./protocol { Command }
+import ./reading
 import ./records { RecordId }
 import ./samples { day }
 import ./shops { Account, Handling, Months, Period, Purchase, Small, Terms }
@@ -45,11 +46,16 @@ fn Shop.verified_request(edit self, customer: RecordId) -> RequestId {
 fn Shop.erase(edit self, customer: RecordId) {
   id = @verified_request(customer)
   proposal = propose(@state, id, @model.policy, @model.today)
+  expect reading.decisions_in(proposal.lines).sorted() == @model.decisions(customer).sorted()
   if proposal.is_due {
     @run(:confirm(id, proposal.code))
-    expect_full_account(@state, customer, @state.latest_letter(id)?.lines else [])
+    written = @state.latest_letter(id) else panic("a confirmation writes a letter")
+    expect_full_account(@state, customer, written.lines)
+    expect_true_account(@model, customer, written.lines)
+    expect_true_counts(@state, id, @model.decisions(customer))
   }
 
+  expect @state.request(id).is_active() == @model.leaves_more(customer)
   @model.erase(customer)
   expect @state.records.all().keys() == @model.records.keys().sorted()
   for record_id, record in @model.records { expect @state.records.get(record_id) == some(record) }
@@ -67,6 +73,32 @@ fn expect_full_account(state: State, customer: RecordId, letter_lines: [Text]) {
       }
     }
   }
+}
+
+// The letter says all that the model does, with the same dates and reasons, and nothing else.
+fn expect_true_account(model: Model, customer: RecordId, letter_lines: [Text]) {
+  var unmatched = reading.statements_in(letter_lines), missing = List<Owed>()
+  for owed in model.account(customer) {
+    found = unmatched.find_where(said => {
+      said.item == owed.item and owed.headings.any(heading => said.heading.starts_with(heading))
+    })
+
+    if found is some(at) { _ = unmatched.remove(at) } else { missing.push(owed) }
+  }
+
+  expect missing == []
+  expect unmatched == []
+  expect letter_lines.join(" ").contains("write to you again") == model.leaves_more(customer)
+}
+
+fn expect_true_counts(state: State, id: RequestId, decisions: [Text]) {
+  tally = plan.Tally {
+    deleted: decisions.count(decision => decision.contains(": delete")),
+    blanked: decisions.count(decision => decision.contains(": blank")),
+    restricted: decisions.count(decision => decision.contains(": restrict")),
+  }
+
+  expect state.log.get(state.log.size())?.event == some(:confirmed(id, tally))
 }
 
 fn Shop.erase_everyone(edit self) {

@@ -2,7 +2,7 @@
 // code.
 import time
 import ./dataset { Row }
-import ./holds { Hold }
+import ./holds { Ground, Hold }
 import ./policy { Policy, Rule }
 import ./records { Field, Record, RecordId }
 
@@ -153,4 +153,101 @@ pub fn Model.erase(edit self, customer: RecordId) {
       _ = @records.swap_remove(id)
     }
   }
+}
+
+// ## What the officer and the customer are told
+
+// Whether an erasure today would leave something to erase later.
+pub fn Model.leaves_more(self, customer: RecordId) -> Bool {
+  @records.any((id, record) => {
+    record.owner == some(customer) and (not @holds_over(id).is_empty() or @is_retained(id))
+  })
+}
+
+// What today's plan has to say of each field.
+pub fn Model.decisions(self, customer: RecordId) -> List<Text> {
+  erasable = @records.keys().filter(id => @is_erasable(id, customer))
+  erasable.flat_map(id => @records[id].fields.map(field => {
+    "{id} {field.name}: " + match @outcome(id, field) {
+      :waits_for_address => "leave"
+      :restricted(until) => "restrict until {until}"
+      :kept => "keep"
+      :blanked => "blank"
+      :deleted => "delete"
+    }
+  }))
+}
+
+// Something that a letter has to say. If several holds apply, or several periods end on the same
+// day, it may give any one of them.
+pub data Owed { item: Text, headings: List<Text> }
+
+const erased = "We have erased:"
+const attached = "These stay under your customer number, with the records we have to keep:"
+const anonymous = "These details don't identify you, and stay with no link to you:"
+const shared = "Another customer uses these too, so they stay."
+
+// All that today's letter has to say.
+pub fn Model.account(self, customer: RecordId) -> List<Owed> {
+  var after = copy self, account = List<Owed>()
+  after.erase(customer)
+  for id, record in @records {
+    if not @users_of(id).has(customer) { continue }
+    if @is_erasable(id, customer) {
+      account += @account_of(id, after)
+    } else if @users_of(id).size > 1 and not @holds.any(hold => hold.record == id) {
+      account.push(Owed { item: "address {id}", headings: [shared] })
+    } else {
+      account.push(held("{record.kind.name} {id}: all of it", @holds_over(id)))
+    }
+  }
+
+  account
+}
+
+fn Model.account_of(self, id: RecordId, after: Model) -> List<Owed> {
+  kind = @records[id].kind
+  is_attached = after.records.has(id) and not after.users_of(id).is_empty()
+  var account = @records[id].fields.map(field => {
+    (named, unnamed) = ("{kind.name} {id}: {field.name}", "{kind.name}: {field.name}")
+    match @outcome(id, field) {
+      :waits_for_address => held(named, @holds_on_linked_address(field))
+      :restricted(until) => retained(named, until, @running_periods(id, field))
+      :kept if is_attached => Owed { item: named, headings: [attached] }
+      :kept => Owed { item: unnamed, headings: [anonymous] }
+      :blanked | :deleted => Owed { item: unnamed, headings: [erased] }
+    }
+  })
+
+  if is_attached and not @is_retained(id) {
+    if after.records[id].date is not none {
+      account.push(Owed { item: "{kind.name} {id}: its date", headings: [attached] })
+    } else if after.records[id].fields.is_empty() and kind is not :customer {
+      account.push(Owed { item: "{kind.name} {id}: only its number", headings: [attached] })
+    }
+  }
+
+  account
+}
+
+fn retained(item: Str, until: time.Date, periods: [Period]) -> Owed {
+  headings = periods.filter(period => period.last_day == until).map(period => {
+    "Until {until}, we keep the following for one purpose only, because "
+      + "{period.rule.reason} ({period.rule.basis}):"
+  })
+
+  Owed { item, headings }
+}
+
+fn held(item: Str, holds: [Hold]) -> Owed {
+  Owed {
+    item,
+    headings: holds.map(hold => "We can't erase the following while {why(hold.ground)}"),
+  }
+}
+
+table why(ground: Ground) -> Str {
+  :litigation     => "it's needed for a legal dispute"
+  :tax_audit      => "it's needed for a tax audit"
+  :official_order => "an authority requires us to preserve it"
 }

@@ -1,0 +1,50 @@
+// Reads a plan and a letter back from their text, as an officer and a customer would.
+
+// Returns a line such as "O-1 recipient: blank" for each field, without any legal basis.
+pub fn decisions_in(plan_lines: [Text]) -> List<Text> {
+  var decisions = List<Text>(), id = ""
+  for line in plan_lines {
+    if not line.starts_with("  ") {
+      id = line.cut(' ').0
+      continue
+    }
+
+    (action, names) = line.trim().cut_text(": ")
+    short = action.cut_text(" (").0.cut_text(" while").0
+    for name in (names else "").split_text(", ") { decisions.push("{id} {name}: {short}") }
+  }
+
+  decisions
+}
+
+// One thing that a letter says, such as "order O-2: items", and the paragraph that it's under.
+pub data Statement { heading: Text, item: Text }
+
+// A line that counts records gives a statement for each of them.
+pub fn statements_in(letter_lines: [Text]) -> List<Statement> {
+  var statements = List<Statement>()
+  for paragraph in letter_lines.split_where(line => line.is_empty()) {
+    heading = paragraph.filter(line => not line.starts_with("  - ")).join(" ")
+    for line in paragraph {
+      listed = line.strip_prefix("  - ") else continue
+      statements += items_in(listed).map(item => Statement { heading, item })
+    }
+  }
+
+  statements
+}
+
+fn items_in(line: Str) -> List<Text> {
+  (subject, some(names)) = line.cut_text(": ") else return [Text(line)]
+  records_in(subject).flat_map(record => names.split_text(", ").map(name => "{record}: {name}"))
+}
+
+fn records_in(subject: Str) -> List<Text> {
+  if subject == "your account" { return ["customer"] }
+  [first, noun] = subject.words().list() else panic("a subject has two words")
+  count = first.to_int() else return [Text(subject)]
+  List.filled(
+    count,
+    Text(if noun.starts_with("address") { "address" } else { noun.trim_suffix("s") }),
+  )
+}
