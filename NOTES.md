@@ -23,7 +23,7 @@
 - A field that `on_erasure` doesn't list stops the plan when its turn comes. A link is blanked even if the policy says to keep it.
 - An address has no retention period of its own. It stays as long as a restricted or held link leads to it, or another customer uses it, and goes with its last user.
 - A link to a held address stays until the hold is released.
-- A held record is left unchanged, so it isn't marked as restricted, and INSPECT still shows it. INSPECT and FIND don't show or match restricted values.
+- A held record is left unchanged, so it isn't marked as restricted, and INSPECT still shows it. INSPECT and FIND don't show or match restricted values, or an address that only restricted links lead to.
 - A customer's number always stays, since their request refers to it. So does a record that a retained one links to, though its own personal fields go.
 - A record with kept or blanked fields stays, and loses its owner and date once nothing in it is retained and nothing retained links to it. One with no value left loses its date at once.
 - The log records changes, and not what an officer looked at. Every officer may use every command.

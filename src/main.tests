@@ -1,4 +1,7 @@
 // These tests run the real main on a simulated network, disk and clock, with the sample files.
+import codec
+import json
+import sha256
 import tasks
 import time
 import server/scenarios { checkpoint, move_clock, power_loss, send_sigterm, start, write_bytes }
@@ -507,5 +510,106 @@ test "a shared address goes with the last customer who used it" {
     set_day("2035-01-01")
     _ = confirm(ben)
     expect not is_on_disk("Lindenweg 12")
+  })
+}
+
+// ## What mustn't be told
+
+const mark = "marked-value"
+
+// The sample with every value replaced, and no two alike.
+fn marked_dataset() -> Text {
+  var marked = json.decode<Dataset>(samples.dataset_file)
+  for edit row in marked.records {
+    for name in row.fields.keys() { row.fields[name] = "{mark} {row.id} {name}" }
+  }
+
+  json.encode(marked)
+}
+
+// Starts the server on a store of its own, with Olga signed in on "a".
+fn start_shop(name: Str, policy_file: [u8]) {
+  scenarios.close("a")
+  scenarios.write_file("policy.json", policy_file)
+  start(["--port", "8090", "--policy", "policy.json", "--dataset", "dataset.json", "--data", name])
+  sign_in("a")
+}
+
+// A plan that isn't due is shown without its code, but anyone can work that out from its lines.
+fn guessed_code(id: Str) -> Text {
+  reply = send("a", "PLAN {id}")
+  lines = reply.lines().filter_map(line => line.strip_prefix("  "))
+  codec.hex(sha256.sha256("{id.trim_prefix("REQ-")}\n{lines.join("\n")}")[..6])
+}
+
+// Erases all four customers in a new store, through holds, refusals and follow-ups. Returns the
+// replies that mustn't depend on any value, and then the log.
+fn erase_whole_shop(name: Str, dataset_file: [u8]) -> List<Text> {
+  scenarios.write_file("dataset.json", dataset_file)
+  start_shop(name, samples.policy_file.replace(`"phone", `, ""))
+  set_day("2027-01-08")
+  ids = ["C-2", "C-1", "C-3", "C-4"].map(customer => verified_request(customer))
+  var told = ["PLAN REQ-2", "CONFIRM REQ-2 0"].map(line => send("a", line))
+
+  start_shop(name, samples.policy_file)
+  told += ["HOLD A-4 tax_audit", "OPEN C-1", "OPEN O-1"].map(line => send("a", line))
+  for id in ids {
+    told += [send("a", "PLAN {id}"), send("a", "CONFIRM {id} 0"), confirm(id)]
+    told += [send("a", "CONFIRM {id} {guessed_code(id)}"), send("a", "CANCEL {id}")]
+  }
+
+  // All that's left of these two is restricted.
+  told += ["INSPECT REQ-1", "INSPECT REQ-2"].map(line => send("a", line))
+
+  told += ["HOLDS", "RELEASE HOLD-1", "RELEASE HOLD-2"].map(line => send("a", line))
+  for day in ["2027-01-09", "2032-01-01", "2035-01-01"] {
+    set_day(day)
+    for due in headings(send("a", "DUE")) {
+      (id, _) = due.cut(' ')
+      told += [due, send("a", "PLAN {id}"), confirm(id), send("a", "LETTER {id}")]
+    }
+  }
+
+  expect headings(send("a", "REQUESTS")).count(line => line.ends_with("done")) == 4
+  told + log("a")
+}
+
+test "the log, plans, letters and refusals are the same whatever the erased values were" {
+  with_server(() => {
+    since = checkpoint()
+    plain = erase_whole_shop("plain", samples.dataset_file)
+    marked = erase_whole_shop("marked", marked_dataset())
+    expect plain.size == marked.size
+    for n, reply in plain { expect reply == marked[n] }
+    for refusal in ["policy", "stale", "early", "exists", "missing", "confirmed"] {
+      expect marked.any(reply => reply.starts_with("ERR {refusal}"))
+    }
+
+    expect since.places_reached(mark) == []
+    scenarios.remove_file("dataset.json")  // The server never changes this file.
+    for row in json.decode<Dataset>(marked_dataset()).records {
+      for name, value in row.fields {
+        expect is_on_disk(value) == (name is "items" | "total" | "product" | "stars")
+      }
+    }
+  })
+}
+
+test "FIND neither matches nor shows a restricted value" {
+  with_server(() => {
+    retains_email = samples.policy_file.replace(
+      `"order", "fields": ["items", "recipient"], "years": 2`,
+      `"customer", "fields": ["email", "home"], "years": 10`,
+    )
+    start_shop(
+      "other",
+      retains_email.replace(`"delete": ["name", `, `"keep": ["name"], "delete": [`),
+    )
+    _ = confirm(verified_request("C-2"))
+    expect send("a", "FIND ben.vogel@example.org") == "OK 0 found"
+    expect send("a", "FIND Ben Vogel") == `
+        C-2 name="Ben Vogel" email (restricted until 2030-06-01) home (restricted until 2030-06-01)
+      OK 1 found
+      `
   })
 }

@@ -39,7 +39,8 @@ fn inspect(state: State, id: RequestId) -> Reply {
   request.check_verified()
   entries = dossier.gather(state, request.customer).entries
 
-  // A shared address is never marked as restricted, since the other customer still uses it.
+  // A shared address is never marked as restricted, since the other customer still uses it. When
+  // they have gone, it stays unmarked until the next confirmation.
   fields = entries.values().flat_map(entry => entry.record.fields)
   in_use =
     Set.of(fields.filter(field => not field.is_restricted()).filter_map(field => field.target()))
@@ -51,7 +52,8 @@ fn inspect(state: State, id: RequestId) -> Reply {
     if entry.is_shared { heading.add(", shared with another customer") }
     if entry.hold is some(ground) { heading.add(", held for {ground.name}") }
     lines.push(heading)
-    if entry.is_shared and not in_use.has(record_id) {
+    is_marked = entry.record.fields.any(field => field.is_restricted())
+    if entry.record.kind is :address and not is_marked and not in_use.has(record_id) {
       lines.push("  only restricted links lead here")
       continue
     }
