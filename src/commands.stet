@@ -1,15 +1,30 @@
 // The commands that write. Each one edits a draft of the State, which is discarded if the command
 // is rejected.
 import time
+import server/saved_state
 import ./audit
 import ./calendar
 import ./erasure
 import ./policy { Policy }
 import ./protocol { Command, Reply }
 import ./requests
+import ./safeguards
 import ./state { State }
 
 pub fn run(
+  edit state: State,
+  edit tx: saved_state.Tx,
+  command: Command,
+  policy: Policy,
+  officer: Str,
+) -> Reply {
+  before = copy state
+  reply = perform(edit state, command, policy, officer, tx.now)
+  safeguards.guard_retention(before, state, policy, edit tx)
+  reply
+}
+
+fn perform(
   edit state: State,
   command: Command,
   policy: Policy,

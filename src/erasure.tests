@@ -26,9 +26,8 @@ data Shop { state: State, model: Model }
 
 // Runs a command as the store would, with its rules.
 fn Shop.run(edit self, command: Command) {
-  now = @model.today.start_of_day()
-  var after = copy @state, tx = saved_state.fake_tx("", now)
-  _ = commands.run(edit after, command, @model.policy, "olga", now)
+  var after = copy @state, tx = saved_state.fake_tx("", @model.today.start_of_day())
+  _ = commands.run(edit after, edit tx, command, @model.policy, "olga")
   saved_state.run_rules(@state, after, edit tx)
   expect tx.broken_rule is none
   @state = after

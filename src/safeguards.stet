@@ -1,7 +1,10 @@
 // The rules that every change has to follow before it's saved. They look only at the State before
 // and after it, and use nothing of the planner's, so that they'd stop a mistake in a plan.
+import time
 import server/saved_state
-import ./records { Record, RecordId }
+import ./calendar
+import ./policy { Policy, Rule }
+import ./records { Field, Record, RecordId }
 import ./state { State }
 
 pub fn guard(before: State, after: State, edit tx: saved_state.Tx) {
@@ -66,4 +69,34 @@ fn belongs_only_to(state: State, id: RecordId, record: Record, customer: RecordI
   if record.kind is not :address { return record.owner == some(customer) }
   users = state.records.all_with_key(it => it.target, id).values()
   not users.is_empty() and users.all(user => user.owner == some(customer))
+}
+
+// ## Retention
+
+// The policy isn't stored, so the store can't run this rule. `commands.run` does.
+pub fn guard_retention(before: State, after: State, policy: Policy, edit tx: saved_state.Tx) {
+  today = calendar.day_of(tx.now)
+  nothing_early = after.records.all_changes(before.records, (id, previous, current) => {
+    record = previous else return true
+    is_address_in_use = record.kind is :address and after.records.count_by(it => it.target, id) > 0
+    record.fields.all(field => {
+      is_retained =
+        is_address_in_use or policy.retention.any(rule => protects(rule, record, field, today))
+      not is_retained or (has_value(current, field) and current?.date == record.date)
+    })
+  })
+
+  tx.guard_rule("nothing is erased while a retention period covers it", nothing_early)
+}
+
+fn protects(rule: Rule, record: Record, field: Field, today: time.Date) -> Bool {
+  if rule.kind != record.kind or not rule.fields.has(field.name) { return false }
+  date = record.date else return false
+  (month, day) = if rule.from is :year_end { (12, 31) } else { (Int(date.month), Int(date.day)) }
+  months_passed = 12 * (today.year - date.year) + today.month - month
+  (months_passed, Int(today.day)) <= (12 * rule.years + rule.months, day)
+}
+
+fn has_value(record: Record?, field: Field) -> Bool {
+  record is some(left) and left.fields.any(it => it.name == field.name and it.value == field.value)
 }

@@ -2,7 +2,7 @@
 import ./audit
 import ./holds
 import ./plan { Fate, Plan, Step }
-import ./samples { day, sample_state }
+import ./samples { day, sample_policy, sample_state }
 
 // Returns the rule that's broken by giving one record this fate, and deleting its fields, in a
 // confirmed erasure of `customer`.
@@ -54,4 +54,51 @@ test "nothing of another customer's, or of an unverified one's, can be erased" {
   rule = "only a verified customer's own records change, on confirmation"
   expect broken_rule("C-1", each("M-2", "A-1", "A-4"), :referenced) == rule
   expect broken_rule("C-1", "M-1", :removed, is_verified: false) == rule
+}
+
+// Whether the sample policy lets a record be edited like this on this day.
+fn retention_allows(id: RecordId, today: Str, change: fn(edit Record)) -> Bool {
+  before = sample_state()
+  var after = copy before, tx = saved_state.fake_tx("", day(today).start_of_day())
+  record = before.records.get(id) else panic("it's in the sample")
+  var left = copy record
+  change(edit left)
+  step = Step { id, before: record, after: left, fate: :retained, decisions: [] }
+  after.carry_out(Plan { customer: "C-1", steps: [step] })
+  guard_retention(before, after, sample_policy(), edit tx)
+  tx.broken_rule is none
+}
+
+fn may_delete(id: RecordId, name: Str, today: Str) -> Bool {
+  retention_allows(id, today, record => record.fields.retain(field => field.name != name))
+}
+
+test "a field can't be erased until the day after its longest period" {
+  for (id, name, last_day, next_day) in [
+    ("O-2", "recipient", "2031-12-31", "2032-01-01"),
+    ("I-2", "iban", "2026-04-15", "2026-04-16"),
+    ("I-2", "bill_to", "2033-12-31", "2034-01-01"),
+  ] {
+    expect not may_delete(id, name, last_day) and may_delete(id, name, next_day)
+  }
+
+  expect may_delete("O-2", "delivery_note", "2025-03-14")
+}
+
+test "a retained record can't lose its date, a value or any of its address" {
+  expect not retention_allows("O-2", "2027-01-08", record => { record.date = none })
+  expect not retention_allows("O-2", "2027-01-08", record => { record.fields[0].value = :text("") })
+  expect not may_delete("A-2", "street", "2027-01-08")
+}
+
+test "the check and the planner agree on the day that a period ends" (
+  rule: Rule,
+  date: records.RecordDate,
+) {
+  field = Field { name: "items", value: :text("") }
+  covering = Rule { ..rule, fields: [field.name] }
+  record = Record { kind: rule.kind, owner: none, date, fields: [field] }
+  last_day = covering.last_day(date)
+  expect protects(covering, record, field, last_day)
+  expect last_day.plus_days(1) is some(next) and not protects(covering, record, field, next)
 }

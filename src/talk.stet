@@ -68,7 +68,7 @@ fn run_query(query: Query, policy: Policy) -> Reply {
 fn run_command(command: Command, officer: Str, policy: Policy) -> Reply {
   reply = database.change(
     rules.no_caller(),
-    (state, tx) => commands.run(edit state, command, policy, officer, tx.now),
+    (state, tx) => commands.run(edit state, edit tx, command, policy, officer),
   )
 
   if command is :confirm(_, _) { purge.catch_up_with(database.state()) }
