@@ -22,14 +22,25 @@ pub BadRecord is Shown {
 
 // Fails unless the records and holds fit together.
 pub fn Dataset.to_records(self) -> Map<RecordId, Record> {
+  claim if succeeds { records.fit_together(SpecMap.of(result)) }
+
+  // Whatever is a customer's has a date for periods to count from.
+  claim if succeeds {
+    every _, record in result { record.owner is none or record.date is not none }
+  }
+
   var all = Map<RecordId, Record>()
   for row in @records {
+    invariant every _, record in all { is_complete(record) }
+
     if all.has(row.id) { fail BadRecord { id: row.id, problem: "appears twice" } }
     if row.problem() is some(problem) { fail BadRecord { id: row.id, problem } }
     all[row.id] = row.to_record()
   }
 
   for id, record in all {
+    invariant every done, checked in all { _rest.has(done) or checked.fits_into(SpecMap.of(all)) }
+
     if reference_problem(record, all) is some(problem) { fail BadRecord { id, problem } }
   }
 
@@ -57,7 +68,17 @@ fn Row.problem(self) -> Text? {
   none
 }
 
+spec fn is_complete(record: Record) -> Bool {
+  if record.kind is :address {
+    record.owner is none and every field in record.fields { field.value is :text(_) }
+  } else {
+    record.owner is not none and record.date is not none
+  }
+}
+
 fn Row.to_record(self) -> Record {
+  claim if @problem() is none { is_complete(result) }
+
   texts = @fields.map((name, text) => Field { name, value: :text(text) })
   links = @links.map((name, id) => Field { name, value: :link(id) })
   owner: RecordId? = if @kind is :customer { @id } else { @owner }
@@ -66,6 +87,8 @@ fn Row.to_record(self) -> Record {
 
 // An address is the only thing that two customers may have in common.
 fn reference_problem(record: Record, all: Map<RecordId, Record>) -> Text? {
+  claim if result is none and is_complete(record) { record.fits_into(SpecMap.of(all)) }
+
   if record.owner is some(owner) and all.get(owner)?.kind != some(:customer) {
     return "has an owner that isn't a customer"
   }

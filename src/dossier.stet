@@ -13,50 +13,70 @@ pub data Entry {
 }
 
 pub fn gather(state: State, customer: RecordId) -> Dossier {
-  // It has the customer's own records, as they're stored, and otherwise only what those link to.
-  claim every id, entry in result.entries {
-    state.records.row(id) == some(entry.record)
-      and (entry.record.owner == some(customer) or is_linked_from_own(state, id, customer))
-  }
+  claim result.customer == customer
 
+  // It has the customer's own records and what those link to, and nothing else.
   claim every id: RecordId {
-    if state.records.row(id) is some(record) and record.owner == some(customer) {
-      result.entries.has(id)
-    }
+    result.entries.has(id) == (state.is_owned_by(id, customer) or state.is_used_by(id, customer))
   }
 
-  // No hold on a record or on its customer is overlooked.
-  claim every id, entry in result.entries {
-    if state.is_under_hold(id)
-        or (entry.record.owner == some(customer) and state.is_under_hold(customer)) {
-      entry.hold is not none
-    }
+  claim every id, entry in result.entries { entry.is_true_to(state, id, customer) }
+
+  // No link brings in another customer's record.
+  claim if state.is_sound() {
+    every id, _ in result.entries { state.is_owned_by(id, customer) != state.is_address(id) }
   }
 
-  var entries = Map<RecordId, Entry>()
-  customer_hold = state.hold_on(customer)
-  owned = state.records_of(customer)
-  for (id, record) in owned {
-    entries[id] = Entry { record, hold: state.hold_on(id) else customer_hold, is_shared: false }
-  }
+  var entries = own_entries(state, customer)
 
   // A link is followed to an address, and never from an address to whoever else uses it.
-  for (_, record) in owned {
-    for id in record.targets() {
-      if entries.has(id) { continue }
-      address = state.records.get(id) else panic("no link is broken")
-      is_shared = state.is_linked_from_others(id, customer)
-      entries[id] = Entry { record: address, hold: state.hold_on(id), is_shared }
+  targets = targets_of(entries)
+  prove every id: RecordId { targets.has(id) == state.is_used_by(id, customer) }
+  for id in targets {
+    invariant every key, entry in entries { entry.is_true_to(state, key, customer) }
+    invariant every key: RecordId {
+      entries.has(key)
+        == (state.is_owned_by(key, customer)
+          or (state.is_used_by(key, customer) and not _rest.has(key)))
     }
+
+    if entries.has(id) { continue }
+    address = state.records.get(id) else panic("no link is broken")
+    is_shared = state.is_linked_from_others(id, customer)
+    entries[id] = Entry { record: address, hold: state.hold_on(id), is_shared }
   }
 
   Dossier { customer, entries }
 }
 
-spec fn is_linked_from_own(state: State, id: RecordId, customer: RecordId) -> Bool {
-  any own: RecordId {
-    state.records.row(own) is some(record)
-      and record.owner == some(customer)
-      and record.targets().has(id)
+fn own_entries(state: State, customer: RecordId) -> Map<RecordId, Entry> {
+  claim every id: RecordId { result.has(id) == state.is_owned_by(id, customer) }
+  claim every id, entry in result { entry.is_true_to(state, id, customer) }
+
+  var entries = Map<RecordId, Entry>()
+  customer_hold = state.hold_on(customer)
+  for (id, record) in state.records_of(customer) {
+    entries[id] = Entry { record, hold: state.hold_on(id) else customer_hold, is_shared: false }
   }
+
+  entries
+}
+
+fn targets_of(entries: Map<RecordId, Entry>) -> Set<RecordId> {
+  claim every id: RecordId {
+    result.has(id) == any _, entry in entries { entry.record.links_to(id) }
+  }
+
+  var targets = Set<RecordId>()
+  for _, entry in entries { targets.extend(entry.record.targets()) }
+  targets
+}
+
+// The record is as it's stored. No hold or sharing is overlooked, and none is made up.
+pub spec fn Entry.is_true_to(self, state: State, id: RecordId, customer: RecordId) -> Bool {
+  is_own = state.is_owned_by(id, customer)
+  is_held = state.is_under_hold(id) or (is_own and state.is_under_hold(customer))
+  state.records.row(id) == some(@record)
+    and (@hold is not none) == is_held
+    and @is_shared == (not is_own and state.is_used_by_others(id, customer))
 }

@@ -45,4 +45,35 @@ pub fn Field.target(self) -> RecordId? {
   }
 }
 
-pub fn Record.targets(self) -> List<RecordId> { @fields.filter_map(field => field.target()) }
+pub fn Record.targets(self) -> List<RecordId> {
+  claim every id: RecordId { result.has(id) == @links_to(id) }
+
+  @fields.filter_map(field => field.target())
+}
+
+pub spec fn Record.links_to(self, id: RecordId) -> Bool {
+  any field in @fields { field.value == :link(id) }
+}
+
+// An address is the only thing that two customers may have in common, and an anonymous record leads
+// nowhere.
+pub spec fn Record.may_link_to(self, target: Record) -> Bool {
+  @owner is not none and (target.kind is :address or target.owner == @owner)
+}
+
+// No reference is broken, and none leads from one customer to another.
+pub spec fn Record.fits_into(self, all: SpecMap<RecordId, Record>) -> Bool {
+  has_right_owner = if @owner is some(owner) {
+    @kind is not :address and all.get(owner) is some(customer) and customer.kind is :customer
+  }
+
+  has_right_owner and every id: RecordId {
+    if @links_to(id) { all.get(id) is some(target) and @may_link_to(target) }
+  }
+}
+
+pub spec fn fit_together(all: SpecMap<RecordId, Record>) -> Bool {
+  every id: RecordId {
+    if all.get(id) is some(record) { record.fits_into(all) }
+  }
+}

@@ -24,6 +24,10 @@ pub RecordIndexes is store.Indexes<RecordId, Record> {
       @owner.has(id) == ((old @owner).has(id) or record.owner == some(id))
     }
 
+    claim every id: RecordId {
+      @target.has(id) == ((old @target).has(id) or record.links_to(id))
+    }
+
     if record.owner is some(owner) { @owner.add(owner) }
     for field in record.fields {
       if field.value is :link(target) { @target.add(target) }
@@ -84,6 +88,28 @@ pub State is saved_state.Stored {
 
 // ## Records
 
+pub spec fn State.is_sound(self) -> Bool { records.fit_together(@records.contents()) }
+
+pub spec fn State.is_owned_by(self, id: RecordId, customer: RecordId) -> Bool {
+  @records.row(id) is some(record) and record.owner == some(customer)
+}
+
+pub spec fn State.has_link(self, from: RecordId, to: RecordId) -> Bool {
+  @records.row(from) is some(record) and record.links_to(to)
+}
+
+pub spec fn State.is_address(self, id: RecordId) -> Bool {
+  @records.row(id) is some(record) and record.kind is :address
+}
+
+pub spec fn State.is_used_by(self, id: RecordId, customer: RecordId) -> Bool {
+  any from: RecordId { @has_link(from, id) and @is_owned_by(from, customer) }
+}
+
+pub spec fn State.is_used_by_others(self, id: RecordId, customer: RecordId) -> Bool {
+  any from: RecordId { @has_link(from, id) and not @is_owned_by(from, customer) }
+}
+
 pub fn State.load(edit self, records: Map<RecordId, Record>, first_holds: [Hold]) {
   require not @is_loaded
 
@@ -115,10 +141,22 @@ pub fn State.carry_out(edit self, plan: Plan) {
 }
 
 pub fn State.records_of(self, customer: RecordId) -> List<(RecordId, Record)> {
+  claim every row in result {
+    @records.row(row.0) == some(row.1) and row.1.owner == some(customer)
+  }
+
+  claim every id: RecordId {
+    if @is_owned_by(id, customer) {
+      any row in result { row.0 == id }
+    }
+  }
+
   @records.all_with_key(it => it.owner, customer).to_list()
 }
 
 pub fn State.is_linked_from_others(self, id: RecordId, customer: RecordId) -> Bool {
+  claim result == @is_used_by_others(id, customer)
+
   for row in @records.all_with_key(it => it.target, id) {
     if row.value().owner != some(customer) { return true }
   }
