@@ -13,14 +13,7 @@ pub data Entry {
 }
 
 pub fn gather(state: State, customer: RecordId) -> Dossier {
-  claim result.customer == customer
-
-  // It has the customer's own records and what those link to, and nothing else.
-  claim every id: RecordId {
-    result.entries.has(id) == (state.is_owned_by(id, customer) or state.is_used_by(id, customer))
-  }
-
-  claim every id, entry in result.entries { entry.is_true_to(state, id, customer) }
+  claim result.is_true_to(state, customer)
 
   // No link brings in another customer's record.
   claim if state.is_sound() {
@@ -70,6 +63,17 @@ fn targets_of(entries: Map<RecordId, Entry>) -> Set<RecordId> {
   var targets = Set<RecordId>()
   for _, entry in entries { targets.extend(entry.record.targets()) }
   targets
+}
+
+// It has the customer's own records and what those link to, and nothing else.
+pub spec fn Dossier.is_true_to(self, state: State, customer: RecordId) -> Bool {
+  @customer == customer and every id: RecordId {
+    is_relevant = state.is_owned_by(id, customer) or state.is_used_by(id, customer)
+    match @entries.get(id) {
+      some(entry) => is_relevant and entry.is_true_to(state, id, customer)
+      none => not is_relevant
+    }
+  }
 }
 
 // The record is as it's stored. No hold or sharing is overlooked, and none is made up.

@@ -2,7 +2,6 @@
 import codec
 import sha256
 import time
-import ./dossier
 import ./letter
 import ./plan { Plan }
 import ./plan_text
@@ -23,7 +22,7 @@ pub fn propose(state: State, id: RequestId, policy: Policy, today: time.Date) ->
 
   request = state.request(id)
   request.check_verified()
-  proposed = plan.make(dossier.gather(state, request.customer), policy, today)
+  proposed = plan.for_customer(state, request.customer, policy, today)
   lines = plan_text.lines(proposed)
   digest = sha256.sha256("{id}\n{lines.join("\n")}")
   is_due = request.status is :verified or proposed.changes_records() or proposed.is_final()

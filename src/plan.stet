@@ -1,12 +1,14 @@
 // Decides what becomes of each field and record in a dossier. It changes nothing itself.
-part plan_promises
+part plan_promises, plan_proofs
 
 import time
 import ./dossier { Dossier, Entry }
 import ./holds { Ground }
 import ./policy { Policy, Retention }
+import ./promises { Erasure }
 import ./records { Field, FieldName, Record, RecordId }
 import ./rejection { Rejection }
+import ./state { State }
 
 pub data Plan { customer: RecordId, steps: List<Step> }
 
@@ -32,6 +34,16 @@ pub type Action = delete | blank | keep | barred(Bar)
 
 // What stops a field from being erased today.
 pub type Bar = hold(Ground) | retention(Retention)
+
+pub fn for_customer(state: State, customer: RecordId, policy: Policy, today: time.Date) -> Plan {
+  spec erasure = Erasure { before: state, customer, policy, today }
+  claim if succeeds and state.is_sound() { result.fulfills(erasure) }
+
+  gathered = dossier.gather(state, customer)
+  made = make(gathered, policy, today)
+  prove if state.is_sound() { made.fulfills(erasure) } by { plan_is_right(erasure, gathered, made) }
+  made
+}
 
 pub fn make(dossier: Dossier, policy: Policy, today: time.Date) -> Plan {
   // plan_promises.stet defines the terms of these claims.
@@ -73,6 +85,10 @@ pub fn make(dossier: Dossier, policy: Policy, today: time.Date) -> Plan {
   }
 
   claim if succeeds { result.steps.map(step => step.id) == dossier.entries.keys() }
+  claim if succeeds { result.customer == dossier.customer }
+  claim if succeeds {
+    every step in result.steps { step.is_planned(dossier, policy, today) }
+  }
 
   pins = find_pins(dossier, policy, today)
   var steps = List<Step>()
@@ -90,6 +106,8 @@ pub fn make(dossier: Dossier, policy: Policy, today: time.Date) -> Plan {
         }
       }
     }
+
+    invariant every step in steps { step.is_planned(dossier, policy, today) }
 
     steps.push(plan_record(id, entry, pins.get(id), dossier, policy, today))
   }
@@ -115,25 +133,48 @@ fn own_bar(entry: Entry, field: Field, dossier: Dossier, policy: Policy, today: 
 
 // A link that has to stay pins the record that it leads to. Returns each one's strongest pin.
 fn find_pins(dossier: Dossier, policy: Policy, today: time.Date) -> Map<RecordId, Bar> {
-  claim every _, entry in dossier.entries {
-    every field in entry.record.fields {
-      if field.value is :link(id) and own_bar(entry, field, dossier, policy, today) is not none {
-        result.has(id)
-      }
-    }
-  }
+  claim every id: RecordId { is_pin(result.get(id), id, dossier, policy, today) }
 
   var pins = Map<RecordId, Bar>()
-  for _, entry in dossier.entries {
-    for field in entry.record.fields {
-      target = field.target() else continue
-      bar = own_bar(entry, field, dossier, policy, today) else continue
-      if pins.get(target) is some(other) and other.lasts_as_long_as(bar) { continue }
-      pins[target] = bar
+  for from, entry in dossier.entries {
+    invariant every id, pin in pins { bars_a_link(pin, id, dossier, policy, today) }
+    invariant every id, done in dossier.entries {
+      _rest.has(id) or every link in done.record.fields {
+        is_pinned_by(pins, link, own_bar(done, link, dossier, policy, today))
+      }
     }
+
+    prove dossier.entries.get(from) == some(entry)
+    pin_targets(edit pins, entry, dossier, policy, today)
   }
 
   pins
+}
+
+fn pin_targets(
+  edit pins: Map<RecordId, Bar>,
+  entry: Entry,
+  dossier: Dossier,
+  policy: Policy,
+  today: time.Date,
+) {
+  claim every link in entry.record.fields {
+    is_pinned_by(pins, link, own_bar(entry, link, dossier, policy, today))
+  }
+
+  claim every id, was in old pins { pins.get(id) is some(pin) and pin.is_no_weaker_than(was) }
+  claim every id, pin in pins {
+    (old pins).get(id) == some(pin) or any link in entry.record.fields {
+      link.value == :link(id) and own_bar(entry, link, dossier, policy, today) == some(pin)
+    }
+  }
+
+  for field in entry.record.fields {
+    target = field.target() else continue
+    bar = own_bar(entry, field, dossier, policy, today) else continue
+    if pins.get(target) is some(other) and other.lasts_as_long_as(bar) { continue }
+    pins[target] = bar
+  }
 }
 
 fn Bar.lasts_as_long_as(self, other: Bar) -> Bool {
@@ -159,6 +200,7 @@ fn plan_record(
   claim if succeeds { result.restricts_long_enough(dossier, policy, today) }
   claim if knows_every_field(policy, entry.record) { succeeds }
   claim if succeeds { result.erases_the_rest(entry, dossier, policy, today) }
+  claim if succeeds { result.follows_bars(entry, pin, dossier, policy, today) }
   claim if succeeds and pin is not none { result.can_be_linked_to() }
   claim if succeeds and entry.record.kind is not :address and result.fate is not :shared {
     every target: RecordId {

@@ -1,6 +1,5 @@
 import ./plan_text
 import ./samples { day, sample_policy, sample_state }
-import ./state { State }
 
 fn plan_on(state: State, customer: RecordId, today: Str = "2027-01-08") -> Plan {
   make(dossier.gather(state, customer), sample_policy(), day(today))

@@ -2,6 +2,19 @@
 // stored.
 part of plan
 
+// Each step leaves what the erasure should, and no record that it may touch is left out.
+pub spec fn Plan.fulfills(self, erasure: Erasure) -> Bool {
+  are_right = every step in @steps {
+    erasure.before.records.row(step.id) == some(step.before) and erasure.leaves(step.id, step.after)
+  }
+
+  @customer == erasure.customer and are_right and every id: RecordId {
+    if erasure.may_touch(id) {
+      any step in @steps { step.id == id }
+    }
+  }
+}
+
 // A held record, and an address that's shared, stay exactly as they are. A customer's number always
 // stays.
 spec fn Step.respects(self, entry: Entry) -> Bool {
@@ -102,6 +115,7 @@ spec fn Decision.follows(self, bar: Bar?, record: Record, policy: Policy) -> Boo
     :keep => bar is none
       and @field.value is :text(_)
       and policy.treatment(record.kind, @field.name) == some(:keep)
-    :delete | :blank => bar is none
+    :blank => bar is none and not policy.is_impersonal(record.kind, @field)
+    :delete => bar is none and policy.treatment(record.kind, @field.name) == some(:delete)
   }
 }

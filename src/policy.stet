@@ -1,7 +1,7 @@
 // The retention policy that the operator supplies. README.md gives its format.
 import json { Json }
 import time
-import ./records { FieldName, Kind, RecordDate }
+import ./records { Field, FieldName, Kind, Record, RecordDate }
 
 const max_months = 1_200  // A RecordDate leaves this much room in the calendar.
 
@@ -73,6 +73,19 @@ pub spec fn Rule.is_running(
   @kind == kind and @fields.has(field) and today <= @last_day(date)
 }
 
+// Whether a period that covers this field today ends on `last_day`.
+pub spec fn Policy.has_period(
+  self,
+  record: Record,
+  field: FieldName,
+  today: time.Date,
+  last_day: time.Date,
+) -> Bool {
+  record.date is some(date) and any rule in @retention {
+    rule.is_running(record.kind, field, date, today) and rule.last_day(date) == last_day
+  }
+}
+
 spec fn Retention.is_from(self, rule: Rule, date: RecordDate) -> Bool {
   @until == rule.last_day(date) and @basis == rule.basis and @reason == rule.reason
 }
@@ -114,13 +127,40 @@ pub fn Policy.retention_for(
 
 // ## Treatments
 
+spec fn Treatments.gives(self, kind: Kind, field: FieldName, treatment: Treatment) -> Bool {
+  @kind == kind and match treatment {
+    :delete => @delete.has(field)
+    :blank => @blank.has(field)
+    :keep => @keep.has(field)
+  }
+}
+
+spec fn Policy.lists_each_kind_once(self) -> Bool {
+  every j in 0..@on_erasure.size {
+    every i in 0..j { @on_erasure[i].kind != @on_erasure[j].kind }
+  }
+}
+
 // Returns none if the policy doesn't know the field.
 pub fn Policy.treatment(self, kind: Kind, field: FieldName) -> Treatment? {
+  claim match result {
+    some(treatment) => any listed in @on_erasure { listed.gives(kind, field, treatment) }
+    none => if @lists_each_kind_once() {
+      every listed in @on_erasure {
+        every treatment: Treatment { not listed.gives(kind, field, treatment) }
+      }
+    }
+  }
+
   listed = try @on_erasure.first_where(each => each.kind == kind)
   if listed.delete.has(field) { return :delete }
   if listed.blank.has(field) { return :blank }
   if listed.keep.has(field) { return :keep }
   none
+}
+
+pub spec fn Policy.is_impersonal(self, kind: Kind, field: Field) -> Bool {
+  field.value is :text(_) and @treatment(kind, field.name) == some(:keep)
 }
 
 // Returns what makes the policy ambiguous, or keeps a rule from applying.

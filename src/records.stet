@@ -51,6 +51,22 @@ pub fn Record.targets(self) -> List<RecordId> {
   @fields.filter_map(field => field.target())
 }
 
+// ## For claims
+
+pub spec fn Record.has_value_of(self, field: Field) -> Bool {
+  any own in @fields { own.name == field.name and own.value == field.value }
+}
+
+pub spec fn Record.stays_attached_as(self, left: Record?) -> Bool {
+  left is some(rest)
+    and rest.owner == @owner
+    and if rest.fields.is_empty() { rest.date is none } else { rest.date == @date }
+}
+
+pub spec fn is_cut_off(left: Record?) -> Bool {
+  if left is some(rest) { rest.owner is none and rest.date is none }
+}
+
 pub spec fn Record.links_to(self, id: RecordId) -> Bool {
   any field in @fields { field.value == :link(id) }
 }

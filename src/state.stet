@@ -7,7 +7,7 @@ import server/store
 import ./audit
 import ./holds { Ground, Hold, HoldId }
 import ./plan { Plan }
-import ./records { Record, RecordId }
+import ./records { Field, Record, RecordId }
 import ./rejection { Rejection }
 import ./requests { Request, RequestId }
 import ./safeguards
@@ -168,6 +168,25 @@ pub fn State.is_linked_from_others(self, id: RecordId, customer: RecordId) -> Bo
 
 pub spec fn State.is_under_hold(self, id: RecordId) -> Bool {
   any hold_id: HoldId { @holds.row(hold_id) is some(hold) and hold.record == id }
+}
+
+// There's a hold on the record, or on the customer who owns it.
+pub spec fn State.is_held(self, id: RecordId) -> Bool {
+  @is_under_hold(id)
+    or (@records.row(id) is some(record) and record.owner is some(owner) and @is_under_hold(owner))
+}
+
+pub spec fn State.has_held_link_to(self, id: RecordId) -> Bool {
+  any from: RecordId { @has_link(from, id) and @is_held(from) }
+}
+
+// It's held, or it's the address of a record that is.
+pub spec fn State.is_frozen(self, id: RecordId) -> Bool {
+  @is_held(id) or (@is_address(id) and @has_held_link_to(id))
+}
+
+pub spec fn State.leads_to_held_address(self, field: Field) -> Bool {
+  field.value is :link(id) and @is_address(id) and @is_under_hold(id)
 }
 
 // Returns the ground of the record's oldest hold.
