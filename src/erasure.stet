@@ -6,6 +6,7 @@ import ./letter
 import ./plan { Plan }
 import ./plan_text
 import ./policy { Policy }
+import ./promises { Erasure }
 import ./rejection { Rejection }
 import ./requests { RequestId }
 import ./state { Letter, State }
@@ -18,6 +19,23 @@ pub data Proposal { plan: Plan, lines: List<Text>, code: Text, is_due: Bool }
 pub fn propose(state: State, id: RequestId, policy: Policy, today: time.Date) -> Proposal {
   claim if succeeds {
     state.requests.row(id) is some(found) and found.status is :verified | :retaining
+  }
+
+  // The plan is for this request's customer, by this policy, on this day.
+  claim if succeeds and state.is_sound() and state.requests.row(id) is some(found) {
+    result.plan.fulfills(Erasure { before: state, customer: found.customer, policy, today })
+  }
+
+  // A verified request gets a plan if the policy knows its fields, and a first plan is due.
+  claim if state.requests.row(id) is some(found)
+      and found.status is :verified | :retaining
+      and plan.knows_all_of(policy, state, found.customer) {
+    succeeds and (result.is_due or found.status is :retaining)
+  }
+
+  // So is any plan that would change a record.
+  claim if succeeds and not result.is_due {
+    every step in result.plan.steps { step.after == some(step.before) }
   }
 
   request = state.request(id)
@@ -44,6 +62,11 @@ pub fn confirm(
     }
   }
 
+  claim if succeeds { is_carried_out(old state, state, id, code, policy, today) }
+  claim if is_on_offer(old state, id, code, policy, today) { succeeds }
+  claim identical(state.holds, (old state).holds) and identical(state.log, (old state).log)
+  claim state.is_loaded == (old state).is_loaded
+
   proposal = propose(state, id, policy, today)
   if proposal.code != code { fail Rejection.stale }
   if not proposal.is_due { fail Rejection.early }
@@ -53,4 +76,32 @@ pub fn confirm(
   lines = letter.write(id, state.request(id).opened, proposal.plan, today)
   state.add_letter(id, Letter { code, lines })
   proposal.plan
+}
+
+// PLAN would offer this code.
+pub spec fn is_on_offer(
+  state: State,
+  id: RequestId,
+  code: Str,
+  policy: Policy,
+  today: time.Date,
+) -> Bool {
+  propose(state, id, policy, today) returns shown and shown.code == code and shown.is_due
+}
+
+// The request was verified, the code was on offer, and every record is now as promises.stet says.
+pub spec fn is_carried_out(
+  before: State,
+  after: State,
+  id: RequestId,
+  code: Str,
+  policy: Policy,
+  today: time.Date,
+) -> Bool {
+  before.requests.row(id) is some(request)
+    and request.status is :verified | :retaining
+    and is_on_offer(before, id, code, policy, today)
+    and if before.is_sound() {
+      (Erasure { before, customer: request.customer, policy, today }).ends_in(after)
+    }
 }

@@ -38,6 +38,7 @@ pub type Bar = hold(Ground) | retention(Retention)
 pub fn for_customer(state: State, customer: RecordId, policy: Policy, today: time.Date) -> Plan {
   spec erasure = Erasure { before: state, customer, policy, today }
   claim if succeeds and state.is_sound() { result.fulfills(erasure) }
+  claim if knows_all_of(policy, state, customer) { succeeds }
 
   gathered = dossier.gather(state, customer)
   made = make(gathered, policy, today)

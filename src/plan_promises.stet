@@ -4,14 +4,22 @@ part of plan
 
 // Each step leaves what the erasure should, and no record that it may touch is left out.
 pub spec fn Plan.fulfills(self, erasure: Erasure) -> Bool {
-  are_right = every step in @steps {
-    erasure.before.records.row(step.id) == some(step.before) and erasure.leaves(step.id, step.after)
-  }
-
-  @customer == erasure.customer and are_right and every id: RecordId {
-    if erasure.may_touch(id) {
-      any step in @steps { step.id == id }
+  are_right = every step in @steps { erasure.leaves(step.id, step.after) }
+  @customer == erasure.customer
+    and @starts_from(erasure.before)
+    and are_right
+    and every id: RecordId {
+      if erasure.may_touch(id) {
+        any step in @steps { step.id == id }
+      }
     }
+}
+
+// Each step is about a different record, as it's stored.
+pub spec fn Plan.starts_from(self, state: State) -> Bool {
+  every j in 0..@steps.size {
+    state.records.row(@steps[j].id) == some(@steps[j].before)
+      and every i in 0..j { @steps[i].id != @steps[j].id }
   }
 }
 
@@ -101,6 +109,15 @@ spec fn leads_to_held_address(field: Field, dossier: Dossier) -> Bool {
     and dossier.entries.get(id) is some(target)
     and target.record.kind is :address
     and target.hold is not none
+}
+
+pub spec fn knows_all_of(policy: Policy, state: State, customer: RecordId) -> Bool {
+  every id: RecordId {
+    if state.records.row(id) is some(record)
+        and (state.is_owned_by(id, customer) or state.is_used_by(id, customer)) {
+      knows_every_field(policy, record)
+    }
+  }
 }
 
 spec fn knows_every_field(policy: Policy, record: Record) -> Bool {

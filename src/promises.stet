@@ -1,11 +1,18 @@
 // What an erasure is proved to do, in terms of the stored rows alone. It names no dossier and no
 // plan, and none of it runs.
+part harms
+
 import time
-import ./policy { Policy }
+import ./holds { HoldId }
+import ./policy { Policy, Rule }
 import ./records { Field, FieldName, Record, RecordId }
 import ./state { State }
 
 pub spec data Erasure { before: State, customer: RecordId, policy: Policy, today: time.Date }
+
+pub spec fn Erasure.ends_in(self, after: State) -> Bool {
+  every id: RecordId { @leaves(id, after.records.row(id)) }
+}
 
 // Whether `left` is what the erasure should leave under this id.
 pub spec fn Erasure.leaves(self, id: RecordId, left: Record?) -> Bool {

@@ -132,7 +132,21 @@ pub fn State.carry_out(edit self, plan: Plan) {
       or any step in plan.steps { step.id == id and @records.row(id) == step.after }
   }
 
-  for step in plan.steps {
+  // No step is skipped.
+  claim if plan.starts_from(old self) {
+    every step in plan.steps { @records.row(step.id) == step.after }
+  }
+
+  claim identical(self, State { ..old self, records: @records })
+
+  for at, step in plan.steps {
+    invariant if plan.starts_from(old self) {
+      every i in 0..plan.steps.size {
+        @records.row(plan.steps[i].id)
+          == if i < at { plan.steps[i].after } else { some(plan.steps[i].before) }
+      }
+    }
+
     match step.after {
       some(record) => if record != step.before { @records.put(step.id, record) }
       none => @records.remove(step.id)
