@@ -5,3 +5,4 @@ limits src/main.stet
   may listen on 127.0.0.1:$--port
   may read $BACKUP_SENT, $--dataset, $--policy
   may edit $--data, data
+  nobody may use saved_state.Tx.skip_proof

@@ -18,10 +18,35 @@ pub fn run(
   policy: Policy,
   officer: Str,
 ) -> Reply {
+  claim if succeeds {
+    obeys(old state, state, command, policy, calendar.day_of((old tx).now))
+  }
+
+  claim if succeeds { state.is_as_valid_as(old state) }
+
   before = copy state
   reply = perform(edit state, command, policy, officer, tx.now)
   safeguards.guard_retention(before, state, policy, edit tx)
   reply
+}
+
+// Only a confirmation changes records, and then just as promises.stet says.
+spec fn obeys(
+  before: State,
+  after: State,
+  command: Command,
+  policy: Policy,
+  today: time.Date,
+) -> Bool {
+  if command is :confirm(id, code) and not is_repeat(before, command) {
+    erasure.is_carried_out(before, after, id, code, policy, today)
+  } else {
+    identical(after.records, before.records)
+  }
+}
+
+spec fn is_repeat(state: State, command: Command) -> Bool {
+  command is :confirm(id, code) and state.latest_letter(id) is some(letter) and letter.code == code
 }
 
 fn perform(
@@ -31,6 +56,16 @@ fn perform(
   officer: Str,
   now: Moment,
 ) -> Reply {
+  claim if succeeds {
+    obeys(old state, state, command, policy, calendar.day_of(now))
+  }
+
+  claim if succeeds { state.is_as_valid_as(old state) }
+  claim if command is :confirm(id, code)
+      and erasure.is_on_offer(old state, id, code, policy, calendar.day_of(now)) {
+    succeeds
+  }
+
   // An officer whose reply was lost can send the same confirmation again.
   if command is :confirm(id, code)
       and state.latest_letter(id) is some(letter)

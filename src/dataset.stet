@@ -20,15 +20,14 @@ pub BadRecord is Shown {
   fn text(self) -> Text { "record {@id} {@problem}" }
 }
 
-// Fails unless the records and holds fit together.
-pub fn Dataset.to_records(self) -> Map<RecordId, Record> {
-  claim if succeeds { records.fit_together(SpecMap.of(result)) }
-
+// The only records that a store can be loaded with.
+pub type CheckedRecords { pub readonly by_id: Map<RecordId, Record> }
+  claim records.fit_together(SpecMap.of(@by_id))
   // Whatever is a customer's has a date for periods to count from.
-  claim if succeeds {
-    every _, record in result { record.owner is none or record.date is not none }
-  }
+  claim every _, record in @by_id { record.owner is none or record.date is not none }
 
+// Fails unless the records and holds fit together.
+pub fn Dataset.to_records(self) -> CheckedRecords {
   var all = Map<RecordId, Record>()
   for row in @records {
     invariant every _, record in all { is_complete(record) }
@@ -50,7 +49,7 @@ pub fn Dataset.to_records(self) -> Map<RecordId, Record> {
     }
   }
 
-  all
+  CheckedRecords { by_id: all }
 }
 
 fn Row.problem(self) -> Text? {

@@ -65,13 +65,19 @@ pub fn confirm(
   claim if succeeds { is_carried_out(old state, state, id, code, policy, today) }
   claim if is_on_offer(old state, id, code, policy, today) { succeeds }
   claim identical(state.holds, (old state).holds) and identical(state.log, (old state).log)
-  claim state.is_loaded == (old state).is_loaded
+  claim if succeeds { state.is_as_valid_as(old state) }
 
   proposal = propose(state, id, policy, today)
   if proposal.code != code { fail Rejection.stale }
   if not proposal.is_due { fail Rejection.early }
 
+  spec erasure = Erasure { before: state, customer: proposal.plan.customer, policy, today }
   state.carry_out(proposal.plan)
+  prove if erasure.before.is_sound() { erasure.ends_in(state) }
+  prove if erasure.before.is_valid() { state.is_as_valid_as(erasure.before) } by {
+    promises.the_store_stays_valid(erasure, state)
+  }
+
   state.update_request(id, request => request.confirm(proposal.plan.is_final()))
   lines = letter.write(id, state.request(id).opened, proposal.plan, today)
   state.add_letter(id, Letter { code, lines })

@@ -83,6 +83,17 @@ pub proof fn no_reference_breaks(erasure: Erasure, after: State) {
   }
 }
 
+pub proof fn the_store_stays_valid(erasure: Erasure, after: State) {
+  require erasure.before.is_valid(), erasure.ends_in(after)
+  require identical(after.holds, erasure.before.holds), after.is_loaded == erasure.before.is_loaded
+
+  claim after.is_as_valid_as(erasure.before)
+
+  no_reference_breaks(erasure, after)
+  prove after.holds_are_on_records()
+  prove if erasure.before.is_dated() { after.is_dated() }
+}
+
 // ## For the proofs
 
 proof fn still_fits(erasure: Erasure, after: State, id: RecordId, rest: Record) {

@@ -11,11 +11,25 @@ import server/config
 import server/listener
 import server/rules
 import server/saved_state
+import ./commands
 import ./dataset { Dataset }
 import ./policy { Policy }
 import ./purge
+import ./queries
 import ./state { database }
 import ./talk
+
+// Every command and query goes by the policy that the server was started with.
+claim before commands.run(_, _, _, used, _) {
+  any read_policy returned given { given == used }
+}
+
+claim before queries.run(_, _, used, _) {
+  any read_policy returned given { given == used }
+}
+
+// There's no way to erase but the one that's proved.
+claim never uses state.State.carry_out except [commands.run]
 
 data Options is cli.Cli {
   port: net.Port,      // where to listen, on this machine

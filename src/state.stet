@@ -5,6 +5,7 @@ import unicode
 import server/saved_state
 import server/store
 import ./audit
+import ./dataset { CheckedRecords }
 import ./holds { Ground, Hold, HoldId }
 import ./plan { Plan }
 import ./records { Field, Record, RecordId }
@@ -83,8 +84,42 @@ pub State is saved_state.Stored {
   // This runs after every change, and nothing is saved if a rule is broken.
   fn rules(before: State, after: State, edit tx: saved_state.Tx) {
     safeguards.guard(before, after, edit tx)
+    if not tx.skips_proof {
+      proved require after.is_as_valid_as(before)
+    }
   }
 }
+
+// What the proofs of an erasure rely on. It's true of a new store, and every change keeps it true.
+pub spec fn State.is_valid(self) -> Bool {
+  @is_sound()
+    and @holds_are_on_records()
+    and (@is_loaded or every id: RecordId { @records.row(id) is none })
+}
+
+pub spec fn State.holds_are_on_records(self) -> Bool {
+  every id: HoldId {
+    if @holds.row(id) is some(hold) { @records.row(hold.record) is not none }
+  }
+}
+
+// No value of a customer's escapes a period for want of a date. This is apart from `is_valid`,
+// since the first version of this program could save a store that it's false of.
+pub spec fn State.is_dated(self) -> Bool {
+  every id: RecordId {
+    if @records.row(id) is some(record)
+        and record.owner is not none
+        and not record.fields.is_empty() {
+      record.date is not none
+    }
+  }
+}
+
+pub spec fn State.is_as_valid_as(self, before: State) -> Bool {
+  if before.is_valid() { @is_valid() and (@is_dated() or not before.is_dated()) }
+}
+
+pub proof fn new_state_is_valid() { claim State {}.is_valid() and State {}.is_dated() }
 
 // ## Records
 
@@ -110,11 +145,22 @@ pub spec fn State.is_used_by_others(self, id: RecordId, customer: RecordId) -> B
   any from: RecordId { @has_link(from, id) and not @is_owned_by(from, customer) }
 }
 
-pub fn State.load(edit self, records: Map<RecordId, Record>, first_holds: [Hold]) {
+pub fn State.load(edit self, checked: CheckedRecords, first_holds: [Hold]) {
   require not @is_loaded
+  claim if succeeds and (old self).is_valid() { @is_valid() and @is_dated() }
 
-  for id, record in records { @records.insert(id, record) }
-  for hold in first_holds { _ = @place_hold(hold) }
+  for id, record in checked.by_id { @records.insert(id, record) }
+  prove if (old self).is_valid() {
+    every id: RecordId { @records.row(id) == checked.by_id.get(id) }
+  }
+
+  prove if (old self).is_valid() { @is_sound() }
+  for hold in first_holds {
+    invariant if (old self).is_valid() { @holds_are_on_records() }
+
+    _ = @place_hold(hold)
+  }
+
   @is_loaded = true
 }
 
