@@ -1,13 +1,17 @@
 // The commands that write. Each one edits a draft of the State, which is discarded if the command
 // is rejected.
+part command_promises
+
 import time
 import server/saved_state
 import ./audit
 import ./calendar
 import ./erasure
+import ./holds { Hold }
+import ./plan { Tally }
 import ./policy { Policy }
 import ./protocol { Command, Reply }
-import ./requests
+import ./requests { RequestId }
 import ./safeguards
 import ./state { State }
 
@@ -23,30 +27,17 @@ pub fn run(
   }
 
   claim if succeeds { state.is_as_valid_as(old state) }
+  claim if succeeds { heeds_checks(old state, state, command) }
+  claim if succeeds { is_logged(old state, state, command, officer, (old tx).now) }
+
+  // No value can reach the process's own log from here.
+  claim never uses Log
+  claim never uses Stdout
 
   before = copy state
   reply = perform(edit state, command, policy, officer, tx.now)
   safeguards.guard_retention(before, state, policy, edit tx)
   reply
-}
-
-// Only a confirmation changes records, and then just as promises.stet says.
-spec fn obeys(
-  before: State,
-  after: State,
-  command: Command,
-  policy: Policy,
-  today: time.Date,
-) -> Bool {
-  if command is :confirm(id, code) and not is_repeat(before, command) {
-    erasure.is_carried_out(before, after, id, code, policy, today)
-  } else {
-    identical(after.records, before.records)
-  }
-}
-
-spec fn is_repeat(state: State, command: Command) -> Bool {
-  command is :confirm(id, code) and state.latest_letter(id) is some(letter) and letter.code == code
 }
 
 fn perform(
@@ -61,6 +52,8 @@ fn perform(
   }
 
   claim if succeeds { state.is_as_valid_as(old state) }
+  claim if succeeds { heeds_checks(old state, state, command) }
+  claim if succeeds { is_logged(old state, state, command, officer, now) }
   claim if command is :confirm(id, code)
       and erasure.is_on_offer(old state, id, code, policy, calendar.day_of(now)) {
     succeeds

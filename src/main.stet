@@ -28,8 +28,10 @@ claim before queries.run(_, _, used, _) {
   any read_policy returned given { given == used }
 }
 
-// There's no way to erase but the one that's proved.
+// There's no way to erase, to mark a request as verified or to log but the one that's proved.
 claim never uses state.State.carry_out except [commands.run]
+claim never uses state.State.update_request except [commands.run]
+claim never uses state.State.add_to_log except [commands.run]
 
 data Options is cli.Cli {
   port: net.Port,      // where to listen, on this machine

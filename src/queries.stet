@@ -13,6 +13,10 @@ import ./state { State }
 const page_size = 100
 
 pub fn run(state: State, query: Query, policy: Policy, today: time.Date) -> Reply {
+  // No value can reach the process's own log from here.
+  claim never uses Log
+  claim never uses Stdout
+
   match query {
     :find(contact) => find(state, contact)
     :inspect(id) => inspect(state, id)
@@ -73,6 +77,13 @@ fn describe_field(field: Field) -> Text {
   }
 }
 
+// FIND and INSPECT describe a restricted field in the same words whatever its value is.
+pub proof fn restricted_value_is_hidden(field: Field, other: records.Value) {
+  require field.restricted_until is not none
+
+  claim describe_field(field) == describe_field(Field { ..field, value: other })
+}
+
 fn show_plan(state: State, id: RequestId, policy: Policy, today: time.Date) -> Reply {
   proposal = erasure.propose(state, id, policy, today)
   summary = if proposal.is_due {
@@ -124,11 +135,27 @@ fn list_holds(state: State, after: HoldId?) -> Reply {
   page(rows.map(((id, hold)) => "{holds.label(id)} {hold.record} {hold.ground.name}"))
 }
 
-fn list_log(state: State, after: Int?) -> Reply {
+fn list_log(state: State, after: Int?) -> Reply fails nothing {
   rows = state.log.all().after(after).limit(page_size + 1).to_list()
   page(
     rows.map(((number, entry)) => "{number} {entry.at} {entry.officer} {entry.event.describe()}")
   )
+}
+
+// LOG shows the saved entries, and looks nothing up in the records.
+pub proof fn log_ignores_records(
+  one: State,
+  other: State,
+  after: Int?,
+  policy: Policy,
+  today: time.Date,
+) {
+  require identical(one.log, other.log)
+
+  claim if run(one, :log(after), policy, today) returns first
+      and run(other, :log(after), policy, today) returns second {
+    first == second
+  }
 }
 
 // Each line begins with its key. One line more than a page holds means that the list goes on.

@@ -1,0 +1,75 @@
+// What every command is proved to do to the records, the requests and the log.
+part of commands
+
+// Only a confirmation changes records, and then just as promises.stet says.
+spec fn obeys(
+  before: State,
+  after: State,
+  command: Command,
+  policy: Policy,
+  today: time.Date,
+) -> Bool {
+  if command is :confirm(id, code) and not is_repeat(before, command) {
+    erasure.is_carried_out(before, after, id, code, policy, today)
+  } else {
+    identical(after.records, before.records)
+  }
+}
+
+spec fn is_repeat(state: State, command: Command) -> Bool {
+  command is :confirm(id, code) and state.latest_letter(id) is some(letter) and letter.code == code
+}
+
+// A request keeps its customer, and is open to erasure only while its latest check is a pass.
+spec fn heeds_checks(before: State, after: State, command: Command) -> Bool {
+  every id: RequestId {
+    if after.requests.row(id) is some(request) {
+      was = before.requests.row(id)
+      has_passed = match command {
+        :verify(checked, _, outcome) if checked == id => outcome
+        else => was is some(earlier) and earlier.status is :verified | :retaining
+      }
+
+      keeps_customer = if was is some(earlier) { request.customer == earlier.customer }
+      keeps_customer and (has_passed or request.status is not :verified | :retaining)
+    }
+  }
+}
+
+// The log keeps all that it had. Unless the command is a repeat, it gains one entry.
+spec fn is_logged(
+  before: State,
+  after: State,
+  command: Command,
+  officer: Str,
+  now: Moment,
+) -> Bool {
+  every number: Int {
+    if number == before.log.size() + 1 and not is_repeat(before, command) {
+      before.log.row(number) is none
+        and after.log.row(number) is some(entry)
+        and entry == (audit.Entry { at: now, officer, event: entry.event })
+        and says_no_more_than(entry.event, command, before)
+    } else {
+      after.log.row(number) == before.log.row(number)
+    }
+  }
+}
+
+// An event's only text is the id of a stored record, so it has no field's value, even one that the
+// officer typed. Each part is spelled out, so that a new one can't be filled in unnoticed.
+spec fn says_no_more_than(event: audit.Event, command: Command, before: State) -> Bool {
+  match event {
+    :opened(_, customer) => command == :open(customer) and before.records.row(customer) is not none
+    :checked(id, method, has_passed) => command == :verify(id, method, has_passed)
+    :confirmed(id, tally) => command is :confirm(confirmed, _)
+      and confirmed == id
+      and tally
+        == Tally { deleted: tally.deleted, blanked: tally.blanked, restricted: tally.restricted }
+    :canceled(id) => command == :cancel(id)
+    :placed(_, hold) => command == :hold(hold)
+      and hold == (Hold { record: hold.record, ground: hold.ground })
+      and before.records.row(hold.record) is not none
+    :released(id, hold) => command == :release(id) and before.holds.row(id) == some(hold)
+  }
+}
