@@ -38,8 +38,6 @@ pub fn Dataset.to_records(self) -> CheckedRecords {
   }
 
   for id, record in all {
-    invariant every done, checked in all { _rest.has(done) or checked.fits_into(SpecMap.of(all)) }
-
     if reference_problem(record, all) is some(problem) { fail BadRecord { id, problem } }
   }
 

@@ -53,17 +53,10 @@ pub proof fn nothing_goes_inside_its_period(
   }
 
   if record.date is some(date) {
-    prove erasure.policy.has_period(record, field.name, erasure.today, rule.last_day(date))
     prove erasure.period_ends(id, field.name, rule.last_day(date))
     prove erasure.leaves(id, after.records.row(id))
     if field.value is :link(target) {
       prove erasure.link_period_ends(target, rule.last_day(date))
-      prove every name: FieldName {
-        if erasure.before.is_address(target) { erasure.is_retained(target, name) }
-      } by {
-        prove erasure.period_ends(target, name, rule.last_day(date))
-      }
-
       prove erasure.leaves(target, after.records.row(target))
     }
   }
@@ -90,7 +83,6 @@ pub proof fn the_store_stays_valid(erasure: Erasure, after: State) {
   claim after.is_as_valid_as(erasure.before)
 
   no_reference_breaks(erasure, after)
-  prove after.holds_are_on_records()
   prove if erasure.before.is_dated() { after.is_dated() }
 }
 
@@ -101,11 +93,6 @@ proof fn still_fits(erasure: Erasure, after: State, id: RecordId, rest: Record) 
 
   claim rest.fits_into(after.records.contents())
 
-  prove erasure.leaves(id, rest)
-  prove erasure.before.records.row(id) is some(was)
-    and was.fits_into(erasure.before.records.contents())
-
-  if rest.owner is some(owner) { prove erasure.leaves(owner, after.records.row(owner)) }
   prove every link in rest.fields {
     every target: RecordId {
       if link.value == :link(target) {
@@ -144,8 +131,5 @@ proof fn link_still_works(
         prove erasure.link_period_ends(target, until)
       }
     }
-
-    prove rest.owner == was.owner
-    prove if erasure.may_touch(target) { erasure.is_pinned(target) }
   }
 }

@@ -130,11 +130,6 @@ proof fn own_bar_is_right(
       bar is some(:hold(_)) or (bar is some(:retention(found)) and day <= found.until)
     }
   }
-
-  if field.value is :link(target) {
-    prove erasure.before.has_link(id, target)
-    prove dossier.entries.has(target)
-  }
 }
 
 // The record is in the dossier with this pin, and it's neither held itself nor shared.
@@ -176,7 +171,6 @@ proof fn link_bar_has_a_cause(
 
   claim has_cause
 
-  only_own_records_link(erasure, dossier, id, entry)
   prove every from, user in dossier.entries {
     every link in user.record.fields {
       if link.value == :link(id)
@@ -186,7 +180,7 @@ proof fn link_bar_has_a_cause(
     }
   } by {
     prove erasure.before.has_link(from, id)
-    own_bar_is_right(erasure, dossier, from, user, link)
+    own_bar_is_right(erasure, dossier, from, user, link)  // The link's own bar gives the cause.
   }
 }
 
@@ -208,9 +202,6 @@ proof fn link_pins(
   claim outlasts_link(pin, erasure, from, user, link)
 
   only_own_records_link(erasure, dossier, id, entry)
-  prove erasure.before.has_link(from, id)
-  prove dossier.entries.has(from)
-  own_bar_is_right(erasure, dossier, from, dossier.entries[from], link)
   if own_bar(dossier.entries[from], link, dossier, erasure.policy, erasure.today) is some(bar) {
     prove bars_a_link(bar, id, dossier, erasure.policy, erasure.today)
   }
@@ -280,7 +271,6 @@ proof fn bar_is_right(
     pin_is_right(erasure, dossier, id, entry, pin)
     if field.value is :link(target) { prove entry.record.links_to(target) }
   } else {
-    prove erasure.before.is_owned_by(id, erasure.customer)
     own_bar_is_right(erasure, dossier, id, entry, field)
   }
 }
@@ -336,9 +326,10 @@ proof fn step_is_right(erasure: Erasure, dossier: Dossier, step: Step, entry: En
       bar_is_right(erasure, dossier, step.id, entry, pin, field)
     }
 
+    // With each bar's meaning known, the three promises follow one by one.
     prove erasure.spares_enough(step.id, entry.record, step.after)
     prove erasure.erases_the_rest(step.id, entry.record, step.after)
-    prove erasure.cuts_off_unless_needed(step.id, entry.record, step.after)
+    prove erasure.cuts_off_unless_needed(step.id, entry.record, step.after)  // This uses the pin.
   }
 }
 

@@ -155,11 +155,7 @@ pub fn State.load(edit self, checked: CheckedRecords, first_holds: [Hold]) {
   }
 
   prove if (old self).is_valid() { @is_sound() }
-  for hold in first_holds {
-    invariant if (old self).is_valid() { @holds_are_on_records() }
-
-    _ = @place_hold(hold)
-  }
+  for hold in first_holds { _ = @place_hold(hold) }
 
   @is_loaded = true
 }
