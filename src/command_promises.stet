@@ -1,4 +1,4 @@
-// What every command is proved to do to the records, the requests and the log.
+// What every command is proved to do to the records, the holds, the requests and the log.
 part of commands
 
 // Only a confirmation changes records, and then just as promises.stet says.
@@ -18,6 +18,22 @@ spec fn obeys(
 
 spec fn is_repeat(state: State, command: Command) -> Bool {
   command is :confirm(id, code) and state.latest_letter(id) is some(letter) and letter.code == code
+}
+
+// HOLD stores its hold, and that stays until a RELEASE names it.
+spec fn keeps_holds(before: State, after: State, command: Command) -> Bool {
+  is_placed = if command is :hold(hold) {
+    any id: HoldId { after.holds.row(id) == some(hold) }
+  }
+
+  is_placed and every id: HoldId {
+    match command {
+      :release(ended) if ended == id => after.holds.row(id) is none
+      :hold(hold) if before.holds.row(id) is none =>
+        after.holds.row(id) is none or after.holds.row(id) == some(hold)
+      else => after.holds.row(id) == before.holds.row(id)
+    }
+  }
 }
 
 // A request keeps its customer, and is open to erasure only while its latest check is a pass.

@@ -7,7 +7,7 @@ import server/saved_state
 import ./audit
 import ./calendar
 import ./erasure
-import ./holds { Hold }
+import ./holds { Hold, HoldId }
 import ./plan { Tally }
 import ./policy { Policy }
 import ./protocol { Command, Reply }
@@ -27,6 +27,7 @@ pub fn run(
   }
 
   claim if succeeds { state.is_as_valid_as(old state) }
+  claim if succeeds { keeps_holds(old state, state, command) }
   claim if succeeds { heeds_checks(old state, state, command) }
   claim if succeeds { is_logged(old state, state, command, officer, (old tx).now) }
 
@@ -52,6 +53,7 @@ fn perform(
   }
 
   claim if succeeds { state.is_as_valid_as(old state) }
+  claim if succeeds { keeps_holds(old state, state, command) }
   claim if succeeds { heeds_checks(old state, state, command) }
   claim if succeeds { is_logged(old state, state, command, officer, now) }
   claim if command is :confirm(id, code)
