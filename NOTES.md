@@ -3,7 +3,7 @@
 ## Open questions
 - **Does a hold on a customer cover their other records?** The spec speaks only of "a record under a hold". Erasing can't be undone, so here it does.
 - **Who erases a restricted field when its date has passed?** Here an officer does, by confirming a follow-up plan. Nothing is erased by the clock alone.
-- **Does a record keep its date when only fields that the policy keeps are left?** Here it does while it's under the customer's number, which for the customer's own record is for good. Without it, a later policy's period couldn't protect those fields. The letter says so.
+- **Does a record keep its date when only fields that the policy keeps are left?** Here it does while it's under the customer's number, which for the customer's own record is for good. Without it, a later policy's period couldn't protect those fields. The letter says so. A store that the first version saved may have lost such dates already, and no period covers those records.
 - **Which language is the letter in?** English, like the spec. Its reasons are the policy's own words.
 
 ## Rules that must always hold

@@ -77,31 +77,52 @@ of each kind to `delete`, to `blank`, or to `keep` because they aren't personal.
 
 ## How sure it is
 
-**Proved,** taking the store library's word for how its tables work:
-- A plan covers all of the customer's own records, and otherwise only what those link to. Carrying it
-  out changes no record that isn't in it.
-- A plan leaves a record exactly as it is if there's a hold on it, or on the customer who owns it.
+**Proved,** for commands that finish without a panic, and taking the store library's word for how its
+tables work. [promises.stet](src/promises.stet), [harms.stet](src/harms.stet) and
+[command_promises.stet](src/command_promises.stet) have the exact words.
+- `CONFIRM` is the only command that changes records. It needs the request's latest identity check to
+  have passed, and the code of today's plan. It erases that request's customer, by the policy that
+  the server was started with, as of the time of the change.
+- It changes only that customer's own records, and addresses that they use and nobody else does.
+- It leaves a record exactly as it is if there's a hold on it or on its owner, and so too any address
+  that such a record links to. A hold stays until it's released.
 - A field keeps its value while any retention period covers it. Unless a hold keeps it instead, it's
-  restricted until the last of those periods ends.
-- Every other field of the customer's own records goes, unless it's text that the policy says to keep
-  or a link to a held address.
-- If a link in one of their records stays, the plan doesn't remove its target, or any value of an
-  address that it leads to.
-- A plan leaves an address as it is if it was found to be shared. Finding that out is tested, and
-  checked as below.
-- `CONFIRM` erases only for a request that's marked as verified, and only by a plan with the given
-  code.
+  restricted until the very day that the last of those periods ends. The same goes for an address
+  that isn't shared, by the periods of the links to it.
+- Every other field of those records and addresses goes, unless it's text that the policy says to keep
+  or a link to a held address. Those stay, and a field that the policy says to blank is left blank.
+- A record loses its owner and date unless it's the customer's account, something in it has to stay,
+  or a held or retained link leads to it.
+- No reference is ever broken, and no link leads to another customer's record. A dataset that breaks
+  this isn't loaded, and every change keeps it true.
+- A verified request gets a plan if the policy lists its fields, and `CONFIRM` accepts the code of a
+  plan that's due. A first plan is due, and so is any that would change a record.
+- A command keeps every entry in the log. The one that it adds has the time, the officer, fixed words,
+  numbers and the ids of stored records, and no other text. `LOG` looks nothing up in the records,
+  and the code that runs a command or a query writes nothing to the process's own log.
+- A restricted field is described in the same words whatever its value is.
 
-**Checked before every change is saved:** no held record changes, no reference breaks, the log is
-only added to, and records change only when a verified request is confirmed, and then only that
-customer's records and the addresses that nobody else uses.
+**Checked before every change is saved,** by code that shares nothing with the planner: no held
+record changes, no reference breaks, the log is only added to, and records change only when a
+verified request is confirmed, and then only that customer's records and the addresses that nobody
+else uses. A command's change is also checked to erase nothing that a period still covers.
 
-**Only tested:** that the planner is given the request's customer and today's date, and that every
-step of a confirmed plan is saved; when an address is erased and how long it's restricted; that a
-plan's code changes with the plan; that erased values reach neither the log nor the letter, and are
-gone from the store's files before a letter is shown; that the letter accounts for what remains;
-follow-ups; sign-in; and crashes, disk faults and races between officers. Generated shops are
-compared with a plain model.
+**Only tested,** which is where the proofs stop:
+- That the two files and an officer's lines are read rightly, that a good dataset is accepted, and
+  which day it is in Germany.
+- That the checks above let every right erasure through.
+- That a field to delete isn't just blanked, and that the log's counts are right.
+- That a plan's text says what will happen, and that its code changes with the plan.
+- That the letter names just what was erased, and all that remains, with the right date and reason.
+- That plans, letters, refusals and the log's numbers don't depend on any value, that the store logs
+  none, and that `FIND` and `INSPECT` give away no restricted one. Two shops that differ in every
+  value are erased in full, and have to give the same replies.
+- That erased values are gone from the store's files before a letter is shown.
+- When a request is done, what `DUE` lists, sign-in, and crashes, disk faults and races between
+  officers.
+
+Generated shops, policies and histories are also compared with a plain model, in every stored value,
+plan and letter.
 
 Each confirmation rewrites the store's files, which takes about 0.2 s for 400,000 records. Freed disk
 blocks aren't wiped, so use an encrypted disk.
