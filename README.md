@@ -102,7 +102,7 @@ tables work. [promises.stet](src/promises.stet), [harms.stet](src/harms.stet) an
   and the code that runs a command or a query writes nothing to the process's own log.
 - A restricted field is described in the same words whatever its value is.
 
-**Checked before every change is saved,** by code that shares nothing with the planner: no held
+**Checked before every change is saved,** without looking at the plan: no held
 record changes, no reference breaks, the log is only added to, and records change only when a
 verified request is confirmed, and then only that customer's records and the addresses that nobody
 else uses. A command's change is also checked to erase nothing that a period still covers.
