@@ -408,6 +408,24 @@ test "erased values are in no file, no log and no letter" {
   })
 }
 
+test "a saved letter doesn't say which address was an erased customer's home" {
+  with_server(() => {
+    id = verified_request("C-1")
+    expect confirm(id).contains("- your account: name, email, phone, home")
+    expect not send("a", "LETTER {id}").contains("A-1")
+  })
+}
+
+test "an earlier letter doesn't tie an anonymous record to its customer" {
+  with_server(() => {
+    id = verified_request("C-3")
+    _ = confirm(id)
+    _ = send("a", "RELEASE HOLD-1")
+    expect confirm(id).contains("stay with no link to you:\n    - 1 order: items, total")
+    expect not send("a", "LETTER {id} 1").contains("O-4")
+  })
+}
+
 test "a restart doesn't bring erased records back from the dataset" {
   with_server(() => {
     _ = confirm(verified_request("C-4"))
