@@ -1,7 +1,7 @@
 // Generated shops, policies and histories, compared with the plain model in model.tests.
 import server/saved_state
 import ./commands
-import ./dataset { Dataset }
+import ./dataset { Dataset, Row }
 import ./holds { Ground, Hold }
 import ./model { Model, Owed }
 import ./protocol { Command }
@@ -130,12 +130,15 @@ fn Shop.undergo(edit self, happening: Happening) {
   }
 }
 
+fn Shop.new(rows: List<Row>, terms: Terms) -> Shop {
+  var state = State.new()
+  state.load(Dataset { records: rows }.to_records(), [])
+  Shop { state, model: Model(rows, terms.policy(), day("{shops.first_year}-07-01")) }
+}
+
 fn play(accounts: [Account; 3], purchases: [Purchase], terms: Terms, history: [Happening]) {
   rows = shops.rows_for(accounts, purchases)
-  first_day = day("{shops.first_year}-07-01")
-  var shop = Shop { state: State.new(), model: Model(rows, terms.policy(), first_day) }
-  shop.state.load(Dataset { records: rows }.to_records(), [])
-
+  var shop = Shop(rows, terms)
   releases = List.filled(history.size, Happening.release_oldest)
   ending = List.filled(4, Happening.wait(12)) + [:erase_everyone]
   for happening in history + releases + ending { shop.undergo(happening) }
@@ -170,4 +173,26 @@ test "so do erasures in a busy shop" (
   history: [Happening; 10],
 ) {
   play(accounts, purchases, Terms { periods: copy periods[..], handlings }, history)
+}
+
+// A letter and its plan's code are kept under the customer's number for good, so whatever they
+// depend on is never erased.
+test "saved letters and codes don't depend on any value, or on which records were a customer's" (
+  accounts: [Account; 3],
+  purchases: [Purchase; 4],
+  periods: [Period; 3],
+  handlings: [Handling; 4],
+  history: [Happening; 5],
+) {
+  rows = shops.rows_for(accounts, purchases)
+  terms = Terms { periods: copy periods[..], handlings }
+  var shop = Shop(rows, terms), twin = Shop(shops.twin_of(rows), terms)
+  for happening in copy history[..] + [:erase_everyone] {
+    shop.undergo(happening)
+    twin.undergo(happening)
+  }
+
+  for (key, saved) in shop.state.letters.all().to_list() {
+    expect twin.state.letters.get(key) == some(saved)
+  }
 }

@@ -59,6 +59,21 @@ pub fn rows_for(accounts: [Account; 3], purchases: [Purchase]) -> List<Row> {
   rows
 }
 
+// The same shop, with another text in every field and another id for all but the customers. The ids
+// still sort in the same order.
+pub fn twin_of(rows: [Row]) -> List<Row> {
+  rows.map(row => Row {
+    ..row,
+    id: twin_id(row.id),
+    fields: Map.of_pairs(row.fields.map((name, text) => (name, "another {text}"))),
+    links: Map.of_pairs(row.links.map((name, id) => (name, twin_id(id)))),
+  })
+}
+
+fn twin_id(id: RecordId) -> RecordId {
+  if id.starts_with("C") { id } else { "{id}-twin" }
+}
+
 // ## Policies
 
 const kinds: [Kind; 4] = [:order, :invoice, :customer, :address]
