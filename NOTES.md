@@ -26,6 +26,7 @@
 - A held record is left unchanged, so it isn't marked as restricted, and INSPECT still shows it. INSPECT and FIND don't show or match restricted values, or an address that only restricted links lead to.
 - A customer's number always stays, since their request refers to it. So does a record that a retained one links to, though its own personal fields go.
 - A record with kept or blanked fields stays, and loses its owner and date once nothing in it is retained and nothing retained links to it. One with no value left loses its date at once.
+- A letter counts records by kind. It's saved, so neither it nor its plan's code depends on a value, or on any record's id but the customer's.
 - The log records changes, and not what an officer looked at. Every officer may use every command.
 - A wrong first line, a line of over 4,096 bytes or 15 idle minutes close the connection. A signed-in officer's mistake doesn't.
 - A retention period is 1 month to 100 years, and a record's date is before the year 9899.

@@ -11,10 +11,13 @@ import ./rejection { Rejection }
 import ./requests { RequestId }
 import ./state { Letter, State }
 
-// The code is a digest of the lines that the officer is shown, so it confirms no other plan.
+// The code is a digest of the lines that the officer is shown, so it confirms no other plan. It's
+// saved with the letter, so it leaves out the records' ids, or a guess at an erased link could be
+// checked against it. A record's place in the plan stands for its id, since none is ever added.
+//
 // A first plan is always due, since the customer is owed a letter even if nothing can go. A later
 // one is due when it would change a record or finish the request.
-pub data Proposal { plan: Plan, lines: List<Text>, code: Text, is_due: Bool }
+pub data Proposal { plan: Plan, code: Text, is_due: Bool }
 
 pub fn propose(state: State, id: RequestId, policy: Policy, today: time.Date) -> Proposal {
   claim if succeeds {
@@ -41,10 +44,10 @@ pub fn propose(state: State, id: RequestId, policy: Policy, today: time.Date) ->
   request = state.request(id)
   request.check_verified()
   proposed = plan.for_customer(state, request.customer, policy, today)
-  lines = plan_text.lines(proposed)
+  lines = plan_text.lines_without_ids(proposed)
   digest = sha256.sha256("{id}\n{lines.join("\n")}")
   is_due = request.status is :verified or proposed.changes_records() or proposed.is_final()
-  Proposal { plan: proposed, lines, code: codec.hex(digest[..6]), is_due }
+  Proposal { plan: proposed, code: codec.hex(digest[..6]), is_due }
 }
 
 // The plan is made again here, since a hold or the date may have changed it since it was shown.

@@ -5,7 +5,7 @@ import ./dataset { Dataset, Row }
 import ./holds { Ground, Hold }
 import ./model { Model, Owed }
 import ./protocol { Command }
-import ./reading
+import ./reading { Statement }
 import ./records { RecordId }
 import ./samples { day }
 import ./shops { Account, Handling, Months, Period, Purchase, Small, Terms }
@@ -45,7 +45,8 @@ fn Shop.verified_request(edit self, customer: RecordId) -> RequestId {
 fn Shop.erase(edit self, customer: RecordId) {
   id = @verified_request(customer)
   proposal = propose(@state, id, @model.policy, @model.today)
-  expect reading.decisions_in(proposal.lines).sorted() == @model.decisions(customer).sorted()
+  shown = plan_text.lines(proposal.plan)
+  expect reading.decisions_in(shown).sorted() == @model.decisions(customer).sorted()
   if proposal.is_due {
     @run(:confirm(id, proposal.code))
     written = @state.latest_letter(id) else panic("a confirmation writes a letter")
@@ -60,34 +61,61 @@ fn Shop.erase(edit self, customer: RecordId) {
   for record_id, record in @model.records { expect @state.records.get(record_id) == some(record) }
 }
 
-// The letter names each record that still leads to the customer, and each of its fields.
+// The letter counts each record that still leads to the customer, and each of its fields.
 fn expect_full_account(state: State, customer: RecordId, letter_lines: [Text]) {
-  for (id, record) in state.records_of(customer) {
-    about = letter_lines.filter(line => line.contains(" {id}: ")).join("\n")
-    expect id == customer or not about.is_empty()
+  said = reading.statements_in(letter_lines)
+    .filter(statement => statement.heading != "We have erased:")
+    .map(statement => statement.item)
+  left = state.records_of(customer).map(row => row.1)
+  for record in left {
+    kind = record.kind.name
+    alike = left.filter(other => other.kind == record.kind)
+    expect record.kind is :customer or said.count(item => item.starts_with(kind)) >= alike.size
     for field in record.fields {
-      expect about.contains(field.name) or about.ends_with("all of it")
-      if field.target() is some(target) and target.starts_with("A") {
-        expect letter_lines.any(line => line.starts_with("  - address {target}"))
-      }
+      expect said.count(item => item == "{kind}: {field.name}" or item == "{kind}: all of it")
+        >= alike.count(other => other.fields.any(it => it.name == field.name))
     }
   }
+
+  targets = Set.of(left.flat_map(record => record.targets()))
+  expect said.count(item => item.starts_with("address")) >= targets.count(id => id.starts_with("A"))
 }
 
 // The letter says all that the model does, with the same dates and reasons, and nothing else.
 fn expect_true_account(model: Model, customer: RecordId, letter_lines: [Text]) {
-  var unmatched = reading.statements_in(letter_lines), missing = List<Owed>()
-  for owed in model.account(customer) {
-    found = unmatched.find_where(said => {
-      said.item == owed.item and owed.headings.any(heading => said.heading.starts_with(heading))
-    })
-
-    if found is some(at) { _ = unmatched.remove(at) } else { missing.push(owed) }
+  (owed, said) = (model.account(customer), reading.statements_in(letter_lines))
+  var pairs = Map<Int, Owed>(), missing = List<Owed>()
+  for item in owed {
+    var tried = Set<Int>()
+    if not pair_off(item, said, edit pairs, edit tried) { missing.push(item) }
   }
 
   expect missing == []
-  expect unmatched == []
+  expect said.map(statement => statement.item).sorted() == owed.map(each => each.item).sorted()
   expect letter_lines.join(" ").contains("write to you again") == model.leaves_more(customer)
+}
+
+// Gives `owed` a statement of its own, by its position. Two records may read alike while one of
+// them has a choice of reasons, so an earlier pair may have to move.
+fn pair_off(
+  owed: Owed,
+  said: [Statement],
+  edit pairs: Map<Int, Owed>,
+  edit tried: Set<Int>,
+) -> Bool {
+  for at, statement in said {
+    fits = statement.item == owed.item
+      and owed.headings.any(heading => statement.heading.starts_with(heading))
+    if not fits or not tried.add(at) { continue }
+    if pairs.get(at) is some(earlier) and not pair_off(earlier, said, edit pairs, edit tried) {
+      continue
+    }
+
+    pairs[at] = owed
+    return true
+  }
+
+  false
 }
 
 fn expect_true_counts(state: State, id: RequestId, decisions: [Text]) {

@@ -1,9 +1,11 @@
-// The letter that tells the customer what was erased, what remains and why. It's saved, so it has
-// no field's value, not even a name to address it by.
+// The letter that tells the customer what was erased, what remains and why. It's saved under the
+// customer's number, so it has no field's value, not even a name to address it by. It counts
+// records and names none, or it would tie the customer to a shared address or an anonymous record
+// for good.
 import time
 import unicode/wrapping
 import ./holds { Ground }
-import ./plan { Bar, Plan, Step }
+import ./plan { Action, Bar, Plan, Step }
 import ./records { FieldName, Kind }
 import ./requests { RequestId }
 
@@ -37,15 +39,33 @@ fn paragraph(text: Str) -> List<Text> {
   [Text()] + wrapping.at_spaces(text, line_width, word => F64(word.char_count()))
 }
 
-fn section(heading: Str, items: [Text]) -> List<Text> {
+// What the letter says about one record.
+data Item { kind: Kind, parts: List<Text> }
+
+fn item_for(step: Step, take parts: List<Text>) -> Item { Item { kind: step.before.kind, parts } }
+
+// Gives an item for each record in which some field's action passes the test.
+fn items_where(steps: [Step], test: fn(Action) -> Bool) -> List<Item> {
+  steps
+    .map(step => item_for(step, step.names_where(test).map(name => in_words(name))))
+    .filter(item => not item.parts.is_empty())
+}
+
+// Items that are alike share a line.
+fn section(heading: Str, items: [Item]) -> List<Text> {
   if items.is_empty() { return [] }
-  paragraph(heading) + items.map(item => "  - {item}")
+  var counts = Map<Item, Int>()
+  for item in items { counts.increment(item) }
+  paragraph(heading) + counts.map((item, count) => {
+    parts: Text = if item.parts.is_empty() { "" } else { ": " + item.parts.join(", ") }
+    "  - {count_of(count, item.kind)}{parts}"
+  })
 }
 
 // ## What's gone
 
 fn erased(plan: Plan) -> List<Text> {
-  items = count_by_kind(plan.steps, step => step.names_where(action => action is :delete | :blank))
+  items = items_where(plan.steps, action => action is :delete | :blank)
   if items.is_empty() {
     return paragraph("There was nothing that we could erase today.")
   }
@@ -53,36 +73,22 @@ fn erased(plan: Plan) -> List<Text> {
   section("We have erased:", items)
 }
 
-// Counts records and doesn't name them, or the letter would tie an anonymous one to its customer.
-fn count_by_kind(steps: [Step], names_in: fn(Step) -> List<FieldName>) -> List<Text> {
-  var counts = Map<(Kind, Text), Int>()
-  for step in steps {
-    names = names_in(step)
-    if not names.is_empty() { counts.increment((step.before.kind, list_names(names))) }
-  }
-
-  counts.map(((kind, names), count) => "{count_of(count, kind)}: {names}")
-}
-
 // ## What remains
 
 // There's a section for each reason, with the fields that stay because of it.
 fn barred(plan: Plan) -> List<Text> {
-  var items_by_heading = Map<Text, List<Text>>()
+  var items_by_heading = Map<Text, List<Item>>()
   for step in plan.steps {
-    if step.fate is :held(ground) {
-      items_by_heading.get_or_insert(explain(:hold(ground)), []).push("{name_of(step)}: all of it")
-    }
-
-    var names_by_heading = Map<Text, List<FieldName>>()
+    var parts_by_heading = Map<Text, List<Text>>()
+    if step.fate is :held(ground) { parts_by_heading[explain(:hold(ground))] = ["all of it"] }
     for decision in step.decisions {
       if decision.action is :barred(bar) {
-        names_by_heading.get_or_insert(explain(bar), []).push(decision.field.name)
+        parts_by_heading.get_or_insert(explain(bar), []).push(in_words(decision.field.name))
       }
     }
 
-    for heading, names in names_by_heading {
-      items_by_heading.get_or_insert(heading, []).push("{name_of(step)}: {list_names(names)}")
+    for heading, parts in parts_by_heading {
+      items_by_heading.get_or_insert(heading, []).push(item_for(step, parts))
     }
   }
 
@@ -106,28 +112,27 @@ table describe(ground: Ground) -> Str {
 
 fn kept(plan: Plan) -> List<Text> {
   anonymous = plan.steps.filter(step => step.fate is :anonymous)
-  var attached = List<Text>()
+  var attached = List<Item>()
   for step in plan.steps {
     if step.fate is :anonymous { continue }
-    names = step.names_where(action => action is :keep)
-    if not names.is_empty() {
-      keeps_date = step.fate is :referenced and step.after?.date is not none
-      date = if keeps_date { ", its date" } else { "" }
-      attached.push("{name_of(step)}: {list_names(names)}{date}")
+    var parts = step.names_where(action => action is :keep).map(name => in_words(name))
+    if not parts.is_empty() {
+      if step.fate is :referenced and step.after?.date is not none { parts.push("its date") }
+      attached.push(item_for(step, parts))
     } else if step.fate is :referenced and step.id != plan.customer {
-      attached.push("{name_of(step)}: only its number")
+      attached.push(item_for(step, ["only its number"]))
     }
   }
 
   section("These stay under your customer number, with the records we have to keep:", attached)
     + section(
       "These details don't identify you, and stay with no link to you:",
-      count_by_kind(anonymous, step => step.names_where(action => action is :keep)),
+      items_where(anonymous, action => action is :keep),
     )
 }
 
 fn shared(plan: Plan) -> List<Text> {
-  items = plan.steps.filter(step => step.fate is :shared).map(step => name_of(step))
+  items = plan.steps.filter(step => step.fate is :shared).map(step => item_for(step, []))
   section(
     "Another customer uses these too, so they stay. Nothing ties them to you, apart from anything listed above:",
     items,
@@ -136,9 +141,7 @@ fn shared(plan: Plan) -> List<Text> {
 
 // ## Words
 
-fn name_of(step: Step) -> Text { "{step.before.kind.name} {step.id}" }
-
-fn list_names(names: [FieldName]) -> Text { names.map(name => name.replace("_", " ")).join(", ") }
+fn in_words(name: FieldName) -> Text { name.replace("_", " ") }
 
 fn count_of(count: Int, kind: Kind) -> Text {
   match kind {

@@ -27,12 +27,12 @@ test "the letter says what was erased, what remains and why" {
 
     Until 2031-12-31, we keep the following for one purpose only, because
     commercial law requires us to keep business correspondence (§ 257 HGB):
-      - order O-2: items, total, recipient, ship to
+      - 1 order: items, total, recipient, ship to
 
     Until 2033-12-31, we keep the following for one purpose only, because tax
     law requires us to keep invoices (§ 147 AO, § 14b UStG):
-      - invoice I-2: billed to, amount, order, bill to
-      - address A-2: street, town
+      - 1 invoice: billed to, amount, order, bill to
+      - 1 address: street, town
 
     These details don't identify you, and stay with no link to you:
       - 1 order: items, total
@@ -40,7 +40,7 @@ test "the letter says what was erased, what remains and why" {
 
     Another customer uses these too, so they stay. Nothing ties them to you,
     apart from anything listed above:
-      - address A-1
+      - 1 address
 
     When a reason for keeping your data ends, we will erase that data and write
     to you again.
@@ -58,14 +58,14 @@ test "the letter explains a hold" {
   expect letter_to("C-3").contains(`
     We can't erase the following while it's needed for a legal dispute (Art.
     17(3) GDPR):
-      - order O-4: all of it
-      - address A-3: all of it
+      - 1 order: all of it
+      - 1 address: all of it
     `)
 }
 
 test "the letter mentions a record that stays only because another refers to it" {
   expect letter_to("C-1", "2032-01-01").contains(`
     These stay under your customer number, with the records we have to keep:
-      - order O-2: items, total, its date
+      - 1 order: items, total, its date
     `)
 }

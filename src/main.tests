@@ -348,6 +348,18 @@ test "a code confirms only the plan that was shown" {
   })
 }
 
+test "a code goes stale when two records that are alike swap fates" {
+  with_server(() => {
+    set_day("2040-01-01")  // Both invoices have the same fields, and no period is left.
+    id = verified_request("C-1")
+    for record in ["O-1", "O-2", "I-1"] { _ = send("a", "HOLD {record} litigation") }
+    code = plan_code(id)
+    expect send("a", "RELEASE HOLD-4") == "OK released HOLD-4 on I-1"
+    _ = send("a", "HOLD I-2 litigation")
+    expect send("a", "CONFIRM {id} {code}").starts_with("ERR stale")
+  })
+}
+
 test "a hold that races with a confirmation either stops it or finds the record gone" {
   with_server(() => {
     sign_in("b", paul)
@@ -524,7 +536,8 @@ test "a shared address goes with the last customer who used it" {
     _ = confirm(ben)
     _ = confirm(verified_request("C-1"))
     expect send("a", "DUE") == "  REQ-1 C-2\nOK 1 listed"
-    expect confirm(ben).contains("- address A-1: street, town") and is_on_disk("Lindenweg 12")
+    expect confirm(ben).contains("order, bill to\n    - 1 address: street, town")
+    expect is_on_disk("Lindenweg 12")
     set_day("2035-01-01")
     _ = confirm(ben)
     expect not is_on_disk("Lindenweg 12")
@@ -556,7 +569,8 @@ fn start_shop(name: Str, policy_file: [u8]) {
 // A plan that isn't due is shown without its code, but anyone can work that out from its lines.
 fn guessed_code(id: Str) -> Text {
   reply = send("a", "PLAN {id}")
-  lines = reply.lines().filter_map(line => line.strip_prefix("  "))
+  shown = reply.lines().filter_map(line => line.strip_prefix("  "))
+  lines = shown.map(line => if line.starts_with(" ") { line } else { line.cut(' ').1 else "" })
   codec.hex(sha256.sha256("{id.trim_prefix("REQ-")}\n{lines.join("\n")}")[..6])
 }
 

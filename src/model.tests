@@ -196,9 +196,9 @@ pub fn Model.account(self, customer: RecordId) -> List<Owed> {
     if @is_erasable(id, customer) {
       account += @account_of(id, after)
     } else if @users_of(id).size > 1 and not @holds.any(hold => hold.record == id) {
-      account.push(Owed { item: "address {id}", headings: [shared] })
+      account.push(Owed { item: "address", headings: [shared] })
     } else {
-      account.push(held("{record.kind.name} {id}: all of it", @holds_over(id)))
+      account.push(held("{record.kind.name}: all of it", @holds_over(id)))
     }
   }
 
@@ -209,21 +209,21 @@ fn Model.account_of(self, id: RecordId, after: Model) -> List<Owed> {
   kind = @records[id].kind
   is_attached = after.records.has(id) and not after.users_of(id).is_empty()
   var account = @records[id].fields.map(field => {
-    (named, unnamed) = ("{kind.name} {id}: {field.name}", "{kind.name}: {field.name}")
+    item = "{kind.name}: {field.name}"
     match @outcome(id, field) {
-      :waits_for_address => held(named, @holds_on_linked_address(field))
-      :restricted(until) => retained(named, until, @running_periods(id, field))
-      :kept if is_attached => Owed { item: named, headings: [attached] }
-      :kept => Owed { item: unnamed, headings: [anonymous] }
-      :blanked | :deleted => Owed { item: unnamed, headings: [erased] }
+      :waits_for_address => held(item, @holds_on_linked_address(field))
+      :restricted(until) => retained(item, until, @running_periods(id, field))
+      :kept if is_attached => Owed { item, headings: [attached] }
+      :kept => Owed { item, headings: [anonymous] }
+      :blanked | :deleted => Owed { item, headings: [erased] }
     }
   })
 
   if is_attached and not @is_retained(id) {
     if after.records[id].date is not none {
-      account.push(Owed { item: "{kind.name} {id}: its date", headings: [attached] })
+      account.push(Owed { item: "{kind.name}: its date", headings: [attached] })
     } else if after.records[id].fields.is_empty() and kind is not :customer {
-      account.push(Owed { item: "{kind.name} {id}: only its number", headings: [attached] })
+      account.push(Owed { item: "{kind.name}: only its number", headings: [attached] })
     }
   }
 

@@ -1,19 +1,22 @@
 // A plan as the officer reads it. It names records and fields, and shows none of their values.
-import ./plan { Action, Fate, Plan }
+import ./plan { Action, Fate, Plan, Step }
 
 pub fn lines(plan: Plan) -> List<Text> {
-  var all = List<Text>()
-  for step in plan.steps {
-    all.push("{step.id} {step.before.kind.name}: {describe_fate(step.fate)}")
-    var names_by_action = Map<Text, List<Text>>()
-    for decision in step.decisions {
-      names_by_action.get_or_insert(describe_action(decision.action), []).push(decision.field.name)
-    }
+  plan.steps.flat_map(step => describe_step("{step.id} {step.before.kind.name}", step))
+}
 
-    for action, names in names_by_action { all.push("  {action}: {names.join(", ")}") }
+pub fn lines_without_ids(plan: Plan) -> List<Text> {
+  plan.steps.flat_map(step => describe_step(step.before.kind.name, step))
+}
+
+fn describe_step(title: Str, step: Step) -> List<Text> {
+  var names_by_action = Map<Text, List<Text>>()
+  for decision in step.decisions {
+    names_by_action.get_or_insert(describe_action(decision.action), []).push(decision.field.name)
   }
 
-  all
+  ["{title}: {describe_fate(step.fate)}"]
+    + names_by_action.map((action, names) => "  {action}: {names.join(", ")}")
 }
 
 fn describe_fate(fate: Fate) -> Text {

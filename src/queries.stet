@@ -3,6 +3,7 @@ import time
 import ./dossier
 import ./erasure
 import ./holds { HoldId }
+import ./plan_text
 import ./policy { Policy }
 import ./protocol { Query, Reply }
 import ./records { Field }
@@ -92,7 +93,7 @@ fn show_plan(state: State, id: RequestId, policy: Policy, today: time.Date) -> R
     "nothing more can be erased today"
   }
 
-  Reply { lines: proposal.lines, summary }
+  Reply { lines: plan_text.lines(proposal.plan), summary }
 }
 
 fn show_letter(state: State, id: RequestId, wanted: Int?) -> Reply {

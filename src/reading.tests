@@ -17,7 +17,7 @@ pub fn decisions_in(plan_lines: [Text]) -> List<Text> {
   decisions
 }
 
-// One thing that a letter says, such as "order O-2: items", and the paragraph that it's under.
+// One thing that a letter says, such as "order: items", and the paragraph that it's under.
 pub data Statement { heading: Text, item: Text }
 
 // A line that counts records gives a statement for each of them.
@@ -35,14 +35,14 @@ pub fn statements_in(letter_lines: [Text]) -> List<Statement> {
 }
 
 fn items_in(line: Str) -> List<Text> {
-  (subject, some(names)) = line.cut_text(": ") else return [Text(line)]
+  (subject, some(names)) = line.cut_text(": ") else return records_in(line)
   records_in(subject).flat_map(record => names.split_text(", ").map(name => "{record}: {name}"))
 }
 
 fn records_in(subject: Str) -> List<Text> {
   if subject == "your account" { return ["customer"] }
   [first, noun] = subject.words().list() else panic("a subject has two words")
-  count = first.to_int() else return [Text(subject)]
+  count = first.to_int() else panic("a letter counts records, and names none")
   List.filled(
     count,
     Text(if noun.starts_with("address") { "address" } else { noun.trim_suffix("s") }),
