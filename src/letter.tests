@@ -1,8 +1,13 @@
 import ./dossier
+import ./policy { Policy }
 import ./samples { day, sample_policy, sample_state }
 
-fn letter_to(customer: records.RecordId, today: Str = "2027-01-08") -> Text {
-  made = plan.make(dossier.gather(sample_state(), customer), sample_policy(), day(today))
+fn letter_to(
+  customer: records.RecordId,
+  today: Str = "2027-01-08",
+  terms: Policy = sample_policy(),
+) -> Text {
+  made = plan.make(dossier.gather(sample_state(), customer), terms, day(today))
   write(RequestId(1), day("2027-01-04"), made, day(today)).join("\n")
 }
 
@@ -68,4 +73,21 @@ test "the letter mentions a record that stays only because another refers to it"
     These stay under your customer number, with the records we have to keep:
       - 1 order: items, total, its date
     `)
+}
+
+test "the letter says that a retained record keeps its date" {
+  expect letter_to("C-2").contains("  - 1 invoice: its date\n  - 1 order: its date")
+}
+
+test "the letter doesn't plead a duty to keep records when there is none" {
+  var lax = Policy { ..sample_policy(), retention: [] }
+  lax.on_erasure[0] = policy.Treatments {
+    kind: :customer,
+    delete: ["name", "email", "home"],
+    keep: ["phone"],
+  }
+
+  text = letter_to("C-1", terms: lax)
+  expect text.contains("- your account: phone")
+  expect not text.contains("have to keep")
 }
