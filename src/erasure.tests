@@ -6,7 +6,7 @@ import ./holds { Ground, Hold }
 import ./model { Model, Owed }
 import ./protocol { Command }
 import ./reading { Statement }
-import ./records { RecordId }
+import ./records { Record, RecordId }
 import ./samples { day }
 import ./shops { Account, Handling, Months, Period, Purchase, Small, Terms }
 
@@ -61,7 +61,7 @@ fn Shop.erase(edit self, customer: RecordId) {
   for record_id, record in @model.records { expect @state.records.get(record_id) == some(record) }
 }
 
-// The letter counts each record that still leads to the customer, and each of its fields.
+// The letter counts each record that still leads to the customer, and each of its parts.
 fn expect_full_account(state: State, customer: RecordId, letter_lines: [Text]) {
   said = reading.statements_in(letter_lines)
     .filter(statement => statement.heading != "We have erased:")
@@ -71,14 +71,22 @@ fn expect_full_account(state: State, customer: RecordId, letter_lines: [Text]) {
     kind = record.kind.name
     alike = left.filter(other => other.kind == record.kind)
     expect record.kind is :customer or said.count(item => item.starts_with(kind)) >= alike.size
-    for field in record.fields {
-      expect said.count(item => item == "{kind}: {field.name}" or item == "{kind}: all of it")
-        >= alike.count(other => other.fields.any(it => it.name == field.name))
+    for part in parts_of(record) {
+      expect said.count(item => item == "{kind}: {part}" or item == "{kind}: all of it")
+        >= alike.count(other => parts_of(other).has(part))
     }
   }
 
   targets = Set.of(left.flat_map(record => record.targets()))
   expect said.count(item => item.starts_with("address")) >= targets.count(id => id.starts_with("A"))
+}
+
+// This names all of a Record, so that one with a new part doesn't compile until it's accounted for.
+fn parts_of(record: Record) -> List<Text> {
+  Record { kind: _, owner: _, blanked: _, date, fields } = record
+  var parts = fields.map(field => Text(field.name))
+  if date is not none { parts.push("its date") }
+  parts
 }
 
 // The letter says all that the model does, with the same dates and reasons, and nothing else.
@@ -92,7 +100,12 @@ fn expect_true_account(model: Model, customer: RecordId, letter_lines: [Text]) {
 
   expect missing == []
   expect said.map(statement => statement.item).sorted() == owed.map(each => each.item).sorted()
-  expect letter_lines.join(" ").contains("write to you again") == model.leaves_more(customer)
+
+  // Only a hold or a running period lets the letter plead a duty, or promise to erase more.
+  text = letter_lines.join(" ")
+  expect ["have to", "can't", "Until"].any(words => text.contains(words))
+    == model.leaves_more(customer)
+  expect text.contains("write to you again") == model.leaves_more(customer)
 }
 
 // Gives `owed` a statement of its own, by its position. Two records may read alike while one of
