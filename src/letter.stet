@@ -20,7 +20,7 @@ pub fn write(id: RequestId, opened: time.Date, plan: Plan, today: time.Date) -> 
   lines += paragraph(
     "We have dealt with your request of {opened} to erase your personal data (Art. 17 GDPR)."
   )
-  lines += erased(plan) + barred(plan) + kept(plan) + shared(plan)
+  lines += erased(plan) + barred(plan) + attached(plan) + anonymous(plan) + shared(plan)
   if not plan.is_final() {
     lines += paragraph(
       "When a reason for keeping your data ends, we will erase that data and write to you again."
@@ -110,25 +110,28 @@ table describe(ground: Ground) -> Str {
   :official_order => "an authority requires us to preserve it"
 }
 
-fn kept(plan: Plan) -> List<Text> {
-  anonymous = plan.steps.filter(step => step.fate is :anonymous)
-  var attached = List<Item>()
-  for step in plan.steps {
-    if step.fate is :anonymous { continue }
-    var parts = step.names_where(action => action is :keep).map(name => in_words(name))
-    if not parts.is_empty() {
-      if step.fate is :referenced and step.after?.date is not none { parts.push("its date") }
-      attached.push(item_for(step, parts))
-    } else if step.fate is :referenced and step.id != plan.customer {
-      attached.push(item_for(step, ["only its number"]))
+// What stays under the customer's number, though no hold or period covers it.
+fn attached(plan: Plan) -> List<Text> {
+  steps = plan.steps.filter(step => step.fate is :retained | :referenced)
+  var dates = List<Item>(), numbers = List<Item>()
+  for step in steps {
+    left = step.after else panic("such a record stays")
+    if left.date is not none { dates.push(item_for(step, ["its date"])) }
+    if left.fields.is_empty() and left.kind is not :customer {
+      numbers.push(item_for(step, ["only its number"]))
     }
   }
 
-  section("These stay under your customer number, with the records we have to keep:", attached)
-    + section(
-      "These details don't identify you, and stay with no link to you:",
-      items_where(anonymous, action => action is :keep),
-    )
+  details = items_where(steps, action => action is :keep)
+  section("These details don't identify you, and stay under your customer number:", details)
+    + section("These dates stay because retention periods count from them:", dates)
+    + section("These stay because another record that we keep refers to them:", numbers)
+}
+
+fn anonymous(plan: Plan) -> List<Text> {
+  steps = plan.steps.filter(step => step.fate is :anonymous)
+  details = items_where(steps, action => action is :keep)
+  section("These details don't identify you, and stay with no link to you:", details)
 }
 
 fn shared(plan: Plan) -> List<Text> {

@@ -39,6 +39,10 @@ test "the letter says what was erased, what remains and why" {
       - 1 invoice: billed to, amount, order, bill to
       - 1 address: street, town
 
+    These dates stay because retention periods count from them:
+      - 1 invoice: its date
+      - 1 order: its date
+
     These details don't identify you, and stay with no link to you:
       - 1 order: items, total
       - 1 review: product, stars
@@ -70,8 +74,12 @@ test "the letter explains a hold" {
 
 test "the letter mentions a record that stays only because another refers to it" {
   expect letter_to("C-1", "2032-01-01").contains(`
-    These stay under your customer number, with the records we have to keep:
-      - 1 order: items, total, its date
+    These details don't identify you, and stay under your customer number:
+      - 1 order: items, total
+
+    These dates stay because retention periods count from them:
+      - 1 invoice: its date
+      - 1 order: its date
     `)
 }
 

@@ -183,7 +183,9 @@ pub fn Model.decisions(self, customer: RecordId) -> List<Text> {
 pub data Owed { item: Text, headings: List<Text> }
 
 const erased = "We have erased:"
-const attached = "These stay under your customer number, with the records we have to keep:"
+const attached = "These details don't identify you, and stay under your customer number:"
+const dated = "These dates stay because retention periods count from them:"
+const referred_to = "These stay because another record that we keep refers to them:"
 const anonymous = "These details don't identify you, and stay with no link to you:"
 const shared = "Another customer uses these too, so they stay."
 
@@ -219,11 +221,11 @@ fn Model.account_of(self, id: RecordId, after: Model) -> List<Owed> {
     }
   })
 
-  if is_attached and not @is_retained(id) {
+  if is_attached {
     if after.records[id].date is not none {
-      account.push(Owed { item: "{kind.name}: its date", headings: [attached] })
+      account.push(Owed { item: "{kind.name}: its date", headings: [dated] })
     } else if after.records[id].fields.is_empty() and kind is not :customer {
-      account.push(Owed { item: "{kind.name}: only its number", headings: [attached] })
+      account.push(Owed { item: "{kind.name}: only its number", headings: [referred_to] })
     }
   }
 
