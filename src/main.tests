@@ -286,6 +286,26 @@ test "the server doesn't start on a policy that can't be used" {
   })
 }
 
+test "a misspelled key never drops a hold or shortens a period, whatever the environment says" {
+  (name, contents, key, typo) = each(
+    ("dataset.json", samples.dataset_file, `"holds"`, "hlods"),
+    (
+      "policy.json",
+      samples.policy_file.replace(`"months": 13`, `"months": 1, "years": 1`)[..],
+      `"months"`,
+      "mnoths",
+    ),
+  )
+  with_server(() => {
+    send_sigterm()
+    scenarios.write_file(name, contents.replace(key, "\"{typo}\""))
+    result = scenarios.run_command(
+      "STET_UNKNOWN_KEYS=warn --port 8090 --policy policy.json --dataset dataset.json --data new"
+    )
+    expect result.exit_code == 2 and result.stderr.contains(typo)
+  })
+}
+
 // ## Confirming
 
 fn confirm(id: Str) -> Text {
