@@ -3,8 +3,9 @@
 // A console on which a privacy officer plans and confirms the erasure of a customer's data.
 // OFFICERS says who may sign in, as name:token pairs with commas between them.
 import cli
+import io
+import json { Json }
 import net
-import settings
 import system
 import tasks
 import server/config
@@ -43,8 +44,14 @@ data Options is cli.Cli {
 // The dataset is loaded in one change, so that a crash can't leave half of it.
 const store_options = saved_state.Options { max_change_bytes: system.no_limit, erase_within: 1h }
 
+// This isn't `settings.json_file`, which the environment can tell to skip a misspelled key.
+fn read_json<T: Json + Owned>(path: Path) -> T {
+  contents = io.read(path) catch e { fail config.exit_error(2, "{e}") }
+  json.decode_strict<T>(contents) catch e { fail config.exit_error(2, "can't use {path}: {e}") }
+}
+
 fn read_policy(file: cli.File) -> Policy {
-  policy = settings.json_file<Policy>(file.path())
+  policy = read_json<Policy>(file.path())
   if policy.problem() is some(problem) {
     fail config.exit_error(2, "the policy can't be used: {problem}")
   }
@@ -56,7 +63,7 @@ fn load_dataset(file: cli.File?) {
   path = file?.path() else fail config.exit_error(2, "a new store needs --dataset")
 
   // allow(mass-assignment): the dataset is the operator's, and gives the whole of each hold
-  given = settings.json_file<Dataset>(path)
+  given = read_json<Dataset>(path)
   records = given.to_records() catch dataset.BadRecord(bad) {
     fail config.exit_error(2, "the dataset can't be used: {bad}")
   }
