@@ -102,10 +102,11 @@ tables work. [promises.stet](src/promises.stet), [harms.stet](src/harms.stet) an
   and the code that runs a command or a query writes nothing to the process's own log.
 - A restricted field is described in the same words whatever its value is.
 
-**Checked before every change is saved,** without looking at the plan: no held
-record changes, no reference breaks, the log is only added to, and records change only when a
-verified request is confirmed, and then only that customer's records and the addresses that nobody
-else uses. A command's change is also checked to erase nothing that a period still covers.
+**Checked before every change is saved,** without looking at the plan: no held record changes, no
+hold ends unless its release is logged, no reference breaks, the log is only added to, and records
+change only when a verified request is confirmed, and then only that customer's records and the
+addresses that nobody else uses. A command's change is also checked to erase nothing that a period
+still covers.
 
 **Only tested,** which is where the proofs stop:
 - That the two files and an officer's lines are read rightly, that a good dataset is accepted, and

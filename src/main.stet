@@ -29,8 +29,9 @@ claim before queries.run(_, _, used, _) {
   any read_policy returned given { given == used }
 }
 
-// There's no way to erase, to mark a request as verified or to log but the one that's proved.
+// There's no way to erase, end a hold, mark a request as verified or log but the one that's proved.
 claim never uses state.State.carry_out except [commands.run]
+claim never uses state.State.release_hold except [commands.run]
 claim never uses state.State.update_request except [commands.run]
 claim never uses state.State.add_to_log except [commands.run]
 

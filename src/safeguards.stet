@@ -2,6 +2,7 @@
 // and after it, and use nothing of the planner's, so that they'd stop a mistake in a plan.
 import time
 import server/saved_state
+import ./audit
 import ./calendar
 import ./policy { Policy, Rule }
 import ./records { Field, Record, RecordId }
@@ -17,6 +18,7 @@ pub fn guard(before: State, after: State, edit tx: saved_state.Tx) {
   })
 
   tx.guard_rule("a record under a hold isn't changed", holds_are_respected)
+  tx.guard_rule("a hold stays until its release is logged", holds_stay(before, after))
 
   customer = confirmed_customer(before, after)
   only_theirs = after.records.all_changes(before.records, (id, previous, _) => {
@@ -43,6 +45,14 @@ fn references_hold(before: State, after: State) -> Bool {
     and after.holds.all_new_values(before.holds, hold => hold.record, id => after.records.has(id))
 }
 
+fn holds_stay(before: State, after: State) -> Bool {
+  event = logged_event(before, after)
+  after.holds.all_changes(before.holds, (id, previous, current) => {
+    hold = previous else return true
+    current is none and event == some(:released(id, hold))
+  })
+}
+
 fn is_held(state: State, id: RecordId, record: Record) -> Bool {
   if has_hold(state, id, record) { return true }
   record.kind is :address
@@ -57,10 +67,13 @@ fn has_hold(state: State, id: RecordId, record: Record) -> Bool {
     or (record.owner is some(owner) and state.holds.count_by(it => it.record, owner) > 0)
 }
 
+fn logged_event(before: State, after: State) -> audit.Event? {
+  after.log.get(before.log.size() + 1)?.event
+}
+
 // Returns the customer whose erasure this change logs as confirmed, if their identity was verified.
 fn confirmed_customer(before: State, after: State) -> RecordId? {
-  entry = try after.log.get(before.log.size() + 1)
-  :confirmed(id, _) = entry.event else return none
+  some(:confirmed(id, _)) = logged_event(before, after) else return none
   request = try before.requests.get(id)
   if request.status is :verified | :retaining { request.customer } else { none }
 }

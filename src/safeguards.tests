@@ -1,5 +1,4 @@
 // These tests carry out plans that the planner would never make.
-import ./audit
 import ./holds
 import ./plan { Fate, Plan, Step }
 import ./samples { day, sample_policy, sample_state }
@@ -44,6 +43,22 @@ test "a held record, its address and a held customer's records can't be erased" 
   rule = "a record under a hold isn't changed"
   expect broken_rule("C-3", each("O-4", "A-3"), :referenced) == rule
   expect broken_rule("C-1", "M-1", :removed, hold_on: "C-1") == rule
+}
+
+test "a hold can't end unless the log says that it was released" {
+  var before = sample_state()
+  hold = holds.Hold { record: "M-1", ground: :tax_audit }
+  (ended, other) = (before.place_hold(hold), before.place_hold(hold))
+  var after = copy before, tx = saved_state.fake_tx("", Moment.epoch())
+  _ = after.release_hold(ended)
+  logged: holds.HoldId? = each(none, some(other), some(ended))
+  if logged is some(id) {
+    after.add_to_log(audit.Entry { at: tx.now, officer: "olga", event: :released(id, hold) })
+  }
+
+  saved_state.run_rules(before, after, edit tx)
+  expect (tx.broken_rule?.text() else "none")
+    == if logged == some(ended) { "none" } else { "a hold stays until its release is logged" }
 }
 
 test "a record that's referred to can't be removed" {
