@@ -91,6 +91,7 @@ tables work. [promises.stet](src/promises.stet), [harms.stet](src/harms.stet) an
   that isn't shared, by the periods of the links to it.
 - Every other field of those records and addresses goes, unless it's text that the policy says to keep
   or a link to a held address. Those stay, and a field that the policy says to blank is left blank.
+  It stays blank in later erasures, and a field to delete is never just blanked.
 - A record loses its owner and date unless it's the customer's account, something in it has to stay,
   or a held or retained link leads to it.
 - No reference is ever broken, and no link leads to another customer's record. A dataset that breaks
@@ -112,7 +113,7 @@ still covers.
 - That the two files and an officer's lines are read rightly, that a good dataset is accepted, and
   which day it is in Germany.
 - That the checks above let every right erasure through.
-- That a field to delete isn't just blanked, and that the log's counts are right.
+- That the log's counts are right.
 - That a plan's text says what will happen, and that its code changes with the plan.
 - That the letter names just what was erased, and all that remains, with the right date and reason.
 - That plans, letters, refusals and the log's numbers don't depend on any value, that the store logs

@@ -132,7 +132,9 @@ spec fn Decision.follows(self, bar: Bar?, record: Record, policy: Policy) -> Boo
     :keep => bar is none
       and @field.value is :text(_)
       and policy.treatment(record.kind, @field.name) == some(:keep)
-    :blank => bar is none and not policy.is_impersonal(record.kind, @field)
+    :blank => bar is none
+      and not policy.is_impersonal(record.kind, @field)
+      and policy.treatment(record.kind, @field.name) != some(:delete)
     :delete => bar is none and policy.treatment(record.kind, @field.name) == some(:delete)
   }
 }

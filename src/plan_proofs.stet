@@ -93,6 +93,7 @@ spec fn Step.follows_bars(
   @before == record
     and treats_all
     and adds_nothing
+    and promises.blanks_no_others(record, @after, policy)
     and if is_needed { record.stays_attached_as(@after) } else { records.is_cut_off(@after) }
 }
 

@@ -19,6 +19,7 @@ pub spec fn Erasure.leaves(self, id: RecordId, left: Record?) -> Bool {
   if @before.records.row(id) is some(record) and @may_touch(id) {
     @spares_enough(id, record, left)
       and @erases_the_rest(id, record, left)
+      and blanks_no_others(record, left, @policy)
       and @cuts_off_unless_needed(id, record, left)
   } else {
     left == @before.records.row(id)
@@ -51,6 +52,17 @@ pub spec fn Erasure.erases_the_rest(self, id: RecordId, record: Record, left: Re
   if left is some(rest) {
     rest.kind == record.kind
       and every field in rest.fields { record.has_value_of(field) and @excuses(id, record, field) }
+  }
+}
+
+// A field that was blank stays so, and nothing else is left blank in place of being deleted.
+pub spec fn blanks_no_others(record: Record, left: Record?, policy: Policy) -> Bool {
+  rest = left else return record.blanked.is_empty()
+  keeps_blanks = every name in record.blanked { rest.blanked.has(name) }
+  keeps_blanks and every name in rest.blanked {
+    record.blanked.has(name)
+      or (policy.treatment(record.kind, name) != some(:delete)
+        and any field in record.fields { field.name == name })
   }
 }
 
