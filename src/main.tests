@@ -481,9 +481,12 @@ test "whatever fails, an erasure happens whole or not at all, and a repeat finis
     was_confirmed = reply.contains("OK confirmed")
     if was_confirmed { expect not erased_values.any(value => is_on_disk(value)) }
 
+    // A confirmation whose connection broke may still be on its way to the disk. So look at the
+    // records first, since a missing letter only shows that it hadn't been saved until then.
     sign_in("b")
+    seen = send("b", "INSPECT {id}")
     if send("b", "LETTER {id}").starts_with("ERR missing") {
-      expect not was_confirmed and send("b", "INSPECT {id}") == before
+      expect not was_confirmed and seen == before
     } else {
       expect send("b", "FIND a.krueger@example.com") == "OK 0 found"
       expect not erased_values.any(value => is_on_disk(value))
