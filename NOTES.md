@@ -3,7 +3,12 @@
 ## Open questions
 - **Does a hold on a customer cover their other records?** The spec speaks only of "a record under a hold". Erasing can't be undone, so here it does.
 - **Who erases a restricted field when its date has passed?** Here an officer does, by confirming a follow-up plan. Nothing is erased by the clock alone.
-- **Does a record keep its date when only fields that the policy keeps are left?** Here it does while it's under the customer's number, which for the customer's own record is for good. Without it, a later policy's period couldn't protect those fields. The letter says so. A store that the first version saved may have lost such dates already, and no period covers those records.
+- **Does a record keep its date when only fields that the policy keeps are left?** Here it does while it's under the customer's number, which for the customer's own record is for good. Without it, a later policy's period couldn't protect those fields. The letter says so.
+- **Should a plan stop at a record whose date the first version dropped?** Here no period covers it, so a policy that now deletes its kept fields does so at once, even if it also gives them a period. Refusing would block that customer's erasure for as long as that policy stands, since the date can't be restored.
+- **Should letters that earlier versions saved be rewritten?** They name records, so they still tie a customer to a shared address or an anonymous order. Here they stay as they were sent.
+- **May the log keep the id of a record that was held?** Here it does, even once that record is anonymous. It doesn't say whose it was, but a release just before a confirmation suggests it.
+- **Should a field that the policy keeps be erased after all when its period ends?** Here it stays and is no longer restricted, though the letter that listed it as retained promised to erase such data. The next letter says that it stays.
+- **Should the server remove the dataset file once it's loaded?** Here it never changes that file, so what a letter calls erased is still in it until the operator deletes it.
 - **Which language is the letter in?** English, like the spec. Its reasons are the policy's own words.
 
 ## Rules that must always hold

@@ -32,12 +32,14 @@ The plan ends with the `CONFIRM` line that carries it out. This is part of it, a
         delete: order
       A-1 address: untouched, shared with another customer
 
-The letter has no name or address, so note where to send it before you confirm. In the made-up
-sample, C-1 and C-2 share an address, C-3 has an order under a hold, and C-4 is C-1's namesake and
-can be erased at once. The sample policy is an illustration, and not legal advice.
+The letter counts records and names none. It has no name or address either, so note where to send it
+before you confirm. In the made-up sample, C-1 and C-2 share an address, C-3 has an order under a
+hold, and C-4 is C-1's namesake and can be erased at once. The sample policy is an illustration, and
+not legal advice.
 
 **The dataset is read only when the store is new.** The server never changes that file or your
-backups, so erased values stay in them until you delete them.
+backups, so erased values stay in them until you delete them. Leave `--dataset` out after the first
+start, or a wrong `--data` folder becomes a new store with every erased customer back in it.
 
 ## Commands
 
@@ -88,7 +90,8 @@ tables work. [promises.stet](src/promises.stet), [harms.stet](src/harms.stet) an
   that such a record links to. A hold stays until it's released.
 - A field keeps its value while any retention period covers it. Unless a hold keeps it instead, it's
   restricted until the very day that the last of those periods ends. The same goes for an address
-  that isn't shared, by the periods of the links to it.
+  that isn't shared, by the periods of the links to it. No period covers a record that the first
+  version left without a date (see [NOTES.md](NOTES.md)).
 - Every other field of those records and addresses goes, unless it's text that the policy says to keep
   or a link to a held address. Those stay, and a field that the policy says to blank is left blank.
   It stays blank in later erasures, and a field to delete is never just blanked.
@@ -116,9 +119,12 @@ still covers.
 - That the log's counts are right.
 - That a plan's text says what will happen, and that its code changes with the plan.
 - That the letter names just what was erased, and all that remains, with the right date and reason.
-- That plans, letters, refusals and the log's numbers don't depend on any value, that the store logs
-  none, and that `FIND` and `INSPECT` give away no restricted one. Two shops that differ in every
-  value are erased in full, and have to give the same replies.
+- That plans, letters, refusals and the log's numbers don't depend on any field's text, that the store
+  logs none, and that `FIND` and `INSPECT` give away no restricted text. Two shops that differ in
+  every text are erased in full, and have to give the same replies. `INSPECT` and `PLAN` do give the
+  id of an address that a restricted link leads to.
+- That a saved letter and its plan's code don't depend on any record's id but the customer's, apart
+  from the order that the ids sort in.
 - That erased values are gone from the store's files before a letter is shown.
 - When a request is done, what `DUE` lists, sign-in, and crashes, disk faults and races between
   officers.
