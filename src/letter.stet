@@ -44,11 +44,10 @@ data Item { kind: Kind, parts: List<Text> }
 
 fn item_for(step: Step, take parts: List<Text>) -> Item { Item { kind: step.before.kind, parts } }
 
-// Gives an item for each record in which some field's action passes the test.
-fn items_where(steps: [Step], test: fn(Action) -> Bool) -> List<Item> {
-  steps
-    .map(step => item_for(step, step.names_where(test).map(name => in_words(name))))
-    .filter(item => not item.parts.is_empty())
+// Lists the fields whose action passes the test, if there are any.
+fn fields_where(step: Step, test: fn(Action) -> Bool) -> Item? {
+  names = step.names_where(test)
+  if names.is_empty() { none } else { item_for(step, names.map(name => in_words(name))) }
 }
 
 // Items that are alike share a line.
@@ -65,7 +64,7 @@ fn section(heading: Str, items: [Item]) -> List<Text> {
 // ## What's gone
 
 fn erased(plan: Plan) -> List<Text> {
-  items = items_where(plan.steps, action => action is :delete | :blank)
+  items = plan.steps.filter_map(step => fields_where(step, action => action is :delete | :blank))
   if items.is_empty() {
     return paragraph("There was nothing that we could erase today.")
   }
@@ -110,11 +109,14 @@ table describe(ground: Ground) -> Str {
   :official_order => "an authority requires us to preserve it"
 }
 
+fn kept_fields(step: Step) -> Item? { fields_where(step, action => action is :keep) }
+
 // What stays under the customer's number, though no hold or period covers it.
 fn attached(plan: Plan) -> List<Text> {
-  steps = plan.steps.filter(step => step.fate is :retained | :referenced)
-  var dates = List<Item>(), numbers = List<Item>()
-  for step in steps {
+  var details = List<Item>(), dates = List<Item>(), numbers = List<Item>()
+  for step in plan.steps {
+    if step.fate is not :retained | :referenced { continue }
+    if kept_fields(step) is some(item) { details.push(item) }
     left = step.after else panic("such a record stays")
     if left.date is not none { dates.push(item_for(step, ["its date"])) }
     if left.fields.is_empty() and left.kind is not :customer {
@@ -122,15 +124,14 @@ fn attached(plan: Plan) -> List<Text> {
     }
   }
 
-  details = items_where(steps, action => action is :keep)
   section("These details don't identify you, and stay under your customer number:", details)
     + section("These dates stay because retention periods count from them:", dates)
     + section("These stay because another record that we keep refers to them:", numbers)
 }
 
 fn anonymous(plan: Plan) -> List<Text> {
-  steps = plan.steps.filter(step => step.fate is :anonymous)
-  details = items_where(steps, action => action is :keep)
+  details =
+    plan.steps.filter_map(step => if step.fate is :anonymous { kept_fields(step) } else { none })
   section("These details don't identify you, and stay with no link to you:", details)
 }
 
