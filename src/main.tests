@@ -102,6 +102,24 @@ test "a shutdown doesn't wait for an idle client" {
   })
 }
 
+// ## The dataset
+
+test "a hold that's added to the dataset after the first start isn't silently ignored" {
+  with_server(() => {
+    send_sigterm()
+    hold = `{"record": "C-4", "ground": "litigation"}`
+    scenarios.write_file(
+      "dataset.json",
+      samples.dataset_file.replace(`"holds": [`, "\"holds\": [{hold},"),
+    )
+    since = checkpoint()
+    _ = scenarios.start_command("--port 8090 --policy policy.json --dataset dataset.json")
+    scenarios.wait(1s)
+    expect since.output() == ""
+    expect since.exit_codes() == [2]
+  })
+}
+
 // ## Requests
 
 // Returns the log's lines without their numbers and times.
