@@ -29,6 +29,13 @@ claim before queries.run(_, _, used, _) {
   any read_policy returned given { given == used }
 }
 
+// A server that was given a dataset serves only if it has just loaded that dataset.
+claim before listener.serve {
+  any cli.read<Options> returned options {
+    options.dataset is none or load_dataset(options.dataset) returned _
+  }
+}
+
 // There's no way to erase, end a hold, mark a request as verified or log but the one that's proved.
 claim never uses state.State.carry_out except [commands.run]
 claim never uses state.State.release_hold except [commands.run]
@@ -61,6 +68,16 @@ fn read_policy(file: cli.File) -> Policy {
 }
 
 fn load_dataset(file: cli.File?) {
+  // It returns only once this file's records and holds have been saved.
+  claim if succeeds { saved_state.Database.change returned _ }
+  claim if succeeds {
+    file is some(named) and any read_json<Dataset>(source) returned found {
+      source == named.path() and any state.State.load(_, checked, first_holds) returned _ {
+        Dataset.to_records(found) returned checked and first_holds == found.holds
+      }
+    }
+  }
+
   path = file?.path() else fail config.exit_error(2, "a new store needs --dataset")
 
   // allow(mass-assignment): the dataset is the operator's, and gives the whole of each hold
