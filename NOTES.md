@@ -8,8 +8,11 @@
 5. No erased value is copied into the log.
 6. Nothing is erased until the customer's identity check has passed and an officer has confirmed that very plan.
 7. What the letter calls erased is gone for good, and the letter accounts for all that remains.
+8. A server that was given a dataset serves only if it has just loaded that dataset.
 
 ## Other rules
+- A start with `--dataset` on a loaded store changes no record, hold, request, letter or log entry. A store that's in use or damaged is reported first, with exit code 3 or 4.
+- After a first load, the server says on standard error that later starts must leave `--dataset` out, and that the file keeps every erased value.
 - The day is the one in Germany. A field is retained through its period's last day, and may go on the next.
 - Only an officer's confirmation erases, and never the clock. A field whose period has ended waits for a follow-up plan.
 - Only the latest identity check counts. INSPECT, PLAN and CONFIRM need it to have passed, and a follow-up needs no new one.

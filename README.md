@@ -6,9 +6,15 @@ date, carries the plan out, and writes a letter that says what remains and why.
 
 ## Running it
 
+The first start loads the dataset:
+
     stet build
     OFFICERS=olga:a-long-token-for-the-demo tmp/main --port 7000 \
       --policy sample/policy.json --dataset sample/dataset.json
+
+Every later start leaves `--dataset` out:
+
+    OFFICERS=olga:a-long-token-for-the-demo tmp/main --port 7000 --policy sample/policy.json
 
 `OFFICERS` is `name:token` pairs with commas between them. The server listens on 127.0.0.1 only, and
 keeps its store in `--data` (`data` by default). Connect with a line client such as
@@ -37,9 +43,10 @@ before you confirm. In the made-up sample, C-1 and C-2 share an address, C-3 has
 hold, and C-4 is C-1's namesake and can be erased at once. The sample policy is an illustration, and
 not legal advice.
 
-**The dataset is read only when the store is new.** The server never changes that file or your
-backups, so erased values stay in them until you delete them. Leave `--dataset` out after the first
-start, or a wrong `--data` folder becomes a new store with every erased customer back in it.
+**The dataset is loaded once.** After that, a start with `--dataset` exits with 2 and doesn't read the
+file, so place new holds with `HOLD`. If the first load was refused, or cut short before it was saved,
+start with the flag again. The server never changes that file or your backups, so erased values stay
+in them until you delete them.
 
 ## Commands
 
@@ -82,6 +89,8 @@ of each kind to `delete`, to `blank`, or to `keep` because they aren't personal.
 **Proved,** for commands that finish without a panic, and taking the store library's word for how its
 tables work. [promises.stet](src/promises.stet), [harms.stet](src/harms.stet) and
 [command_promises.stet](src/command_promises.stet) have the exact words.
+- A server that was given a dataset listens only after it has loaded that file's records and holds, in
+  that same run. This claim is in [main.stet](src/main.stet).
 - `CONFIRM` is the only command that changes records. It needs the request's latest identity check to
   have passed, and the code of today's plan. It erases that request's customer, by the policy that
   the server was started with, as of the time of the change.
@@ -115,6 +124,8 @@ still covers.
 **Only tested,** which is where the proofs stop:
 - That the two files and an officer's lines are read rightly, that a good dataset is accepted, and
   which day it is in Germany.
+- That a refused start exits with 2 and changes nothing, and that a load that was cut short can be
+  done again.
 - That the checks above let every right erasure through.
 - That the log's counts are right.
 - That a plan's text says what will happen, and that its code changes with the plan.

@@ -45,7 +45,7 @@ claim never uses state.State.add_to_log except [commands.run]
 data Options is cli.Cli {
   port: net.Port,      // where to listen, on this machine
   policy: cli.File,    // the retention policy
-  dataset: cli.File?,  // the records that a new store starts from
+  dataset: cli.File?,  // the records that a new store starts from (first start only)
   data: cli.File?,     // the folder that holds the store (data by default)
 }
 
@@ -87,6 +87,8 @@ fn load_dataset(file: cli.File?) {
   }
 
   database.change(rules.no_caller(), (state, _) => state.load(records, given.holds))
+  Log.line("the dataset is loaded, so later starts must leave --dataset out")
+  Log.line("the file {path} keeps every erased value until you delete it")
 }
 
 // The last run may have ended between saving an erasure and purging it.
@@ -118,8 +120,18 @@ fn main() {
   policy = read_policy(options.policy)
   data: Path = options.data?.path() else "data"
   with saved_state.Store = database.open_in(data, store_options) {
-    // Loading it a second time would bring back what has been erased.
-    if database.state().is_loaded { finish_erasing() } else { load_dataset(options.dataset) }
+    if not database.state().is_loaded {
+      load_dataset(options.dataset)
+    } else if options.dataset is none {
+      finish_erasing()
+    } else {
+      // Loading it would bring back what has been erased, and ignoring it could drop a hold.
+      fail config.exit_error(
+        2,
+        "the store is already loaded, so the dataset file wasn't read; start without --dataset",
+      )
+    }
+
     database.upkeep().run(() => run_listener(options.port, officers, policy))
   }
 }

@@ -34,6 +34,16 @@ fn with_server(scenario: fn()) {
   )
 }
 
+const later_start = "--port 8090 --policy policy.json"
+const first_start = "{later_start} --dataset dataset.json"
+
+// Starts the server again, with Olga signed in on "a".
+fn restart(arguments: Str) {
+  scenarios.close("a")
+  start(arguments.words().map(word => Text(word)))
+  sign_in("a")
+}
+
 fn set_day(day: Str) {
   noon = time.parse("{day}T11:00:00Z") else panic("that's a date")
   move_clock(noon - Moment.from_ms(checkpoint().at))
@@ -86,9 +96,8 @@ test "the dataset is only read once" {
   with_server(() => {
     power_loss()
     scenarios.remove_file("dataset.json")
-    start([])
-    sign_in("b")
-    expect send("b", "FIND Ben Vogel").ends_with("OK 1 found")
+    restart(later_start)
+    expect send("a", "FIND Ben Vogel").ends_with("OK 1 found")
   })
 }
 
@@ -104,6 +113,22 @@ test "a shutdown doesn't wait for an idle client" {
 
 // ## The dataset
 
+const already_loaded =
+  "the store is already loaded, so the dataset file wasn't read; start without --dataset"
+
+// Starts a server, and kills it if it's still running a second later.
+fn run_briefly(arguments: Str) -> scenarios.HostProcess {
+  process = scenarios.start_command(arguments)
+  if process.wait_for_exit(1s) is none { process.signal(:kill) }
+  process
+}
+
+fn expect_refusal(arguments: Str, reason: Str) {
+  process = run_briefly(arguments)
+  expect process.stdout() == "" and process.exit_code() == 2
+  expect process.stderr().contains(reason) and not process.stderr().contains("later starts")
+}
+
 test "a hold that's added to the dataset after the first start isn't silently ignored" {
   with_server(() => {
     send_sigterm()
@@ -112,11 +137,65 @@ test "a hold that's added to the dataset after the first start isn't silently ig
       "dataset.json",
       samples.dataset_file.replace(`"holds": [`, "\"holds\": [{hold},"),
     )
+    expect_refusal(first_start, already_loaded)
+  })
+}
+
+test "a loaded store refuses any dataset, and is left as it was" {
+  with_server(() => {
+    _ = confirm(verified_request("C-4"))
+    _ = send("a", "HOLD C-2 tax_audit")
+    letter = send("a", "LETTER REQ-1")
+    if each(true, false) { send_sigterm() } else { power_loss() }
+
+    rows = scenarios.stored_rows()
+    scenarios.write_file("damaged.json", "[")
+    for file in ["dataset.json", "damaged.json", "missing.json"] {
+      expect_refusal("{later_start} --dataset {file}", already_loaded)
+      expect scenarios.stored_rows() == rows
+    }
+
     since = checkpoint()
-    _ = scenarios.start_command("--port 8090 --policy policy.json --dataset dataset.json")
-    scenarios.wait(1s)
-    expect since.output() == ""
-    expect since.exit_codes() == [2]
+    restart(later_start)
+    expect not since.was_logged("dataset")
+    expect send("a", "FIND a.krueger@example.com") == "OK 0 found"
+    expect send("a", "HOLDS") == "  HOLD-1 O-4 litigation\n  HOLD-2 C-2 tax_audit\nOK 2 listed"
+    expect send("a", "LETTER REQ-1") == letter
+    expect scenarios.read_file_bytes("dataset.json") == some(samples.dataset_file)
+  })
+}
+
+test "a store whose first load was refused accepts a dataset, and warns about the file" {
+  with_server(() => {
+    send_sigterm()
+    scenarios.write_file("typo.json", samples.dataset_file.replace("holds", "hlods"))
+    expect_refusal("{later_start} --dataset typo.json --data new", "hlods")
+    expect_refusal("{later_start} --data new", "a new store needs --dataset")
+
+    since = checkpoint()
+    restart("{first_start} --data new")
+    said = since.log_lines().join("\n")
+    expect said.contains("later starts must leave --dataset out")
+    expect said.contains("dataset.json keeps every erased value until you delete it")
+    expect send("a", "HOLDS") == "  HOLD-1 O-4 litigation\nOK 1 listed"
+  })
+}
+
+test "whatever cuts a first load short, it's either whole or can be done again" {
+  with_server(() => {
+    send_sigterm()
+    first = simulate(() => run_briefly("{first_start} --data new"))
+    second = run_briefly("{first_start} --data new")
+    if second.exit_code() == 2 {
+      expect second.stderr().contains(already_loaded)
+    } else {
+      expect first.stdout() == "" and not first.stderr().contains("the dataset is loaded")
+      expect second.stderr().contains("the dataset is loaded")
+    }
+
+    restart("{later_start} --data new")
+    expect send("a", "FIND Anna Krüger").ends_with("OK 2 found")
+    expect send("a", "HOLDS") == "  HOLD-1 O-4 litigation\nOK 1 listed"
   })
 }
 
@@ -480,10 +559,9 @@ test "a restart doesn't bring erased records back from the dataset" {
   with_server(() => {
     _ = confirm(verified_request("C-4"))
     power_loss()
-    start([])
-    sign_in("b")
-    expect send("b", "FIND a.krueger@example.com") == "OK 0 found"
-    expect send("b", "LETTER REQ-1").ends_with("OK letter 1 of 1")
+    restart(later_start)
+    expect send("a", "FIND a.krueger@example.com") == "OK 0 found"
+    expect send("a", "LETTER REQ-1").ends_with("OK letter 1 of 1")
   })
 }
 
@@ -491,6 +569,7 @@ test "a restart doesn't bring erased records back from the dataset" {
 // full disk or a failed sync, at each write and sync in turn.
 test "whatever fails, an erasure happens whole or not at all, and a repeat finishes it" {
   with_server(() => {
+    restart(later_start)  // After a crash, the server comes back with its latest arguments.
     scenarios.remove_file("dataset.json")
     id = verified_request("C-4")
     code = plan_code(id)
@@ -600,11 +679,9 @@ fn marked_dataset() -> Text {
 }
 
 // Starts the server on a store of its own, with Olga signed in on "a".
-fn start_shop(name: Str, policy_file: [u8]) {
-  scenarios.close("a")
+fn start_shop(arguments: Str, name: Str, policy_file: [u8]) {
   scenarios.write_file("policy.json", policy_file)
-  start(["--port", "8090", "--policy", "policy.json", "--dataset", "dataset.json", "--data", name])
-  sign_in("a")
+  restart("{arguments} --data {name}")
 }
 
 // A plan that isn't due is shown without its code, but anyone can work that out from its lines.
@@ -619,12 +696,12 @@ fn guessed_code(id: Str) -> Text {
 // replies that mustn't depend on any value, and then the log.
 fn erase_whole_shop(name: Str, dataset_file: [u8]) -> List<Text> {
   scenarios.write_file("dataset.json", dataset_file)
-  start_shop(name, samples.policy_file.replace(`"phone", `, ""))
+  start_shop(first_start, name, samples.policy_file.replace(`"phone", `, ""))
   set_day("2027-01-08")
   ids = ["C-2", "C-1", "C-3", "C-4"].map(customer => verified_request(customer))
   var told = ["PLAN REQ-2", "CONFIRM REQ-2 0"].map(line => send("a", line))
 
-  start_shop(name, samples.policy_file)
+  start_shop(later_start, name, samples.policy_file)
   told += ["HOLD A-4 tax_audit", "OPEN C-1", "OPEN O-1"].map(line => send("a", line))
   for id in ids {
     told += [send("a", "PLAN {id}"), send("a", "CONFIRM {id} 0"), confirm(id)]
@@ -675,6 +752,7 @@ test "FIND neither matches nor shows a restricted value" {
       `"customer", "fields": ["email", "home"], "years": 10`,
     )
     start_shop(
+      first_start,
       "other",
       retains_email.replace(`"delete": ["name", `, `"keep": ["name"], "delete": [`),
     )

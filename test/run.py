@@ -36,11 +36,15 @@ def write_dataset():
     pathlib.Path("dataset.json").write_text(json.dumps({"records": records}))
 
 
-def start():
-    began = time.monotonic()
-    server = subprocess.Popen(
-        [os.environ["PROGRAM"], "--port", str(PORT), "--policy", POLICY, "--dataset", "dataset.json"],
+def launch(*flags):
+    return subprocess.Popen(
+        [os.environ["PROGRAM"], "--port", str(PORT), "--policy", POLICY, *flags],
         env={**os.environ, "OFFICERS": f"olga:{TOKEN}"}, stdout=subprocess.PIPE)
+
+
+def start(*flags):
+    began = time.monotonic()
+    server = launch(*flags)
     assert server.stdout.readline().startswith(b"listening"), "the server didn't start"
     print(f"{time.monotonic() - began:6.2f}s to start")
     return server
@@ -81,7 +85,7 @@ def values_of(n):
 
 
 write_dataset()
-server = start()
+server = start("--dataset", "dataset.json")
 try:
     console = Console()
     assert console.send("FIND max mustermann") == f"OK {CUSTOMERS} found"
@@ -93,6 +97,9 @@ try:
     server.wait()
     assert not any(is_on_disk(value) for n in range(9) for value in values_of(n))
     assert all(is_on_disk(value) for value in values_of(9) + ["Packstation 101"])
+
+    server = launch("--dataset", "dataset.json")
+    assert server.stdout.readline() == b"" and server.wait() == 2, "a second load wasn't refused"
 
     server = start()
     console = Console()
