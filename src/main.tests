@@ -635,6 +635,29 @@ test "restricted data is erased by follow-up plans as each period ends" {
   })
 }
 
+const promise = `
+    When the reason for keeping something ends, we will erase it, unless another
+    customer uses it or it doesn't identify you. You can ask us at any time what
+    remains, by quoting the reference above.
+  `
+
+const lasting_order = `
+    These details don't identify you, so they will stay even then:
+      - 1 order: items, total
+  `
+
+test "a letter doesn't promise to erase what its follow-up keeps, or to write again" {
+  with_server(() => {
+    id = verified_request("C-1")
+    first = confirm(id)
+    set_day("2032-01-01")
+    _ = confirm(id)
+    expect send("a", "INSPECT {id}").contains(`items="2 desk lamps"`)
+    expect first.contains("{promise}\n  \n{lasting_order}\n  \n")
+    expect not first.words().list().join(" ").contains("write to you")
+  })
+}
+
 test "a held record is erased only when its last hold has been released" {
   with_server(() => {
     id = verified_request("C-3")
