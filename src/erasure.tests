@@ -52,6 +52,7 @@ fn Shop.erase(edit self, customer: RecordId) {
     written = @state.latest_letter(id) else panic("a confirmation writes a letter")
     expect_full_account(@state, customer, written.lines)
     expect_true_account(@model, customer, written.lines)
+    expect_true_promise(copy @state, @model.policy, proposal.plan, written.lines)
     expect_true_counts(@state, id, @model.decisions(customer))
   }
 
@@ -129,6 +130,24 @@ fn pair_off(
   }
 
   false
+}
+
+// A letter promises to erase all that it doesn't call shared or impersonal. So this ends every hold
+// and period, erases the neighbors too, and compares the letter with what's really left.
+fn expect_true_promise(take state: State, policy: Policy, confirmed: Plan, letter_lines: [Text]) {
+  for id in state.holds.all().keys() { _ = state.release_hold(id) }
+  for n in 0..3 {
+    state.carry_out(plan.for_customer(state, "C{n}", policy, day("9999-01-01")))
+  }
+
+  left = confirmed.steps
+    .filter(step => step.fate is not :shared)
+    .filter_map(step => state.records.get(step.id))
+    .flat_map(record => record.fields.map(field => "{record.kind.name}: {field.name}"))
+  said_to_stay = reading.statements_in(letter_lines)
+    .filter(statement => statement.heading.starts_with("These details don't identify you"))
+    .map(statement => statement.item)
+  expect left.sorted() == said_to_stay.sorted()
 }
 
 fn expect_true_counts(state: State, id: RequestId, decisions: [Text]) {
