@@ -1,5 +1,8 @@
 # Notes
 
+## Open questions
+- **Does "they will stay even then" list a shared address that has a hold of its own?** That section has held records, and addresses that no other customer uses. Here it lists this one's kept fields, since the letter shows it as held and not as shared.
+
 ## Rules that must always hold
 1. A record under a hold is never erased.
 2. Nothing is erased while a retention period still covers it, and the longest period wins.
@@ -9,6 +12,7 @@
 6. Nothing is erased until the customer's identity check has passed and an officer has confirmed that very plan.
 7. What the letter calls erased is gone for good, and the letter accounts for all that remains.
 8. A server that was given a dataset serves only if it has just loaded that dataset.
+9. While the policy stays the same, no letter promises to erase a field that the follow-up will keep.
 
 ## Other rules
 - A start with `--dataset` on a loaded store changes no record, hold, request, letter or log entry. A store that's in use or damaged is reported first, with exit code 3 or 4.
@@ -28,6 +32,8 @@
 - A customer's number always stays, since their request refers to it. So does a record that a retained one links to, though its own personal fields go.
 - A record with kept or blanked fields stays, and loses its owner and date once nothing in it is retained and nothing retained links to it. One with no value left loses its date at once.
 - A record under the customer's number keeps its date beside a kept field, so that a later policy's period can count from it. For the customer's own record, that's for good.
+- While anything is held or restricted, the letter promises to erase it when the reason ends, unless another customer uses it or it doesn't identify the customer. It never promises another letter.
+- After that promise, it lists each text field that a period or a hold covers today and that the policy keeps, if there are any. That includes held records, and addresses that no other customer uses. A field that the policy doesn't list is left out.
 - The letter is in English. Its reasons are the policy's own words.
 - Saved letters stay as they were sent, even those of earlier versions, which name records or promise more.
 - A letter counts records by kind. It's saved, so neither it nor its plan's code depends on a value, or on any record's id but the customer's.

@@ -43,6 +43,10 @@ before you confirm. In the made-up sample, C-1 and C-2 share an address, C-3 has
 hold, and C-4 is C-1's namesake and can be erased at once. The sample policy is an illustration, and
 not legal advice.
 
+If something has to stay for now, the letter says that it will be erased when the reason ends, and
+lists the fields that the policy will keep even then. An officer keeps that promise by confirming what
+`DUE` lists. The letter also tells the customer that they can ask what remains, by its reference.
+
 **The dataset is loaded once.** After that, a start with `--dataset` exits with 2 and doesn't read the
 file, so place new holds with `HOLD`. If the first load was refused, or cut short before it was saved,
 start with the flag again. The server never changes that file or your backups, so erased values stay
@@ -130,6 +134,7 @@ still covers.
 - That the log's counts are right.
 - That a plan's text says what will happen, and that its code changes with the plan.
 - That the letter names just what was erased, and all that remains, with the right date and reason.
+- That what a letter says will stay is just what its follow-ups leave, under the same policy.
 - That plans, letters, refusals and the log's numbers don't depend on any field's text, that the store
   logs none, and that `FIND` and `INSPECT` give away no restricted text. Two shops that differ in
   every text are erased in full, and have to give the same replies. `INSPECT` and `PLAN` do give the

@@ -82,7 +82,7 @@ pub fn confirm(
   }
 
   state.update_request(id, request => request.confirm(proposal.plan.is_final()))
-  lines = letter.write(id, state.request(id).opened, proposal.plan, today)
+  lines = letter.write(id, state.request(id).opened, proposal.plan, policy, today)
   state.add_letter(id, Letter { code, lines })
   proposal.plan
 }

@@ -106,7 +106,8 @@ fn expect_true_account(model: Model, customer: RecordId, letter_lines: [Text]) {
   text = letter_lines.join(" ")
   expect ["have to", "can't", "Until"].any(words => text.contains(words))
     == model.leaves_more(customer)
-  expect text.contains("write to you again") == model.leaves_more(customer)
+  expect text.contains("we will erase") == model.leaves_more(customer)
+  expect not text.contains("write to you")  // There may be no name or address left to write to.
 }
 
 // Gives `owed` a statement of its own, by its position. Two records may read alike while one of

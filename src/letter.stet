@@ -6,12 +6,19 @@ import time
 import unicode/wrapping
 import ./holds { Ground }
 import ./plan { Action, Bar, Plan, Step }
+import ./policy { Policy }
 import ./records { FieldName, Kind }
 import ./requests { RequestId }
 
 const line_width = 76.0
 
-pub fn write(id: RequestId, opened: time.Date, plan: Plan, today: time.Date) -> List<Text> {
+pub fn write(
+  id: RequestId,
+  opened: time.Date,
+  plan: Plan,
+  policy: Policy,
+  today: time.Date,
+) -> List<Text> {
   var lines: List<Text> = [
     "Date: {today}",
     "Reference: {requests.label(id)}, customer number {plan.customer}",
@@ -23,8 +30,11 @@ pub fn write(id: RequestId, opened: time.Date, plan: Plan, today: time.Date) -> 
   lines += erased(plan) + barred(plan) + attached(plan) + anonymous(plan) + shared(plan)
   if not plan.is_final() {
     lines += paragraph(
-      "When a reason for keeping your data ends, we will erase that data and write to you again."
+      "When the reason for keeping something ends, we will erase it, unless another customer uses "
+        + "it or it doesn't identify you. You can ask us at any time what remains, by quoting the "
+        + "reference above."
     )
+    lines += lasting(plan, policy)
   }
 
   lines += paragraph(
@@ -46,7 +56,10 @@ fn item_for(step: Step, take parts: List<Text>) -> Item { Item { kind: step.befo
 
 // Lists the fields whose action passes the test, if there are any.
 fn fields_where(step: Step, test: fn(Action) -> Bool) -> Item? {
-  names = step.names_where(test)
+  named_fields(step, step.names_where(test))
+}
+
+fn named_fields(step: Step, names: [FieldName]) -> Item? {
   if names.is_empty() { none } else { item_for(step, names.map(name => in_words(name))) }
 }
 
@@ -141,6 +154,12 @@ fn shared(plan: Plan) -> List<Text> {
     "Another customer uses these too, so they stay. Nothing ties them to you, apart from anything listed above:",
     items,
   )
+}
+
+// What a hold or a period covers today, but won't be erased when that ends.
+fn lasting(plan: Plan, policy: Policy) -> List<Text> {
+  items = plan.steps.filter_map(step => named_fields(step, step.lasting_names(policy)))
+  section("These details don't identify you, so they will stay even then:", items)
 }
 
 // ## Words

@@ -6,9 +6,15 @@ fn letter_to(
   customer: records.RecordId,
   today: Str = "2027-01-08",
   terms: Policy = sample_policy(),
+  held: records.RecordId? = none,
 ) -> Text {
-  made = plan.make(dossier.gather(sample_state(), customer), terms, day(today))
-  write(RequestId(1), day("2027-01-04"), made, day(today)).join("\n")
+  var state = sample_state()
+  if held is some(record) {
+    _ = state.place_hold(holds.Hold { record, ground: :tax_audit })
+  }
+
+  made = plan.make(dossier.gather(state, customer), terms, day(today))
+  write(RequestId(1), day("2027-01-04"), made, terms, day(today)).join("\n")
 }
 
 test "the letter says what was erased, what remains and why" {
@@ -51,8 +57,12 @@ test "the letter says what was erased, what remains and why" {
     apart from anything listed above:
       - 1 address
 
-    When a reason for keeping your data ends, we will erase that data and write
-    to you again.
+    When the reason for keeping something ends, we will erase it, unless another
+    customer uses it or it doesn't identify you. You can ask us at any time what
+    remains, by quoting the reference above.
+
+    These details don't identify you, so they will stay even then:
+      - 1 order: items, total
 
     We keep your customer number, this letter and a log of our steps, to show
     that we handled your request. You may complain to a data protection
@@ -98,4 +108,55 @@ test "the letter doesn't plead a duty to keep records when there is none" {
   text = letter_to("C-1", terms: lax)
   expect text.contains("- your account: phone")
   expect not text.contains("have to keep")
+}
+
+// ## What stays even then
+
+// Returns that section's lines, or none if the letter leaves it out.
+fn lasting_in(letter: Str) -> List<Text>? {
+  rest = try letter.cut_text("so they will stay even then:\n").1
+  rest.cut_text("\n\n").0.lines().map(line => Text(line.trim()))
+}
+
+test "the section is left out if the policy keeps nothing that's retained" {
+  var strict = sample_policy()
+  strict.on_erasure[2].delete += ["items", "total"]
+  strict.on_erasure[2].keep = []
+  text = letter_to("C-1", terms: strict)
+  expect text.contains("When the reason for keeping something ends") and lasting_in(text) is none
+}
+
+fn keeping_town_and_ship_to() -> Policy {
+  var lax = sample_policy()
+  lax.on_erasure[1] = policy.Treatments { kind: :address, delete: ["street"], keep: ["town"] }
+  lax.on_erasure[2].delete = ["delivery_note"]
+  lax.on_erasure[2].keep.push("ship_to")
+  lax
+}
+
+test "it has a retained or held address's kept text, but no link and no address listed as shared" {
+  lax = keeping_town_and_ship_to()
+  expect lasting_in(letter_to(each("C-1", "C-3"), terms: lax))
+    == ["- 1 order: items, total", "- 1 address: town"]
+  expect lasting_in(letter_to("C-2", terms: lax, held: "C-2")) == ["- 1 order: items, total"]
+}
+
+test "a shared address that has a hold of its own counts as a held record" {
+  expect lasting_in(letter_to("C-1", terms: keeping_town_and_ship_to(), held: "A-1"))
+    == ["- 1 order: items, total", "- 2 addresses: town"]
+}
+
+test "a customer's hold brings in the kept fields of all their records" {
+  expect lasting_in(letter_to("C-1", held: "C-1"))
+    == ["- 2 orders: items, total", "- 1 review: product, stars"]
+}
+
+test "a held or retained field that the policy doesn't list is left out, and stops nothing" {
+  var partial = sample_policy()
+  partial.on_erasure[1].delete = ["street"]
+  expect lasting_in(letter_to("C-1", terms: partial)) == ["- 1 order: items, total"]
+
+  partial.retention = []
+  partial.on_erasure[2].keep = ["total"]
+  expect lasting_in(letter_to("C-3", terms: partial)) == ["- 1 order: total"]
 }

@@ -658,6 +658,37 @@ test "a letter doesn't promise to erase what its follow-up keeps, or to write ag
   })
 }
 
+test "a letter says what will outlast a hold, and the last letter promises nothing" {
+  with_server(() => {
+    id = verified_request("C-3")
+    expect confirm(id).contains("{promise}\n  \n{lasting_order}\n  \n")
+    _ = send("a", "RELEASE HOLD-1")
+    expect confirm(id).lines().filter_map(line => line.strip_prefix("  ")).join("\n") == `
+      Date: 2027-01-08
+      Reference: REQ-1, customer number C-3
+
+      Dear customer,
+
+      We have dealt with your request of 2027-01-08 to erase your personal data
+      (Art. 17 GDPR).
+
+      We have erased:
+        - 1 order: recipient, ship to
+        - 1 address: street, town
+
+      These details don't identify you, and stay with no link to you:
+        - 1 order: items, total
+
+      We keep your customer number, this letter and a log of our steps, to show
+      that we handled your request. You may complain to a data protection
+      authority (Art. 77 GDPR) or go to court (Art. 79 GDPR).
+
+      Yours sincerely,
+      The privacy office
+      `
+  })
+}
+
 test "a held record is erased only when its last hold has been released" {
   with_server(() => {
     id = verified_request("C-3")

@@ -4,7 +4,7 @@ import time
 import ./dataset { Row }
 import ./holds { Ground, Hold }
 import ./policy { Policy, Rule }
-import ./records { Field, Record, RecordId }
+import ./records { Field, Kind, Record, RecordId }
 
 pub data Model {
   rows: List<Row>,  // the dataset, whose dates the model never forgets
@@ -188,6 +188,7 @@ const dated = "These dates stay because retention periods count from them:"
 const referred_to = "These stay because another record that we keep refers to them:"
 const anonymous = "These details don't identify you, and stay with no link to you:"
 const shared = "Another customer uses these too, so they stay."
+const lasting = "These details don't identify you, so they will stay even then:"
 
 // All that today's letter has to say.
 pub fn Model.account(self, customer: RecordId) -> List<Owed> {
@@ -201,10 +202,19 @@ pub fn Model.account(self, customer: RecordId) -> List<Owed> {
       account.push(Owed { item: "address", headings: [shared] })
     } else {
       account.push(held("{record.kind.name}: all of it", @holds_over(id)))
+      account += @lasting_among(record.kind, record.fields)
     }
   }
 
   account
+}
+
+// The letter warns of each text that a hold or a period covers, and that the policy says to keep.
+fn Model.lasting_among(self, kind: Kind, covered: [Field]) -> List<Owed> {
+  kept = @policy.on_erasure.filter(listed => listed.kind == kind).flat_map(listed => listed.keep)
+  covered
+    .filter(field => field.value is :text(_) and kept.has(field.name))
+    .map(field => Owed { item: "{kind.name}: {field.name}", headings: [lasting] })
 }
 
 fn Model.account_of(self, id: RecordId, after: Model) -> List<Owed> {
@@ -220,6 +230,9 @@ fn Model.account_of(self, id: RecordId, after: Model) -> List<Owed> {
       :blanked | :deleted => Owed { item, headings: [erased] }
     }
   })
+
+  covered = @records[id].fields.filter(field => @retained_until(id, field) is not none)
+  account += @lasting_among(kind, covered)
 
   if is_attached {
     if after.records[id].date is not none {

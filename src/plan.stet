@@ -231,7 +231,11 @@ fn plan_record(
 
     action: Action = match bar_on(entry, field, pin, dossier, policy, today) {
       some(reason) => :barred(reason)
-      none => erasure_for(record, field, policy)
+
+      // A field that the policy doesn't know stops the plan, since either guess could break the
+      // law.
+      none =>
+        erasure_for(record, field, policy) else fail Rejection.uncovered(record.kind, field.name)
     }
 
     decisions.push(Decision { field, action })
@@ -270,11 +274,9 @@ fn untouched_fate(entry: Entry, pin: Bar?) -> Fate? {
   none
 }
 
-// A field that the policy doesn't know stops the plan, since either guess could break the law.
-fn erasure_for(record: Record, field: Field, policy: Policy) -> Action {
-  treatment =
-    policy.treatment(record.kind, field.name) else fail Rejection.uncovered(record.kind, field.name)
-  match treatment {
+// What becomes of a field once nothing bars it. Returns none if the policy doesn't know the field.
+fn erasure_for(record: Record, field: Field, policy: Policy) -> Action? {
+  match try policy.treatment(record.kind, field.name) {
     :delete => :delete
     :blank => :blank
     :keep => if field.value is :link(_) { :blank } else { :keep }  // A link could identify someone.
@@ -332,4 +334,18 @@ pub fn Plan.tally(self) -> Tally {
 
 pub fn Step.names_where(self, test: fn(Action) -> Bool) -> List<FieldName> {
   @decisions.filter(decision => test(decision.action)).map(decision => decision.field.name)
+}
+
+// Names the fields that a hold or a period covers today, and that a follow-up by this policy will
+// keep.
+pub fn Step.lasting_names(self, policy: Policy) -> List<FieldName> {
+  covered: List<Field> = if @fate is :held(_) {
+    @before.fields
+  } else {
+    @decisions.filter(decision => decision.action is :barred(_)).map(decision => decision.field)
+  }
+
+  covered
+    .filter(field => erasure_for(@before, field, policy) is some(:keep))
+    .map(field => field.name)
 }
