@@ -108,6 +108,9 @@ tables work. [promises.stet](src/promises.stet), [harms.stet](src/harms.stet) an
 - Every other field of those records and addresses goes, unless it's text that the policy says to keep
   or a link to a held address. Those stay, and a field that the policy says to blank is left blank.
   It stays blank in later erasures, and a field to delete is never just blanked.
+- Under the same policy, a held or retained field outlasts its follow-up just if it's one of the texts
+  that were picked to stay "even then". That's for a follow-up once no hold, period or other customer
+  keeps it. Putting those fields into the letter is only tested.
 - A record loses its owner and date unless it's the customer's account, something in it has to stay,
   or a held or retained link leads to it.
 - No reference is ever broken, and no link leads to another customer's record. A dataset that breaks

@@ -124,6 +124,31 @@ spec fn knows_every_field(policy: Policy, record: Record) -> Bool {
   every field in record.fields { policy.treatment(record.kind, field.name) is not none }
 }
 
+// ## Follow-ups
+
+// Take a field that this step holds or retains, and a later erasure that nothing bars from it. If
+// that one keeps the field, then this step named it as lasting. A text that it named does stay.
+pub proof fn just_the_lasting_fields_stay(
+  step: Step,
+  field: Field,
+  later: Erasure,
+  record: Record,
+  left: Record?,
+) {
+  require if step.fate is :held(_) {
+    step.before.fields.has(field)
+  } else {
+    any decision in step.decisions { decision.field == field and decision.action is :barred(_) }
+  }
+
+  require later.before.records.row(step.id) == some(record)
+  require record.kind == step.before.kind, record.has_value_of(field)
+  require later.may_touch(step.id), not later.must_keep(step.id, field), later.leaves(step.id, left)
+
+  spec stays = left is some(rest) and rest.has_value_of(field)
+  claim stays == (field.value is :text(_) and step.lasting_names(later.policy).has(field.name))
+}
+
 // ## For the proofs
 
 spec fn Decision.follows(self, bar: Bar?, record: Record, policy: Policy) -> Bool {
