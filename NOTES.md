@@ -2,6 +2,7 @@
 
 ## Open questions
 - **Does "they will stay even then" list a shared address that has a hold of its own?** That section has held records, and addresses that no other customer uses. Here it lists this one's kept fields, since the letter shows it as held and not as shared.
+- **Should that section name the account's date too?** If the policy keeps one of the account's own fields, its date stays for good. Here the section has only text fields, so that date is listed only among the dates that stay, or within "all of it" while the account is held.
 
 ## Rules that must always hold
 1. A record under a hold is never erased.

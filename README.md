@@ -50,7 +50,8 @@ lists the fields that the policy will keep even then. An officer keeps that prom
 **The dataset is loaded once.** After that, a start with `--dataset` exits with 2 and doesn't read the
 file, so place new holds with `HOLD`. If the first load was refused, or cut short before it was saved,
 start with the flag again. The server never changes that file or your backups, so erased values stay
-in them until you delete them.
+in them until you delete them. While the file exists, `--dataset` with a missing or wrong `--data`
+folder makes a new store with every erased customer back in it.
 
 ## Commands
 
@@ -108,9 +109,9 @@ tables work. [promises.stet](src/promises.stet), [harms.stet](src/harms.stet) an
 - Every other field of those records and addresses goes, unless it's text that the policy says to keep
   or a link to a held address. Those stay, and a field that the policy says to blank is left blank.
   It stays blank in later erasures, and a field to delete is never just blanked.
-- Under the same policy, a held or retained field outlasts its follow-up just if it's one of the texts
-  that were picked to stay "even then". That's for a follow-up once no hold, period or other customer
-  keeps it. Putting those fields into the letter is only tested.
+- Of the fields that are held or retained, the server picks out just those that a follow-up under the
+  same policy will keep once no hold, period or other customer needs them
+  ([plan_promises.stet](src/plan_promises.stet)). That the letter lists them is only tested.
 - A record loses its owner and date unless it's the customer's account, something in it has to stay,
   or a held or retained link leads to it.
 - No reference is ever broken, and no link leads to another customer's record. A dataset that breaks
