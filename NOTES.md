@@ -1,8 +1,9 @@
 # Notes
 
 ## Open questions
-- **Does "they will stay even then" list a shared address that has a hold of its own?** That section has held records, and addresses that no other customer uses. Here it lists this one's kept fields, since the letter shows it as held and not as shared.
-- **Should that section name the account's date too?** If the policy keeps one of the account's own fields, its date stays for good. Here the section has only text fields, so that date is listed only among the dates that stay, or within "all of it" while the account is held.
+- **May a late record link to an address that has come back for someone else?** Here that link arrives blank, in the same import or a later one, unless one of that customer's stored records links to the address. Otherwise it would tie an erased address to its customer again.
+- **What if a new customer moves to an address that an erasure restricted or cut off?** An import changes no stored record. So here a restricted one stays restricted, and INSPECT doesn't show its text. A link to one that was cut off arrives blank.
+- **What about an address that an earlier version removed?** Nothing tells it from a new one. So here it comes in with any added record that links to it, even another customer's late one.
 
 ## Rules that must always hold
 1. A record under a hold is never erased.
@@ -14,6 +15,9 @@
 7. What the letter calls erased is gone for good, and the letter accounts for all that remains.
 8. A server that was given a dataset serves only if it has just loaded that dataset.
 9. While the policy stays the same, no letter promises to erase a field that the follow-up will keep.
+10. An import changes no stored record, and brings back no erased record or field, except an address that a customer who was never erased now uses.
+11. Until a letter accounts for a late record, its customer has an unfinished request.
+12. Every rule that holds for loaded records holds for imported ones.
 
 ## Other rules
 - A start with `--dataset` on a loaded store changes no record, hold, request, letter or log entry. A store that's in use or damaged is reported first, with exit code 3 or 4.
@@ -21,7 +25,7 @@
 - The day is the one in Germany. A field is retained through its period's last day, and may go on the next.
 - Only an officer's confirmation erases, and never the clock. A field whose period has ended waits for a follow-up plan.
 - Only the latest identity check counts. INSPECT, PLAN and CONFIRM need it to have passed, and a follow-up needs no new one.
-- A customer has one unfinished request at a time. A request is `retaining` until nothing is held or restricted, and then `done`.
+- A customer has one unfinished request at a time. A request is `retaining` until nothing is held or restricted, and then `done` unless a late record reopens it.
 - Every plan uses the policy that the server was started with, so a new policy can move a restricted field's date either way.
 - No period covers a record whose date the first version lost. A policy that now deletes its kept fields does so at once, even if it also gives them a period.
 - A field that the policy keeps stays when its period ends, and the follow-up lifts its restriction.
@@ -35,11 +39,28 @@
 - A record under the customer's number keeps its date beside a kept field, so that a later policy's period can count from it. For the customer's own record, that's for good.
 - While anything is held or restricted, the letter promises to erase it when the reason ends, unless another customer uses it or it doesn't identify the customer. It never promises another letter.
 - After that promise, it lists each text field that a period or a hold covers today and that the policy keeps, if there are any. That includes held records, and addresses that no other customer uses. A field that the policy doesn't list is left out.
+- That list has the kept fields of a shared address with a hold of its own, since the letter shows it as held and not as shared.
+- That list doesn't name the account's date, even if a kept field makes it stay for good. It's listed only among the dates that stay, or within "all of it" while the account is held.
 - The letter is in English. Its reasons are the policy's own words.
 - Saved letters stay as they were sent, even those of earlier versions, which name records or promise more.
 - A letter counts records by kind. It's saved, so neither it nor its plan's code depends on a value, or on any record's id but the customer's.
 - The log records changes, and not what an officer looked at. Every officer may use every command.
 - The log may keep the id of a record that was held, even once that record is anonymous.
-- The server never changes or removes the dataset file.
+- The server never changes or removes the dataset file, or one that it imports.
 - A wrong first line, a line of over 4,096 bytes or 15 idle minutes close the connection. A signed-in officer's mistake doesn't.
 - A retention period is 1 month to 100 years, and a record's date is before the year 9899.
+
+### Imports
+- An import is saved whole or not at all. A bad name, a missing or bad file, or no `--imports` gives an ERR that says why, and changes nothing.
+- The file is checked like a dataset, but an owner, link or hold may also name a record that the store has or had. A stored record counts, and not the file's copy of it.
+- Rows that are skipped are checked too. The file's copy of a stored record may link to the records of its owner in the file, or of its owner in the store.
+- The store keeps the id and kind of each record that an erasure removed, and the id of each address that one cut off, but not whose it was.
+- A record whose id is stored, or was removed by an erasure, is skipped.
+- An address comes in only if an added record links to it. One that was removed comes back only for a customer who was never erased, and only if the file has it.
+- Any other link to a record that an erasure removed, or cut off from its customer, arrives blank. Like any blank field, it keeps its record from being removed.
+- Each hold is placed, unless its record has one on that ground now, or isn't stored. So a released hold that the file still lists is placed again.
+- A record that's added for a customer who has had an erasure confirmed is late. Their unfinished request takes it. If they have none, or that one is then canceled, their latest `done` request becomes `retaining` again, with no new identity check.
+- A `retaining` request with a late record is due even if nothing can be erased yet.
+- A code that was shown before an import never erases a record that the import added, late or not.
+- Every record of a customer whom an earlier version erased is skipped, even after a follow-up or a new request. Such a record may link to an unknown id, which that version may have removed. A hold on an unknown id is refused, since it may be misspelled.
+- An import gets one log entry, with its four counts, even if they're all 0. No field's value appears in a reply, a refusal or any log, and the file's name isn't logged. A refusal may give the ids at both ends of a bad link.
