@@ -60,6 +60,10 @@ fn Shop.erase(edit self, customer: RecordId) {
   @model.erase(customer)
   expect @state.records.all().keys() == @model.records.keys().sorted()
   for record_id, record in @model.records { expect @state.records.get(record_id) == some(record) }
+  for row in @model.rows {
+    expect @state.traces.has(row.id)
+      == (@model.removed.has(row.id) or (row.kind is :address and @model.cut_off.has(row.id)))
+  }
 }
 
 // The letter counts each record that still leads to the customer, and each of its parts.

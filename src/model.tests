@@ -12,6 +12,8 @@ pub data Model {
   policy: Policy,
   today: time.Date,
   holds: List<Hold> = [],
+  removed: Set<RecordId> = Set(),
+  cut_off: Set<RecordId> = Set(),
 }
 
 pub fn Model.new(rows: List<Row>, policy: Policy, today: time.Date) -> Model {
@@ -151,6 +153,9 @@ pub fn Model.erase(edit self, customer: RecordId) {
     if not is_needed or record.fields.is_empty() { record.date = none }
     if not is_needed and record.fields.is_empty() and record.blanked.is_empty() {
       _ = @records.swap_remove(id)
+      @removed.add(id)
+    } else if not is_needed {
+      @cut_off.add(id)
     }
   }
 }

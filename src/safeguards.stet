@@ -19,6 +19,7 @@ pub fn guard(before: State, after: State, edit tx: saved_state.Tx) {
 
   tx.guard_rule("a record under a hold isn't changed", holds_are_respected)
   tx.guard_rule("a hold stays until its release is logged", holds_stay(before, after))
+  tx.guard_rule("a removed record leaves a trace for good", traces_stay(before, after))
 
   customer = confirmed_customer(before, after)
   only_theirs = after.records.all_changes(before.records, (id, previous, _) => {
@@ -51,6 +52,14 @@ fn holds_stay(before: State, after: State) -> Bool {
     hold = previous else return true
     current is none and event == some(:released(id, hold))
   })
+}
+
+fn traces_stay(before: State, after: State) -> Bool {
+  after.traces.all_changes(before.traces, (_, _, current) => current is not none)
+    and after.records.all_changes(
+      before.records,
+      (id, _, current) => current is not none or after.traces.has(id),
+    )
 }
 
 fn is_held(state: State, id: RecordId, record: Record) -> Bool {

@@ -8,7 +8,7 @@ import ./audit
 import ./dataset { CheckedRecords }
 import ./holds { Ground, Hold, HoldId }
 import ./plan { Plan }
-import ./records { Field, Record, RecordId }
+import ./records { Field, Kind, Record, RecordId }
 import ./rejection { Rejection }
 import ./requests { Request, RequestId }
 import ./safeguards
@@ -61,10 +61,16 @@ pub RequestIndexes is store.Indexes<RequestId, Request> {
 // A request has a letter for each plan that was confirmed, numbered from 1. `code` is that plan's.
 pub data Letter { code: Text, lines: List<Text> }
 
+// What an erasure did to a record, where the stored records can't show it. An address never has an
+// owner, so one that was cut off may look like one that was never used. A trace doesn't say whose
+// the record was, since that has been erased.
+pub type Trace = removed(Kind) | cut_off_address
+
 pub type State {
   pub readonly is_loaded: Bool = false,
   pub readonly records: store.Table<RecordId, Record, store.InMemory, RecordIndexes> =
     store.Table(),
+  pub readonly traces: store.Table<RecordId, Trace> = store.Table(),
   pub readonly holds: store.Table<HoldId, Hold, store.InMemory, HoldIndexes> = store.Table(),
   holds_placed: Int = 0,
   pub readonly requests: store.Table<RequestId, Request, store.InMemory, RequestIndexes> =
@@ -179,7 +185,7 @@ pub fn State.carry_out(edit self, plan: Plan) {
     every step in plan.steps { @records.row(step.id) == step.after }
   }
 
-  claim identical(self, State { ..old self, records: @records })
+  claim identical(self, State { ..old self, records: @records, traces: @traces })
 
   for at, step in plan.steps {
     invariant if plan.starts_from(old self) {
@@ -191,7 +197,14 @@ pub fn State.carry_out(edit self, plan: Plan) {
 
     match step.after {
       some(record) => if record != step.before { @records.put(step.id, record) }
-      none => @records.remove(step.id)
+      none => {
+        @records.remove(step.id)
+        @traces.put(step.id, :removed(step.before.kind))
+      }
+    }
+
+    if step.before.kind is :address and step.fate is :anonymous {
+      @traces.put(step.id, :cut_off_address)
     }
   }
 }
