@@ -1,4 +1,4 @@
-// Reads the dataset that a new store starts from. README.md gives its format.
+// Reads the dataset that a new store starts from, or a file to import. README.md gives its format.
 import json { Json }
 import ./holds { Hold }
 import ./records { Field, FieldName, Kind, Record, RecordDate, RecordId }
@@ -26,8 +26,11 @@ pub type CheckedRecords { pub readonly by_id: Map<RecordId, Record> }
   // Whatever is a customer's has a date for periods to count from.
   claim every _, record in @by_id { record.owner is none or record.date is not none }
 
-// Fails unless the records and holds fit together.
-pub fn Dataset.to_records(self) -> CheckedRecords {
+// A file whose records are each well formed. What they refer to hasn't been checked yet.
+pub type Offer { pub readonly by_id: Map<RecordId, Record>, pub readonly holds: List<Hold> }
+  claim every _, record in @by_id { is_complete(record) }
+
+pub fn Dataset.to_offer(self) -> Offer {
   var all = Map<RecordId, Record>()
   for row in @records {
     invariant every _, record in all { is_complete(record) }
@@ -37,6 +40,12 @@ pub fn Dataset.to_records(self) -> CheckedRecords {
     all[row.id] = row.to_record()
   }
 
+  Offer { by_id: all, holds: @holds }
+}
+
+// Fails unless the records and holds fit together.
+pub fn Dataset.to_records(self) -> CheckedRecords {
+  Offer { by_id: all, .. } = @to_offer()
   for id, record in all {
     if reference_problem(record, all) is some(problem) { fail BadRecord { id, problem } }
   }

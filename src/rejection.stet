@@ -1,4 +1,5 @@
 // Why a command was refused. No message repeats what the client typed or a stored value.
+import ./dataset { BadRecord }
 import ./records { FieldName, Kind }
 import ./requests { RequestId }
 
@@ -17,6 +18,7 @@ pub type Rejection =
   | stale
   | early
   | uncovered(Kind, FieldName)
+  | bad_record(BadRecord)
 
 pub fn Rejection.reply(self) -> Text { "ERR {@explain()}\n" }
 
@@ -36,5 +38,6 @@ pub fn Rejection.explain(self) -> Text {
     :early => "early: nothing more can be erased today"
     :closed => "closed: the request has ended"
     :uncovered(kind, field) => "policy: it doesn't say what to do with {kind.name}.{field}"
+    :bad_record(bad) => "file: {bad}"
   }
 }

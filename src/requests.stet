@@ -24,6 +24,9 @@ pub type Request {
   pub readonly customer: RecordId,
   pub readonly opened: time.Date,
   pub readonly status: Status = :unverified,
+
+  // Its erasures have all left traces, which those of earlier versions didn't.
+  pub readonly is_traced: Bool = false,
 }
 
 pub Request is store.Row
@@ -33,6 +36,8 @@ pub fn Request.new(customer: RecordId, opened: time.Date) -> Request {
 }
 
 pub fn Request.is_active(self) -> Bool { @status is not :done | :canceled }
+
+pub fn Request.is_confirmed(self) -> Bool { @status is :retaining | :done }
 
 pub fn Request.record_check(edit self, has_passed: Bool) {
   claim if succeeds { (@status is :verified) == has_passed }
@@ -48,6 +53,7 @@ pub fn Request.cancel(edit self) {
 
 pub fn Request.confirm(edit self, is_final: Bool) {
   @check_verified()
+  if not @is_confirmed() { @is_traced = true }
   @status = if is_final { :done } else { :retaining }
 }
 

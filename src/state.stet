@@ -50,11 +50,17 @@ pub HoldIndexes is store.Indexes<HoldId, Hold> {
   fn add_keys(edit self, _id: HoldId, hold: Hold) { @record.add(hold.record) }
 }
 
-pub data RequestIndexes { active_for: store.Index<RecordId> }
+pub data RequestIndexes {
+  active_for: store.Index<RecordId>,
+  confirmed_for: store.Index<RecordId>,
+  untraced_for: store.Index<RecordId>,
+}
 
 pub RequestIndexes is store.Indexes<RequestId, Request> {
   fn add_keys(edit self, _id: RequestId, request: Request) {
     if request.is_active() { @active_for.add_unique(request.customer) }
+    if request.is_confirmed() { @confirmed_for.add(request.customer) }
+    if request.is_confirmed() and not request.is_traced { @untraced_for.add(request.customer) }
   }
 }
 
@@ -166,6 +172,10 @@ pub fn State.load(edit self, checked: CheckedRecords, first_holds: [Hold]) {
   @is_loaded = true
 }
 
+pub fn State.add_records(edit self, added: Map<RecordId, Record>) {
+  for id, record in added { @records.insert(id, record) }
+}
+
 // Returns the customers who have this name or e-mail address in any of their records.
 pub fn State.find_customers(self, contact: Str) -> List<RecordId> {
   matches = @records.all_with_key(it => it.contact, contact_key(contact)).values()
@@ -223,6 +233,14 @@ pub fn State.records_of(self, customer: RecordId) -> List<(RecordId, Record)> {
   @records.all_with_key(it => it.owner, customer).to_list()
 }
 
+pub fn State.is_linked_from(self, id: RecordId, customer: RecordId) -> Bool {
+  for row in @records.all_with_key(it => it.owner, customer) {
+    if row.value().targets().has(id) { return true }
+  }
+
+  false
+}
+
 pub fn State.is_linked_from_others(self, id: RecordId, customer: RecordId) -> Bool {
   claim result == @is_used_by_others(id, customer)
 
@@ -265,6 +283,10 @@ pub fn State.hold_on(self, id: RecordId) -> Ground? {
   @holds.all_with_key(it => it.record, id).values().first()?.ground
 }
 
+pub fn State.has_hold(self, hold: Hold) -> Bool {
+  @holds.all_with_key(it => it.record, hold.record).values().has(hold)
+}
+
 pub fn State.place_hold(edit self, hold: Hold) -> HoldId {
   if not @records.has(hold.record) { fail Rejection.no_record }
   @holds_placed += 1
@@ -283,6 +305,15 @@ pub fn State.release_hold(edit self, id: HoldId) -> Hold {
 
 pub fn State.request(self, id: RequestId) -> Request {
   @requests.get(id) else fail Rejection.no_request
+}
+
+pub fn State.was_erased(self, customer: RecordId) -> Bool {
+  @requests.count_by(it => it.confirmed_for, customer) > 0
+}
+
+// An earlier version erased them, so there's no telling which of their records it removed.
+pub fn State.has_untraced_erasure(self, customer: RecordId) -> Bool {
+  @requests.count_by(it => it.untraced_for, customer) > 0
 }
 
 pub fn State.open_request(edit self, customer: RecordId, today: time.Date) -> RequestId {
