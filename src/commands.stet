@@ -88,7 +88,7 @@ fn apply(edit state: State, command: Command, policy: Policy, today: time.Date) 
     :confirm(id, code) =>
       :confirmed(id, erasure.confirm(edit state, id, code, policy, today).tally())
     :cancel(id) => {
-      state.update_request(id, request => request.cancel())
+      state.cancel_request(id)
       :canceled(id)
     }
     :hold(hold) => :placed(state.place_hold(hold), hold)

@@ -13,10 +13,11 @@ import ./state { Letter, State }
 
 // The code is a digest of the lines that the officer is shown, so it confirms no other plan. It's
 // saved with the letter, so it leaves out the records' ids, or a guess at an erased link could be
-// checked against it. A record's place in the plan stands for its id, since none is ever added.
+// checked against it. A record's place in the plan stands for its id. An imported record could take
+// the place of an erased one, so the code also counts the imports that have reached this request.
 //
 // A first plan is always due, since the customer is owed a letter even if nothing can go. A later
-// one is due when it would change a record or finish the request.
+// one is due when it would change a record, finish the request or account for a late record.
 pub data Proposal { plan: Plan, code: Text, is_due: Bool }
 
 pub fn propose(state: State, id: RequestId, policy: Policy, today: time.Date) -> Proposal {
@@ -45,8 +46,12 @@ pub fn propose(state: State, id: RequestId, policy: Policy, today: time.Date) ->
   request.check_verified()
   proposed = plan.for_customer(state, request.customer, policy, today)
   lines = plan_text.lines_without_ids(proposed)
-  digest = sha256.sha256("{id}\n{lines.join("\n")}")
-  is_due = request.status is :verified or proposed.changes_records() or proposed.is_final()
+  subject: Text = if request.intakes == 0 { "{id}" } else { "{id} {request.intakes}" }
+  digest = sha256.sha256("{subject}\n{lines.join("\n")}")
+  is_due = request.status is :verified
+    or request.has_late_records
+    or proposed.changes_records()
+    or proposed.is_final()
   Proposal { plan: proposed, code: codec.hex(digest[..6]), is_due }
 }
 

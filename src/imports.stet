@@ -3,25 +3,27 @@ import ./dataset { BadRecord, Offer }
 import ./holds { Hold, HoldId }
 import ./records { Kind, Record, RecordId }
 import ./rejection { Rejection }
+import ./requests { RequestId }
 import ./state { State }
 
 pub data Counts { added: Int, skipped: Int, blanked: Int, placed: Int }
 
-pub data Outcome { counts: Counts, placed: List<(HoldId, Hold)>, not_stored: List<Hold> }
+pub data Outcome {
+  counts: Counts,
+  placed: List<(HoldId, Hold)>,
+  not_stored: List<Hold>,
+  late: List<LateRecords>,
+}
+
+pub data LateRecords { request: RequestId, customer: RecordId, count: Int }
 
 pub fn run(edit state: State, offer: Offer) -> Outcome {
   check(state, offer)
   added = select(state, offer)
   state.add_records(added)
-
-  var placed = List<(HoldId, Hold)>(), not_stored = List<Hold>()
-  for hold in offer.holds {
-    if not state.records.has(hold.record) {
-      not_stored.push(hold)
-    } else if not state.has_hold(hold) {
-      placed.push((state.place_hold(hold), hold))
-    }
-  }
+  late = hand_over(edit state, added)
+  placed = place_holds(edit state, offer.holds)
+  not_stored = offer.holds.filter(hold => not state.records.has(hold.record))
 
   var blanked = 0
   for _, record in added { blanked += record.blanked.size }
@@ -32,7 +34,32 @@ pub fn run(edit state: State, offer: Offer) -> Outcome {
     placed: placed.size,
   }
 
-  Outcome { counts, placed, not_stored }
+  Outcome { counts, placed, not_stored, late }
+}
+
+fn hand_over(edit state: State, added: Map<RecordId, Record>) -> List<LateRecords> {
+  var counts = Map<RecordId, Int>(), late = List<LateRecords>()
+  for _, record in added {
+    if record.owner is some(owner) { counts.increment(owner) }
+  }
+
+  for customer, count in counts {
+    request = state.hand_over_records(customer) else continue
+    late.push(LateRecords { request, customer, count })
+  }
+
+  late
+}
+
+fn place_holds(edit state: State, wanted: [Hold]) -> List<(HoldId, Hold)> {
+  var placed = List<(HoldId, Hold)>()
+  for hold in wanted {
+    if state.records.has(hold.record) and not state.has_hold(hold) {
+      placed.push((state.place_hold(hold), hold))
+    }
+  }
+
+  placed
 }
 
 // ## Checking the file

@@ -2,14 +2,28 @@
 import json
 import ./dataset { Dataset }
 import ./erasure
+import ./plan_text
 import ./policy { Policy }
 import ./samples { address, customer, day, export, owned, sample_policy, sample_state }
 
-fn erase(edit state: State, who: RecordId, by: Policy = sample_policy()) {
-  today = day("2027-01-08")
+const today = day("2027-01-08")
+
+fn verified_request(edit state: State, who: RecordId) -> RequestId {
   id = state.open_request(who, today)
   state.update_request(id, request => request.record_check(true))
-  _ = erasure.confirm(edit state, id, erasure.propose(state, id, by, today).code, by, today)
+  id
+}
+
+// Returns the code that it confirmed.
+fn confirm(edit state: State, id: RequestId, by: Policy = sample_policy()) -> Text {
+  code = erasure.propose(state, id, by, today).code
+  _ = erasure.confirm(edit state, id, code, by, today)
+  code
+}
+
+fn erase(edit state: State, who: RecordId, by: Policy = sample_policy()) {
+  id = verified_request(edit state, who)
+  _ = confirm(edit state, id, by)
 }
 
 // Returns the counts in the reply's order, or why the file was refused.
@@ -88,4 +102,43 @@ test "a hold is placed once for each ground, and only on a stored record" {
   held: List<Text> = ["O-4 litigation", "O-4 tax_audit", "O-4 tax_audit", "A-5 litigation"]
   expect bring_in(edit state, [address("A-5")], held) == "0, 1, 0, 1"
   expect bring_in(edit state, [], held) == "file: record A-5 has a hold, but doesn't exist"
+}
+
+// ## Requests
+
+fn statuses(state: State) -> Text {
+  state.requests.all().values().map(it => it.status.name).join(" ")
+}
+
+test "a late record reopens only the latest done request" {
+  var state = sample_state()
+  for _ in 0..2 { erase(edit state, "C-4") }
+  state.cancel_request(state.open_request("C-4", today))
+  expect statuses(state) == "done done canceled"
+  _ = bring_in(edit state, [owned("M-5", "C-4")])
+  expect statuses(state) == "done retaining canceled"
+}
+
+test "a record isn't late if no erasure has been confirmed" {
+  var state = sample_state()
+  id = verified_request(edit state, "C-4")
+  _ = bring_in(edit state, [owned("M-5", "C-4")])
+  expect not state.request(id).has_late_records
+  state.cancel_request(id)
+  expect statuses(state) == "canceled"
+}
+
+test "an old code doesn't erase a record that was imported before the first confirmation" {
+  var state = sample_state()
+  bare = `{"id": "C-5", "kind": "customer", "date": "2026-12-20"}`
+  _ = bring_in(edit state, [bare, owned("M-5", "C-5")])
+  id = verified_request(edit state, "C-5")
+  shown = erasure.propose(state, id, sample_policy(), today)
+
+  _ = bring_in(edit state, [owned("M-6", "C-5")], ["M-6 litigation"])
+  _ = confirm(edit state, id)
+  _ = state.release_hold(HoldId(2))
+  now = erasure.propose(state, id, sample_policy(), today)
+  expect plan_text.lines_without_ids(now.plan) == plan_text.lines_without_ids(shown.plan)
+  expect erasure.confirm(edit state, id, shown.code, sample_policy(), today) fails :stale
 }

@@ -27,6 +27,9 @@ pub type Request {
 
   // Its erasures have all left traces, which those of earlier versions didn't.
   pub readonly is_traced: Bool = false,
+
+  pub readonly intakes: Int = 0,                // How often it has taken imported records.
+  pub readonly has_late_records: Bool = false,  // No letter accounts for them yet.
 }
 
 pub Request is store.Row
@@ -49,12 +52,21 @@ pub fn Request.record_check(edit self, has_passed: Bool) {
 pub fn Request.cancel(edit self) {
   @check_unconfirmed()
   @status = :canceled
+  @has_late_records = false
 }
 
 pub fn Request.confirm(edit self, is_final: Bool) {
   @check_verified()
   if not @is_confirmed() { @is_traced = true }
   @status = if is_final { :done } else { :retaining }
+  @has_late_records = false
+}
+
+pub fn Request.take_records(edit self, are_late: Bool) {
+  @intakes += 1
+  if not are_late { return }
+  @has_late_records = true
+  if @status is :done { @status = :retaining }
 }
 
 // Fails unless an officer may see and erase the customer's records.

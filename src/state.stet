@@ -331,6 +331,22 @@ pub fn State.update_request(edit self, id: RequestId, change: fn(edit Request) f
   if not @requests.update(id, change) { fail Rejection.no_request }
 }
 
+pub fn State.cancel_request(edit self, id: RequestId) {
+  canceled = @request(id)
+  @update_request(id, request => request.cancel())
+  if canceled.has_late_records { _ = @hand_over_records(canceled.customer) }
+}
+
+// Gives a customer's imported records to their unfinished request, or else to their latest done
+// one. Returns that request if the records are late.
+pub fn State.hand_over_records(edit self, customer: RecordId) -> RequestId? {
+  latest = @requests.all_with_key(it => it.confirmed_for, customer).keys().last()
+  id = try (@requests.find(it => it.active_for, customer).map(row => row.0) else latest)
+  are_late = latest is not none
+  _ = @requests.update(id, request => request.take_records(are_late))
+  if are_late { id } else { none }
+}
+
 // ## Letters
 
 pub fn State.add_letter(edit self, id: RequestId, take letter: Letter) {
