@@ -1,6 +1,7 @@
 // The log of who did what. An event has only ids, counts and fixed words, and no place for a
 // field's value.
 import ./holds { Hold, HoldId }
+import ./imports { Counts }
 import ./plan { Tally }
 import ./records { RecordId }
 import ./requests { Method, RequestId }
@@ -12,6 +13,7 @@ pub type Event =
   | canceled(request: RequestId)
   | placed(id: HoldId, hold: Hold)
   | released(id: HoldId, hold: Hold)
+  | imported(counts: Counts)
 
 pub data Entry { at: Moment, officer: Text, event: Event }
 
@@ -28,5 +30,7 @@ pub fn Event.describe(self) -> Text {
     :canceled(request) => "canceled {requests.label(request)}"
     :placed(id, hold) => "placed {holds.label(id)} on {hold.record} for {hold.ground.name}"
     :released(id, hold) => "released {holds.label(id)} on {hold.record}"
+    :imported(counts) => "imported: {counts.added} records added, {counts.skipped} skipped, "
+      + "{counts.blanked} links blanked, {counts.placed} holds placed"
   }
 }

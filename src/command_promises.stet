@@ -87,5 +87,12 @@ spec fn says_no_more_than(event: audit.Event, command: Command, before: State) -
       and hold == (Hold { record: hold.record, ground: hold.ground })
       and before.records.row(hold.record) is not none
     :released(id, hold) => command == :release(id) and before.holds.row(id) == some(hold)
+    :imported(counts) => command is :import(_)
+      and counts == imports.Counts {
+        added: counts.added,
+        skipped: counts.skipped,
+        blanked: counts.blanked,
+        placed: counts.placed,
+      }
   }
 }

@@ -8,6 +8,7 @@ import ./audit
 import ./calendar
 import ./erasure
 import ./holds { Hold, HoldId }
+import ./imports
 import ./plan { Tally }
 import ./policy { Policy }
 import ./protocol { Command, Reply }
@@ -68,17 +69,24 @@ fn perform(
     return Reply { lines: letter.lines, summary: "already confirmed {requests.label(id)}" }
   }
 
-  event = apply(edit state, command, policy, calendar.day_of(now))
+  var lines = List<Text>()
+  event = apply(edit state, command, policy, calendar.day_of(now), edit lines)
   state.add_to_log(audit.Entry { at: now, officer, event })
-  var reply = Reply { summary: event.describe() }
   if event is :confirmed(id, _) {
-    reply.lines = (state.latest_letter(id) else panic("a confirmation writes a letter")).lines
+    lines = (state.latest_letter(id) else panic("a confirmation writes a letter")).lines
   }
 
-  reply
+  Reply { lines, summary: event.describe() }
 }
 
-fn apply(edit state: State, command: Command, policy: Policy, today: time.Date) -> audit.Event {
+// `lines` is for what the officer is told, but the log mustn't keep.
+fn apply(
+  edit state: State,
+  command: Command,
+  policy: Policy,
+  today: time.Date,
+  edit lines: List<Text>,
+) -> audit.Event {
   match command {
     :open(customer) => :opened(state.open_request(customer, today), customer)
     :verify(id, method, has_passed) => {
@@ -93,5 +101,10 @@ fn apply(edit state: State, command: Command, policy: Policy, today: time.Date) 
     }
     :hold(hold) => :placed(state.place_hold(hold), hold)
     :release(id) => :released(id, state.release_hold(id))
+    :import(offer) => {
+      outcome = imports.run(edit state, offer.value)
+      lines = outcome.lines()
+      :imported(outcome.counts)
+    }
   }
 }

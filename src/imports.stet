@@ -1,4 +1,5 @@
 // Brings a shop's export into a loaded store, without undoing any erasure.
+import ./audit
 import ./dataset { BadRecord, Offer }
 import ./holds { Hold, HoldId }
 import ./records { Kind, Record, RecordId }
@@ -60,6 +61,15 @@ fn place_holds(edit state: State, wanted: [Hold]) -> List<(HoldId, Hold)> {
   }
 
   placed
+}
+
+pub fn Outcome.lines(self) -> List<Text> {
+  @placed.map(((id, hold)) => audit.Event.placed(id, hold).describe())
+    + @not_stored.map(hold => "no hold on {hold.record} for {hold.ground.name}: it isn't stored")
+    + @late.map(late => {
+      "{requests.label(late.request)} for {late.customer} got "
+        + late.count.with_noun("late record", "late records")
+    })
 }
 
 // ## Checking the file

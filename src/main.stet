@@ -1,4 +1,4 @@
-// erasure-console --port N --policy FILE [--dataset FILE] [--data DIR]
+// erasure-console --port N --policy FILE [--dataset FILE] [--data DIR] [--imports DIR]
 //
 // A console on which a privacy officer plans and confirms the erasure of a customer's data.
 // OFFICERS says who may sign in, as name:token pairs with commas between them.
@@ -47,6 +47,7 @@ data Options is cli.Cli {
   policy: cli.File,    // the retention policy
   dataset: cli.File?,  // the records that a new store starts from (first start only)
   data: cli.File?,     // the folder that holds the store (data by default)
+  imports: cli.File?,  // the folder that IMPORT reads from
 }
 
 // The dataset is loaded in one change, so that a crash can't leave half of it.
@@ -99,13 +100,13 @@ fn finish_erasing() {
   }
 }
 
-fn run_listener(port: net.Port, officers: config.Tokens, policy: Policy) {
+fn run_listener(port: net.Port, officers: config.Tokens, policy: Policy, import_folder: Path?) {
   has_listened = listener.serve(
     "127.0.0.1",
     port,
     talk.options,
     number => Console.line("listening on 127.0.0.1:{number}"),
-    connection => talk.handle_connection(edit connection, officers, policy),
+    connection => talk.handle_connection(edit connection, officers, policy, import_folder),
     talk.send_goodbye,
   )
   if not has_listened { tasks.quit(1) }
@@ -132,6 +133,7 @@ fn main() {
       )
     }
 
-    database.upkeep().run(() => run_listener(options.port, officers, policy))
+    database.upkeep()
+      .run(() => run_listener(options.port, officers, policy, options.imports?.path()))
   }
 }

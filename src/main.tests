@@ -23,9 +23,15 @@ fn with_server(scenario: fn()) {
       "policy.json",
       "--dataset",
       "dataset.json",
+      "--imports",
+      "exports",
       "OFFICERS=olga:{olga},paul:{paul}",
     ],
-    files: [("dataset.json", samples.dataset_file), ("policy.json", samples.policy_file)],
+    files: [
+      ("dataset.json", samples.dataset_file),
+      ("policy.json", samples.policy_file),
+      ("exports/empty.json", samples.export([]).bytes),
+    ],
     () => {
       set_day("2027-01-08")
       sign_in("a")
@@ -816,5 +822,117 @@ test "FIND neither matches nor shows a restricted value" {
         C-2 name="Ben Vogel" email (restricted until 2030-06-01) home (restricted until 2030-06-01)
       OK 1 found
       `
+  })
+}
+
+// ## Importing
+
+const importing_start = "{later_start} --imports exports"
+
+fn import_file(contents: [u8]) -> Text {
+  scenarios.write_file("exports/Shop_export-7.json", contents)
+  reply = send("a", "IMPORT Shop_export-7")
+  expect scenarios.read_file_bytes("exports/Shop_export-7.json") == some(contents)
+  scenarios.remove_file("exports/Shop_export-7.json")
+  reply
+}
+
+fn import_rows(rows: [Text], held: [Text] = []) -> Text { import_file(samples.export(rows, held)) }
+
+fn imported(added: Int, skipped: Int, blanked: Int, placed: Int) -> Text {
+  "OK imported: {added} records added, {skipped} skipped, {blanked} links blanked, {placed} holds placed"
+}
+
+test "new records and holds come in once, and outlive a restart" {
+  with_server(() => {
+    ben = verified_request("C-2")
+    code = plan_code(ben)
+    rows = [
+      samples.customer("C-5", "A-1"),
+      samples.owned("O-5", "C-2", "A-5"),
+      samples.address("A-5"),
+      samples.address("A-6"),
+    ]
+    expect import_rows(rows, ["C-4 tax_audit"]) == `
+        placed HOLD-2 on C-4 for tax_audit
+      OK imported: 3 records added, 1 skipped, 0 links blanked, 1 holds placed
+      `
+    expect log("a")[2..] == [imported(3, 1, 0, 1).replace("OK", "olga")]
+    found = "  C-5 name=\"Dana Roth\" home->A-1\nOK 1 found"
+    expect send("a", "FIND Dana Roth") == found
+
+    power_loss()
+    restart(importing_start)
+    expect send("a", "FIND Dana Roth") == found
+    expect send("a", "CONFIRM {ben} {code}").starts_with("ERR stale")
+    expect import_rows(rows, ["C-4 tax_audit"]) == imported(0, 4, 0, 0)
+  })
+}
+
+test "a full export undoes no erasure, but places a released hold again" {
+  with_server(() => {
+    scenarios.remove_file("dataset.json")
+    for customer in ["C-4", "C-1"] { _ = confirm(verified_request(customer)) }
+    _ = send("a", "RELEASE HOLD-1")
+    restart(importing_start)
+    rows = scenarios.stored_rows("records")
+    expect import_file(samples.dataset_file)
+      == "  placed HOLD-2 on O-4 for litigation\n{imported(0, 20, 0, 1)}"
+    expect scenarios.stored_rows("records") == rows
+    expect send("a", "DUE") == "OK 0 listed"
+    expect send("a", "FIND Anna Krüger") == "OK 0 found"
+    expect not is_on_disk("Rebgasse")
+  })
+}
+
+test "a bad name or file is refused with its reason, and changes nothing" {
+  with_server(() => {
+    scenarios.write_file("full.json", samples.dataset_file)
+    before = scenarios.stored_rows()
+    dana = samples.customer("C-5", "A-1")
+    expect import_rows([dana, samples.owned("O-3", "C-5"), samples.owned("I-5", "C-5", "O-3")])
+      == "ERR file: record I-5 links to O-3, which is another customer's"
+    expect import_rows([dana, samples.owned("I-5", "C-5", "O-9")])
+      == "ERR file: record I-5 links to O-9, which doesn't exist"
+    expect import_rows([dana, dana]) == "ERR file: record C-5 appears twice"
+    expect import_rows([dana], ["C-5 litigation", "O-9 litigation"])
+      == "ERR file: record O-9 has a hold, but doesn't exist"
+    expect import_file(samples.export([dana]).replace("holds", "hlods"))
+      .starts_with("ERR file: line 1: hlods isn't allowed here")
+    expect send("a", "IMPORT full") == "ERR file: it can't be read: no such file or folder"
+    expect send("a", "IMPORT {"n".repeat(4000)}").starts_with("ERR file: it can't be read")
+    for name in ["../full", "empty.json", "", "empty empty", "büro"] {
+      expect send("a", "IMPORT {name}")
+        == "ERR usage: IMPORT name, where a name has only ASCII letters, digits, - and _"
+    }
+
+    restart(later_start)
+    expect send("a", "IMPORT empty") == "ERR disabled: the server was started without --imports"
+    expect scenarios.stored_rows() == before
+    expect send("a", "FIND Dana Roth") == "OK 0 found" and log("a").is_empty()
+  })
+}
+
+test "no reply or log has a file's name or one of its values, wherever that stands" {
+  with_server(() => {
+    since = checkpoint()
+    good =
+      samples.export([samples.customer("C-5", "A-1").replace("Dana Roth", mark)], ["C-5 tax_audit"])
+    var files =
+      [good.replace("\"{mark}\"", mark), good.cut_text(mark).0 + mark][..].map(file => Text(file))
+    for word in ["records", "C-5", "kind", "customer", "2026-12-20", "name", "A-1", "tax_audit"] {
+      files.push(good.replace(word, "{mark} astray"))
+    }
+
+    for file in files {
+      reply = import_file(file)
+      expect reply.starts_with("ERR file") and reply.lines().size == 1 and not reply.contains(mark)
+    }
+
+    expect import_file(good) == "  placed HOLD-2 on C-5 for tax_audit\n{imported(1, 0, 0, 1)}"
+    expect not send("a", "IMPORT Shop_export-8").contains("Shop_export")
+    expect log("a") == [imported(1, 0, 0, 1).replace("OK", "olga")]
+    expect since.places_reached(mark) == [] and since.places_reached("Shop_export") == []
+    expect not is_on_disk("Shop_export")
   })
 }

@@ -1,10 +1,15 @@
 // Parses a line into a command, and lays out replies. README.md lists the commands.
+import ./dataset { Offer }
 import ./holds { Ground, Hold, HoldId }
 import ./records { RecordId }
 import ./rejection { Rejection }
 import ./requests { Method, RequestId }
 
-pub type Line = help | quit | query(Query) | command(Command)
+pub type Line = help | quit | query(Query) | command(Command) | import(ImportName)
+
+// It can't lead out of the folder.
+pub type ImportName = Text
+  where not it.is_empty() and it.bytes.all(c => c is 'a'..='z' | 'A'..='Z' | '0'..='9' | '-' | '_')
 
 pub type Query =
   | find(contact: Text)
@@ -23,6 +28,7 @@ pub type Command =
   | cancel(request: RequestId)
   | hold(Hold)
   | release(HoldId)
+  | import(Frozen<Offer>)
 
 table Verb | usage: Str                            | purpose: Str {
   find     | "FIND name-or-email"                  | "find a customer"
@@ -35,6 +41,7 @@ table Verb | usage: Str                            | purpose: Str {
   cancel   | "CANCEL request"                      | "end a request without erasing"
   hold     | "HOLD record ground"                  | "stop a record from being erased"
   release  | "RELEASE hold"                        | "end a hold"
+  import   | "IMPORT name"                         | "add the new records and holds in name.json"
   holds    | "HOLDS [after]"                       | "list the holds"
   requests | "REQUESTS [after]"                    | "list the requests"
   due      | "DUE [after]"                         | "list the requests with more to erase today"
@@ -50,6 +57,7 @@ fn Verb.explain(self) -> Text {
   match self {
     :verify => "{@usage}, where {methods_hint}"
     :hold => "{@usage}, where {grounds_hint}"
+    :import => "{@usage}, where a name has only ASCII letters, digits, - and _"
     else => @usage
   }
 }
@@ -91,6 +99,7 @@ fn parse_arguments(verb: Verb, arguments: Str) -> Line? {
       ground: try Ground.from_name(ground),
     }))
     (:release, [id]) => :command(:release(try parse_hold(id)))
+    (:import, [name]) => :import(try ImportName.of(name))
     (:holds, []) => :query(:holds(none))
     (:holds, [after]) => :query(:holds(try parse_hold(after)))
     (:requests, []) => :query(:requests(none))

@@ -18,6 +18,8 @@ pub type Rejection =
   | stale
   | early
   | uncovered(Kind, FieldName)
+  | no_imports
+  | bad_file(problem: Text)
   | bad_record(BadRecord)
 
 pub fn Rejection.reply(self) -> Text { "ERR {@explain()}\n" }
@@ -38,6 +40,8 @@ pub fn Rejection.explain(self) -> Text {
     :early => "early: nothing more can be erased today"
     :closed => "closed: the request has ended"
     :uncovered(kind, field) => "policy: it doesn't say what to do with {kind.name}.{field}"
+    :no_imports => "disabled: the server was started without --imports"
+    :bad_file(problem) => "file: {problem}"
     :bad_record(bad) => "file: {bad}"
   }
 }

@@ -22,10 +22,10 @@ pub fn guard(before: State, after: State, edit tx: saved_state.Tx) {
   tx.guard_rule("a removed record leaves a trace for good", traces_stay(before, after))
 
   customer = confirmed_customer(before, after)
+  is_import = logged_event(before, after) is some(:imported(_))
   only_theirs = after.records.all_changes(before.records, (id, previous, _) => {
-    customer is some(owner)
-      and previous is some(record)
-      and belongs_only_to(before, id, record, owner)
+    record = previous else return is_import
+    customer is some(owner) and belongs_only_to(before, id, record, owner)
   })
 
   tx.guard_rule("only a verified customer's own records change, on confirmation", only_theirs)

@@ -1,6 +1,8 @@
 // Handles one connection: it signs the officer in, and then runs each line and sends the reply.
 import cores
 import error
+import io
+import json
 import net
 import server/auth_throttle
 import server/config
@@ -8,8 +10,9 @@ import server/listener
 import server/rules
 import ./calendar
 import ./commands
+import ./dataset { Dataset, Offer }
 import ./policy { Policy }
-import ./protocol { Command, Query, Reply }
+import ./protocol { Command, ImportName, Query, Reply }
 import ./purge
 import ./queries
 import ./rejection { Rejection }
@@ -23,11 +26,12 @@ pub fn handle_connection(
   edit connection: listener.Connection,
   officers: config.Tokens,
   policy: Policy,
+  import_folder: Path?,
 ) {
   officer = sign_in(edit connection, officers) else return
   loop {
     line = next_line(edit connection)
-    reply = respond(line, officer, policy) catch e {
+    reply = respond(line, officer, policy, import_folder) catch e {
       match e {
         Rejection(reason) => connection.send(reason.reply())
         listener.EndReason(reason) => fail reason
@@ -46,13 +50,31 @@ pub fn handle_connection(
 }
 
 // Returns none if the officer has quit.
-fn respond(line: [u8], officer: Str, policy: Policy) -> Reply? {
+fn respond(line: [u8], officer: Str, policy: Policy, import_folder: Path?) -> Reply? {
   match protocol.parse(line) {
     :help => protocol.help()
     :quit => none
     :query(query) => run_query(query, policy)
     :command(command) => run_command(command, officer, policy)
+    :import(name) => run_command(:import(read_offer(import_folder, name)), officer, policy)
   }
+}
+
+// The file is read before the change begins, so that other officers can work meanwhile.
+fn read_offer(import_folder: Path?, name: ImportName) -> Frozen<Offer> {
+  folder = import_folder else fail Rejection.no_imports
+  contents = io.read("{folder}/{name}.json") catch e {
+    fail Rejection.bad_file("it can't be read: {e.reason}")
+  }
+
+  cores.compute(() => Frozen.of(parse_offer(contents))) else fail listener.EndReason.aborted
+}
+
+// A JSON error's text leaves out a value that stands where a key should. Its `path` wouldn't.
+fn parse_offer(contents: [u8]) -> Offer {
+  // allow(mass-assignment): the file is the operator's, and gives the whole of each hold
+  given = json.decode_strict<Dataset>(contents) catch e { fail Rejection.bad_file("{e}") }
+  given.to_offer() catch bad { fail Rejection.bad_record(bad) }
 }
 
 fn run_query(query: Query, policy: Policy) -> Reply {
