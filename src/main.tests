@@ -936,3 +936,146 @@ test "no reply or log has a file's name or one of its values, wherever that stan
     expect not is_on_disk("Shop_export")
   })
 }
+
+test "whatever fails, an import is saved whole or not at all" {
+  with_server(() => {
+    restart(importing_start)  // After a crash, the server comes back with its latest arguments.
+    _ = confirm(verified_request("C-4"))
+    rows = [samples.customer("C-5", "A-1"), samples.owned("M-5", "C-4")]
+    scenarios.write_file("exports/new.json", samples.export(rows, ["M-5 tax_audit"]))
+    first = simulate(() => send("a", "IMPORT new"))
+
+    sign_in("b")
+    second = send("b", "IMPORT new")
+    if first.contains("OK imported") { expect second == imported(0, 2, 0, 0) }
+    saved = log("b")[3..].map(entry => entry.replace("olga", "OK"))
+    expect saved == [imported(2, 0, 0, 1)] or saved == [imported(2, 0, 0, 1), imported(0, 2, 0, 0)]
+    expect send("b", "FIND Dana Roth").ends_with("OK 1 found")
+    expect send("b", "HOLDS").ends_with("HOLD-2 M-5 tax_audit\nOK 2 listed")
+    expect send("b", "DUE") == "  REQ-1 C-4\nOK 1 listed"
+  })
+}
+
+// ## Late records
+
+fn statuses() -> Text {
+  headings(send("a", "REQUESTS")).filter_map(line => line.cut_last(' ').1).join(" ")
+}
+
+test "a late invoice reopens a done request, and gets a letter of its own" {
+  with_server(() => {
+    (first, _) = confirm(verified_request("C-4")).cut_text("OK confirmed")
+    rows = [samples.owned("I-5", "C-4", "A-4"), samples.address("A-4", "Rebgasse 21")]
+    expect import_rows(rows, ["M-3 litigation"]) == `
+        no hold on M-3 for litigation: it isn't stored
+        REQ-1 for C-4 got 1 late record
+      OK imported: 1 records added, 1 skipped, 1 links blanked, 0 holds placed
+      `
+    expect statuses() == "retaining" and send("a", "DUE") == "  REQ-1 C-4\nOK 1 listed"
+    expect send("a", "INSPECT REQ-1").contains("bill_to (blank)")
+    second = confirm("REQ-1")
+    expect second.contains("Until 2034-12-31")
+      and second.contains("- 1 invoice: billed to, amount\n")
+    expect send("a", "LETTER REQ-1 1") == "{first}OK letter 1 of 2"
+  })
+}
+
+test "the code for one late record doesn't erase another that's just like it" {
+  with_server(() => {
+    _ = confirm(verified_request("C-4"))
+    _ = import_rows([samples.owned("M-5", "C-4")])
+    code = plan_code("REQ-1")
+    _ = confirm("REQ-1")
+    _ = import_rows([samples.owned("M-6", "C-4")])
+    expect send("a", "CONFIRM REQ-1 {code}").ends_with("OK already confirmed REQ-1")
+    expect send("a", "INSPECT REQ-1").contains("M-6") and plan_code("REQ-1") != code
+
+    expect confirm("REQ-1").contains("We have erased:\n    - 1 subscription: list, email")
+    expect send("a", "LETTER REQ-1").ends_with("OK letter 3 of 3")
+    expect statuses() == "done" and not is_on_disk("secret email")
+  })
+}
+
+test "a late record is due for a letter even if it's held" {
+  with_server(() => {
+    _ = confirm(verified_request("C-1"))
+    expect import_rows([samples.owned("R-5", "C-1", "O-1")], ["R-5 litigation"])
+      .ends_with(imported(1, 0, 1, 1))
+    expect send("a", "DUE") == "  REQ-1 C-1\nOK 1 listed"
+    expect confirm("REQ-1").contains("- 1 review: all of it")
+    expect send("a", "DUE") == "OK 0 listed"
+  })
+}
+
+test "a canceled request passes its late records on, and an address returns for a new customer" {
+  with_server(() => {
+    _ = confirm(verified_request("C-4"))
+    _ = send("a", "OPEN C-4")
+    rows = [
+      samples.owned("M-5", "C-4"),
+      samples.customer("C-5", "A-4"),
+      samples.address("A-4", "Rebgasse 21"),
+    ]
+    expect import_rows(rows) == "  REQ-2 for C-4 got 1 late record\n{imported(3, 0, 0, 0)}"
+    expect statuses() == "done unverified"
+
+    restart(later_start)
+    expect send("a", "CANCEL REQ-2") == "OK canceled REQ-2"
+    expect statuses() == "retaining canceled" and send("a", "DUE") == "  REQ-1 C-4\nOK 1 listed"
+    expect headings(send("a", "PLAN REQ-1")).map(line => Text(line.cut(' ').0)) == ["C-4", "M-5"]
+    expect send("a", "INSPECT {verified_request("C-5")}").contains(`street="Rebgasse 21"`)
+  })
+}
+
+test "an import that races with a confirmation either stops it or is late" {
+  with_server(() => {
+    sign_in("b", paul)
+    code = plan_code(verified_request("C-4"))
+    scenarios.write_file("exports/new.json", samples.export([samples.owned("M-5", "C-4")]))
+    (confirmed, added) = simulate(
+      only: [],
+      () => tasks.all(() => send("a", "CONFIRM REQ-1 {code}"), () => send("b", "IMPORT new")),
+    )
+    was_stopped = confirmed.starts_with("ERR stale") and added == imported(1, 0, 0, 0)
+    was_late = confirmed.contains("OK confirmed") and added.contains("1 late record")
+    expect was_stopped or was_late
+    expect send("a", "PLAN REQ-1").contains("M-5 subscription: removed")
+  })
+}
+
+// ## Stores of earlier versions
+
+// The last version without IMPORT wrote this on the sample. It erased C-4 by REQ-1, which is done,
+// and C-3 by REQ-2, which is retaining. REQ-3 for C-2 is verified, and was shown this code.
+const earlier_store = embed "../test/earlier-store/"
+const earlier_code = "4eabf12293f9"
+
+fn start_on_earlier_store() {
+  for (name, contents) in earlier_store { scenarios.write_file("earlier/{name}", contents) }
+  restart("{importing_start} --data earlier")
+}
+
+test "every record of a customer whom an earlier version erased is skipped" {
+  with_server(() => {
+    start_on_earlier_store()
+    more = "\"records\": [{samples.owned("M-5", "C-4")},"
+    expect import_file(samples.dataset_file.replace(`"records": [`, more)) == imported(0, 21, 0, 0)
+    expect statuses() == "done retaining verified"
+
+    // Later erasures can't tell what the earlier ones removed.
+    _ = send("a", "RELEASE HOLD-1")
+    for id in [Text("REQ-2"), verified_request("C-4")] { _ = confirm(id) }
+    rows = [samples.owned("I-5", "C-4", "A-4"), samples.owned("M-6", "C-3")]
+    expect import_rows(rows, ["I-5 tax_audit"])
+      == "  no hold on I-5 for tax_audit: it isn't stored\n{imported(0, 2, 0, 0)}"
+  })
+}
+
+test "a request that an earlier version only opened takes late records" {
+  with_server(() => {
+    start_on_earlier_store()
+    expect send("a", "CONFIRM REQ-3 {earlier_code}").contains("OK confirmed")
+    expect import_rows([samples.owned("M-2", "C-2"), samples.owned("M-5", "C-2")])
+      == "  REQ-3 for C-2 got 1 late record\n{imported(1, 1, 0, 0)}"
+  })
+}

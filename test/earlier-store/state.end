@@ -1,0 +1,2 @@
+
+2414520397 6702 7 4 6479
