@@ -13,6 +13,7 @@ import time
 from concurrent.futures import ThreadPoolExecutor
 
 CUSTOMERS = int(sys.argv[1]) if len(sys.argv) > 1 else 10_000
+RECORDS = 4 * CUSTOMERS + 1
 PORT = int(os.environ["PORT"])
 POLICY = pathlib.Path(__file__).resolve().parent.parent / "sample" / "policy.json"
 TOKEN = "a-token-for-this-test-only"
@@ -84,6 +85,10 @@ def values_of(n):
     return [f"max{n}@example.org", f"Street of {n}.", f"Note from {n}."]
 
 
+def imported(added, skipped):
+    return f"OK imported: {added} records added, {skipped} skipped, 0 links blanked, 0 holds placed"
+
+
 write_dataset()
 server = start("--dataset", "dataset.json")
 try:
@@ -101,12 +106,20 @@ try:
     server = launch("--dataset", "dataset.json")
     assert server.stdout.readline() == b"" and server.wait() == 2, "a second load wasn't refused"
 
-    server = start()
+    server = start("--imports", ".")
     console = Console()
+    assert console.send("IMPORT dataset") == imported(0, RECORDS)
+    assert not any(is_on_disk(value) for n in range(9) for value in values_of(n))
     assert console.send("FIND max mustermann") == f"OK {CUSTOMERS - 9} found"
     assert console.send("LETTER REQ-1") == "OK letter 1 of 1"
     assert console.send("DUE") == "OK 0 listed"
     server.terminate()
     assert server.wait(timeout=30) == 0, "the server didn't stop cleanly"
+
+    pathlib.Path("empty.json").write_text('{"records": []}')
+    server = start("--dataset", "empty.json", "--data", "other", "--imports", ".")
+    console = Console()
+    assert console.send("IMPORT dataset") == imported(RECORDS, 0)
+    assert console.send("FIND max mustermann") == f"OK {CUSTOMERS} found"
 finally:
     server.kill()
