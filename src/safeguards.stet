@@ -13,19 +13,29 @@ pub fn guard(before: State, after: State, edit tx: saved_state.Tx) {
   tx.guard_rule("no reference is broken", references_hold(before, after))
   if not before.is_loaded { return }
 
+  tx.guard_rule("a hold stays until its release is logged", holds_stay(before, after))
+  tx.guard_rule("a trace stays for good", traces_stay(before, after))
+  tx.guard_rule("only a letter settles a late record", late_records_wait(before, after))
+  if logged_event(before, after) is some(:imported(_)) {
+    is_harmless = after.records.all_changes(before.records, (id, previous, current) => {
+      previous is none and current is some(record) and may_arrive(before, after, id, record)
+    })
+
+    return tx.guard_rule("an import only adds records, and evades no erasure", is_harmless)
+  }
+
   holds_are_respected = after.records.all_changes(before.records, (id, previous, _) => {
     previous is none or previous is some(record) and not is_held(before, id, record)
   })
 
   tx.guard_rule("a record under a hold isn't changed", holds_are_respected)
-  tx.guard_rule("a hold stays until its release is logged", holds_stay(before, after))
-  tx.guard_rule("a removed record leaves a trace for good", traces_stay(before, after))
+  tx.guard_rule("a removed record leaves a trace", removals_are_traced(before, after))
 
   customer = confirmed_customer(before, after)
-  is_import = logged_event(before, after) is some(:imported(_))
   only_theirs = after.records.all_changes(before.records, (id, previous, _) => {
-    record = previous else return is_import
-    customer is some(owner) and belongs_only_to(before, id, record, owner)
+    customer is some(owner)
+      and previous is some(record)
+      and belongs_only_to(before, id, record, owner)
   })
 
   tx.guard_rule("only a verified customer's own records change, on confirmation", only_theirs)
@@ -56,10 +66,13 @@ fn holds_stay(before: State, after: State) -> Bool {
 
 fn traces_stay(before: State, after: State) -> Bool {
   after.traces.all_changes(before.traces, (_, _, current) => current is not none)
-    and after.records.all_changes(
-      before.records,
-      (id, _, current) => current is not none or after.traces.has(id),
-    )
+}
+
+fn removals_are_traced(before: State, after: State) -> Bool {
+  after.records.all_changes(
+    before.records,
+    (id, _, current) => current is not none or after.traces.has(id),
+  )
 }
 
 fn is_held(state: State, id: RecordId, record: Record) -> Bool {
@@ -91,6 +104,33 @@ fn belongs_only_to(state: State, id: RecordId, record: Record, customer: RecordI
   if record.kind is not :address { return record.owner == some(customer) }
   users = state.records.all_with_key(it => it.target, id).values()
   not users.is_empty() and users.all(user => user.owner == some(customer))
+}
+
+// ## Imports
+
+fn may_arrive(before: State, after: State, id: RecordId, record: Record) -> Bool {
+  if before.traces.has(id) {
+    users = after.records.all_with_key(it => it.target, id).values()
+    return record.kind is :address
+      and users.any(user => user.owner is some(owner) and not before.was_erased(owner))
+  }
+
+  owner = record.owner else return true
+  not before.was_erased(owner) or awaits_letter(after, owner)
+}
+
+fn late_records_wait(before: State, after: State) -> Bool {
+  after.requests.all_changes(before.requests, (id, previous, _) => {
+    request = previous else return true
+    not request.has_late_records
+      or awaits_letter(after, request.customer)
+      or after.letters.count_under(id) > before.letters.count_under(id)
+  })
+}
+
+fn awaits_letter(state: State, customer: RecordId) -> Bool {
+  state.requests.find(it => it.active_for, customer) is some((_, request))
+    and request.has_late_records
 }
 
 // ## Retention

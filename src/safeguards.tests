@@ -1,5 +1,6 @@
 // These tests carry out plans that the planner would never make.
 import ./holds
+import ./imports
 import ./plan { Fate, Plan, Step }
 import ./samples { day, sample_policy, sample_state }
 
@@ -116,4 +117,69 @@ test "the check and the planner agree on the day that a period ends" (
   last_day = covering.last_day(date)
   expect protects(covering, record, field, last_day)
   expect last_day.plus_days(1) is some(next) and not protects(covering, record, field, next)
+}
+
+// ## Imports
+
+// Returns the rule that this import breaks, once C-4 has been erased.
+fn rule_broken_by(bad_import: fn(edit State)) -> Text {
+  var before = sample_state()
+  request = before.open_request("C-4", day("2027-01-08"))
+  before.update_request(request, it => it.record_check(true))
+  before.carry_out(plan.for_customer(before, "C-4", sample_policy(), day("2027-01-08")))
+  before.update_request(request, it => it.confirm(true))
+
+  var after = copy before, tx = saved_state.fake_tx("", Moment.epoch())
+  bad_import(edit after)
+  counts = imports.Counts { added: 1, skipped: 0, blanked: 0, placed: 0 }
+  after.add_to_log(audit.Entry { at: tx.now, officer: "olga", event: :imported(counts) })
+  saved_state.run_rules(before, after, edit tx)
+  tx.broken_rule?.text() else "none"
+}
+
+fn add(edit state: State, id: RecordId, owner: RecordId?, target: RecordId? = none) {
+  var record = Record {
+    kind: if owner is none { :address } else { :order },
+    owner,
+    date: none,
+    fields: [],
+  }
+
+  if target is some(linked) {
+    record.fields.push(Field { name: "ship_to", value: :link(linked) })
+  }
+
+  state.add_records(Map.of_pairs([(id, record)]))
+}
+
+const import_rule = "an import only adds records, and evades no erasure"
+
+test "an import can't change a record, or bring one back" {
+  expect rule_broken_by(state => add(edit state, "O-5", "C-2")) == "none"
+  expect rule_broken_by(state => add(edit state, "M-3", "C-2")) == import_rule
+  expect rule_broken_by(state => add(edit state, "A-4", none)) == import_rule
+
+  erasing = plan.for_customer(sample_state(), "C-2", sample_policy(), day("2027-01-08"))
+  expect rule_broken_by(state => state.carry_out(erasing)) == import_rule
+}
+
+test "an address can come back only for a customer who was never erased" {
+  (owner, rule): (RecordId, Text) = each(("C-2", "none"), ("C-4", import_rule))
+  expect rule == rule_broken_by(state => {
+    add(edit state, "A-4", none)
+    add(edit state, "O-5", owner, "A-4")
+    _ = state.hand_over_records(owner)
+  })
+}
+
+test "a late record can't be left without an unfinished request" {
+  expect rule_broken_by(state => add(edit state, "O-5", "C-4")) == import_rule
+
+  var before = sample_state()
+  request = before.open_request("C-4", day("2027-01-08"))
+  before.update_request(request, it => it.take_records(true))
+  var after = copy before, tx = saved_state.fake_tx("", Moment.epoch())
+  after.update_request(request, it => it.cancel())
+  saved_state.run_rules(before, after, edit tx)
+  expect tx.broken_rule?.text() == some("only a letter settles a late record")
 }
