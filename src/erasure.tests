@@ -3,6 +3,7 @@ import server/saved_state
 import ./commands
 import ./dataset { Dataset, Row }
 import ./holds { Ground, Hold }
+import ./imports
 import ./model { Model, Owed }
 import ./protocol { Command }
 import ./reading { Statement }
@@ -43,6 +44,7 @@ fn Shop.verified_request(edit self, customer: RecordId) -> RequestId {
 
 // Confirms only if the console would offer to, so a plan that's wrongly not due shows up too.
 fn Shop.erase(edit self, customer: RecordId) {
+  if not @model.records.has(customer) { return }  // They have yet to be imported.
   id = @verified_request(customer)
   proposal = propose(@state, id, @model.policy, @model.today)
   shown = plan_text.lines(proposal.plan)
@@ -58,6 +60,10 @@ fn Shop.erase(edit self, customer: RecordId) {
 
   expect @state.request(id).is_active() == @model.leaves_more(customer)
   @model.erase(customer)
+  @expect_same_records()
+}
+
+fn Shop.expect_same_records(self) {
   expect @state.records.all().keys() == @model.records.keys().sorted()
   for record_id, record in @model.records { expect @state.records.get(record_id) == some(record) }
   for row in @model.rows {
@@ -204,12 +210,17 @@ fn Shop.new(rows: List<Row>, terms: Terms) -> Shop {
 fn play(accounts: [Account; 3], purchases: [Purchase], terms: Terms, history: [Happening]) {
   rows = shops.rows_for(accounts, purchases)
   var shop = Shop(rows, terms)
-  releases = List.filled(history.size, Happening.release_oldest)
+  for happening in history { shop.undergo(happening) }
+  wind_up(edit shop)
+}
+
+fn wind_up(edit shop: Shop) {
+  releases = List.filled(shop.model.holds.size, Happening.release_oldest)
   ending = List.filled(4, Happening.wait(12)) + [:erase_everyone]
-  for happening in history + releases + ending { shop.undergo(happening) }
+  for happening in releases + ending { shop.undergo(happening) }
 
   // Only details that a policy kept can be left, and an address that nobody ever used.
-  used = Set.of(rows.flat_map(row => row.links.values()))
+  used = Set.of(shop.model.rows.flat_map(row => row.links.values()))
   for (id, record) in shop.state.records.all().to_list() {
     is_unused = record.kind is :address and not used.has(id)
     expect is_unused or record.fields.all(field => field.name == "detail")
@@ -260,4 +271,91 @@ test "saved letters and codes don't depend on any value, or on which records wer
   for (key, saved) in shop.state.letters.all().to_list() {
     expect twin.state.letters.get(key) == some(saved)
   }
+}
+
+// ## Imports
+
+type Turn = usual(Happening) | export(Export) | open(Small) | cancel(Small)
+
+// Since its last export, the shop has gained `1 + more` records. A partial export has only those,
+// and perhaps the addresses.
+data Export { more: Small, is_full: Bool, has_addresses: Bool, hold: (Any, Ground)? }
+
+fn Shop.has_had(self, id: RecordId) -> Bool { @model.records.has(id) or @model.removed.has(id) }
+
+fn Shop.take_in(edit self, export: Export) {
+  fresh = @model.rows.filter(row => row.kind is not :address and not @has_had(row.id))
+  rows = copy fresh.first_items(export.more + 1) + @model.rows.filter(row => {
+    if row.kind is :address {
+      export.has_addresses or not @has_had(row.id)
+    } else {
+      export.is_full and @has_had(row.id)
+    }
+  })
+
+  nameable = @model.rows.filter(row => @has_had(row.id) or rows.has(row))
+  var held = List<Hold>()
+  if export.hold is some((n, ground)) {
+    held.push(Hold { record: nameable[n % nameable.size].id, ground })
+  }
+
+  @run(:import(Frozen.of(Dataset { records: rows, holds: held }.to_offer())))
+  (added, skipped, blanked, placed) = @model.take_in(rows, held)
+  expect @state.log.get(@state.log.size())?.event
+    == some(:imported(imports.Counts { added, skipped, blanked, placed }))
+  expect @state.holds.all().values() == @model.holds
+  @expect_same_records()
+}
+
+fn Shop.active_request(self, customer: RecordId) -> (RequestId, requests.Request)? {
+  @state.requests.find(it => it.active_for, customer)
+}
+
+fn Shop.take_turn(edit self, turn: Turn) {
+  match turn {
+    :usual(happening) => @undergo(happening)
+    :export(export) => @take_in(export)
+    :open(n) => if @has_had("C{n}") { _ = @verified_request("C{n}") }
+    :cancel(n) => if @active_request("C{n}") is some((id, request))
+        and request.status is :verified {
+      @run(:cancel(id))
+    }
+  }
+
+  for customer in @model.owed_a_letter {
+    (id, _) = @active_request(customer) else panic("a late record has no request")
+    expect propose(@state, id, @model.policy, @model.today).is_due
+  }
+
+  expect @state.requests.all().values().count(request => request.has_late_records)
+    == @model.owed_a_letter.size
+}
+
+// The store starts with the first customer. The other two, and all the purchases, are imported.
+test "imported records come in as the model says, and are then erased like any others" (
+  accounts: [Account; 3],
+  purchases: [Purchase; 8],
+  periods: [Period; 2],
+  handlings: [Handling; 4],
+  history: [(Turn, Export, Turn, Small); 5],
+) {
+  all = shops.rows_for(accounts, purchases)
+  first = all.filter(row => row.id == "C0")
+  home = all.filter(row => row.id == first[0].links["place"])
+  var shop = Shop(first + home, Terms { periods: copy periods[..], handlings })
+
+  // Each customer arrives just before their first purchase.
+  for row in all {
+    if all.first_where(other => some(other.id) == row.owner) is some(owner) {
+      shop.model.rows.push_unique(owner)
+    }
+
+    shop.model.rows.push_unique(row)
+  }
+
+  for (before, export, after, customer) in history {
+    for turn in [before, :export(export), after, :usual(:erase(customer))] { shop.take_turn(turn) }
+  }
+
+  wind_up(edit shop)
 }

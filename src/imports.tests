@@ -2,6 +2,7 @@
 import json
 import ./dataset { Dataset }
 import ./erasure
+import ./plan
 import ./plan_text
 import ./policy { Policy }
 import ./samples { address, customer, day, export, owned, sample_policy, sample_state }
@@ -65,6 +66,15 @@ test "nobody gets a link to an address that was cut off, though no field of it i
   erase(edit state, "C-4", json.decode<Policy>(keeps_town))
   rows = [owned("I-5", "C-4", "A-4"), address("A-4"), customer("C-5", "A-4")]
   expect bring_in(edit state, rows) == "2, 1, 2, 0"
+}
+
+test "an address with a blank field was cut off, though an earlier version left no trace" {
+  var state = sample_state()
+  before = state.records.get("A-4") else panic("it's in the sample")
+  after = Record { ..before, fields: [], blanked: ["street", "town"] }
+  untraced = plan.Step { id: "A-4", before, after, fate: :referenced, decisions: [] }
+  state.carry_out(plan.Plan { customer: "C-4", steps: [untraced] })
+  expect bring_in(edit state, [customer("C-5", "A-4")]) == "1, 0, 1, 0"
 }
 
 test "a late record keeps its links to what is retained, shared or new" {

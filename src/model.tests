@@ -7,24 +7,26 @@ import ./policy { Policy, Rule }
 import ./records { Field, Kind, Record, RecordId }
 
 pub data Model {
-  rows: List<Row>,  // the dataset, whose dates the model never forgets
+  rows: List<Row>,  // the whole shop, whose dates the model never forgets
   records: Map<RecordId, Record>,
   policy: Policy,
   today: time.Date,
   holds: List<Hold> = [],
   removed: Set<RecordId> = Set(),
   cut_off: Set<RecordId> = Set(),
+  erased: Set<RecordId> = Set(),         // the customers who have had an erasure confirmed
+  owed_a_letter: Set<RecordId> = Set(),  // those of them who have late records
 }
 
 pub fn Model.new(rows: List<Row>, policy: Policy, today: time.Date) -> Model {
-  records = Map.of(rows, row => {
-    fields = row.fields.map((name, text) => Field { name, value: :text(text) })
-      + row.links.map((name, id) => Field { name, value: :link(id) })
-    owner: RecordId? = if row.kind is :customer { row.id } else { row.owner }
-    (row.id, Record { kind: row.kind, owner, date: row.date, fields })
-  })
+  Model { rows, records: Map.of(rows, row => (row.id, as_stored(row))), policy, today }
+}
 
-  Model { rows, records, policy, today }
+fn as_stored(row: Row) -> Record {
+  fields = row.fields.map((name, text) => Field { name, value: :text(text) })
+    + row.links.map((name, id) => Field { name, value: :link(id) })
+  owner: RecordId? = if row.kind is :customer { row.id } else { row.owner }
+  Record { kind: row.kind, owner, date: row.date, fields }
 }
 
 // ## Links and holds
@@ -130,6 +132,8 @@ fn Model.is_retained(self, id: RecordId) -> Bool {
 }
 
 pub fn Model.erase(edit self, customer: RecordId) {
+  @erased.add(customer)
+  @owed_a_letter.swap_remove(customer)
   before = copy self
   erasable = before.records.keys().filter(id => before.is_erasable(id, customer))
   for id in erasable {
@@ -158,6 +162,45 @@ pub fn Model.erase(edit self, customer: RecordId) {
       @cut_off.add(id)
     }
   }
+}
+
+// ## Importing
+
+// Returns the counts, in the reply's order.
+pub fn Model.take_in(edit self, rows: [Row], holds: [Hold]) -> (Int, Int, Int, Int) {
+  before = copy self
+  var blanked = 0
+  for row in rows {
+    if row.kind is :address or before.records.has(row.id) or @removed.has(row.id) { continue }
+    var record = as_stored(row)
+    owner = record.owner else panic("only an address has no owner")
+    for name, target in row.links {
+      address = rows.first_where(other => other.id == target and other.kind is :address)
+      is_theirs_now = if before.records.has(target) {
+        not @erased.has(owner) or before.users_of(target).has(owner)
+      } else {
+        not @erased.has(owner) and address is not none
+      }
+
+      if @cut_off.has(target) or (@removed.has(target) and not is_theirs_now) {
+        record.fields.retain(field => field.name != name)
+        record.blanked.push(name)
+        blanked += 1
+      } else if address is some(found) and not @records.has(target) {
+        @records[target] = as_stored(found)
+      }
+    }
+
+    @records[row.id] = record
+    if @erased.has(owner) { @owed_a_letter.add(owner) }
+  }
+
+  for hold in holds {
+    if @records.has(hold.record) { @holds.push_unique(hold) }
+  }
+
+  added = @records.size - before.records.size
+  (added, rows.size - added, blanked, @holds.size - before.holds.size)
 }
 
 // ## What the officer and the customer are told
