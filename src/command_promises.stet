@@ -1,7 +1,7 @@
 // What every command is proved to do to the records, the holds, the requests and the log.
 part of commands
 
-// Only a confirmation changes records, and then just as promises.stet says.
+// Only a confirmation changes records, and then just as promises.stet says. An import only adds.
 spec fn obeys(
   before: State,
   after: State,
@@ -11,6 +11,10 @@ spec fn obeys(
 ) -> Bool {
   if command is :confirm(id, code) and not is_repeat(before, command) {
     erasure.is_carried_out(before, after, id, code, policy, today)
+  } else if command is :import(offer) {
+    imports.undoes_nothing(before, after)
+      and imports.adds_all_new(offer.value, before, after)
+      and after.owes_letters_for_additions(before)
   } else {
     identical(after.records, before.records)
   }
@@ -20,8 +24,13 @@ spec fn is_repeat(state: State, command: Command) -> Bool {
   command is :confirm(id, code) and state.latest_letter(id) is some(letter) and letter.code == code
 }
 
-// HOLD stores its hold, and that stays until a RELEASE names it.
+// HOLD and IMPORT store their holds, and each stays until a RELEASE names it.
 spec fn keeps_holds(before: State, after: State, command: Command) -> Bool {
+  if command is :import(offer) {
+    return imports.places_all(offer.holds, after)
+      and after.has_only_gained_holds(offer.holds, before)
+  }
+
   is_placed = if command is :hold(hold) {
     any id: HoldId { after.holds.row(id) == some(hold) }
   }
@@ -36,7 +45,8 @@ spec fn keeps_holds(before: State, after: State, command: Command) -> Bool {
   }
 }
 
-// A request keeps its customer, and is open to erasure only while its latest check is a pass.
+// A request keeps its customer, and is open to erasure only while its latest check is a pass. That
+// goes for a done one too, which only late records reopen.
 spec fn heeds_checks(before: State, after: State, command: Command) -> Bool {
   every id: RequestId {
     if after.requests.row(id) is some(request) {
@@ -47,7 +57,37 @@ spec fn heeds_checks(before: State, after: State, command: Command) -> Bool {
       }
 
       keeps_customer = if was is some(earlier) { request.customer == earlier.customer }
-      keeps_customer and (has_passed or request.status is not :verified | :retaining)
+      keeps_customer
+        and if was is some(earlier) and earlier.status is :done {
+          request == earlier
+            or (command is :import(_) | :cancel(_) and request.has_only_taken_records(earlier))
+        } else {
+          has_passed or request.status is not :verified | :retaining | :done
+        }
+    }
+  }
+}
+
+// A request with late records stays unfinished, until it gets a letter or another takes them over.
+spec fn follows_up_late_records(before: State, after: State, command: Command) -> Bool {
+  every id: RequestId {
+    if before.requests.row(id) is some(was) and was.awaits_letter() {
+      match command {
+        :confirm(confirmed, _) if confirmed == id and not is_repeat(before, command) =>
+          after.letters.count_under(id) > before.letters.count_under(id)
+        :cancel(canceled) if canceled == id =>
+          after.owes_letter(was.customer) or not before.has_confirmed_request(was.customer)
+        else => after.requests.row(id) is some(request) and request.awaits_letter()
+      }
+    }
+  }
+}
+
+// A customer who has been erased always counts as erased.
+spec fn keeps_confirmations(before: State, after: State) -> Bool {
+  every id: RequestId {
+    if before.requests.row(id) is some(was) and was.status is :retaining | :done {
+      after.requests.row(id) is some(request) and request.status is :retaining | :done
     }
   }
 }

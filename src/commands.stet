@@ -30,6 +30,9 @@ pub fn run(
   claim if succeeds { state.is_as_valid_as(old state) }
   claim if succeeds { keeps_holds(old state, state, command) }
   claim if succeeds { heeds_checks(old state, state, command) }
+  claim if succeeds { state.remembers_ids_of(old state) }
+  claim if succeeds { follows_up_late_records(old state, state, command) }
+  claim if succeeds { keeps_confirmations(old state, state) }
   claim if succeeds { is_logged(old state, state, command, officer, (old tx).now) }
 
   // No value can reach the process's own log from here.
@@ -56,6 +59,9 @@ fn perform(
   claim if succeeds { state.is_as_valid_as(old state) }
   claim if succeeds { keeps_holds(old state, state, command) }
   claim if succeeds { heeds_checks(old state, state, command) }
+  claim if succeeds { state.remembers_ids_of(old state) }
+  claim if succeeds { follows_up_late_records(old state, state, command) }
+  claim if succeeds { keeps_confirmations(old state, state) }
   claim if succeeds { is_logged(old state, state, command, officer, now) }
   claim if command is :confirm(id, code)
       and erasure.is_on_offer(old state, id, code, policy, calendar.day_of(now)) {

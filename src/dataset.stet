@@ -29,6 +29,7 @@ pub type CheckedRecords { pub readonly by_id: Map<RecordId, Record> }
 // A file whose records are each well formed. What they refer to hasn't been checked yet.
 pub type Offer { pub readonly by_id: Map<RecordId, Record>, pub readonly holds: List<Hold> }
   claim every _, record in @by_id { is_complete(record) }
+  claim every id, record in @by_id { record.kind is not :customer or record.owner == some(id) }
 
 pub fn Dataset.to_offer(self) -> Offer {
   var all = Map<RecordId, Record>()

@@ -42,6 +42,11 @@ pub fn propose(state: State, id: RequestId, policy: Policy, today: time.Date) ->
     every step in result.plan.steps { step.after == some(step.before) }
   }
 
+  // And so is any plan with a late record.
+  claim if succeeds and state.requests.row(id) is some(found) and found.has_late_records {
+    result.is_due
+  }
+
   request = state.request(id)
   request.check_verified()
   proposed = plan.for_customer(state, request.customer, policy, today)
@@ -74,6 +79,10 @@ pub fn confirm(
   claim if is_on_offer(old state, id, code, policy, today) { succeeds }
   claim identical(state.holds, (old state).holds) and identical(state.log, (old state).log)
   claim if succeeds { state.is_as_valid_as(old state) }
+  claim state.remembers_ids_of(old state)
+  claim if succeeds {
+    state.letters.count_under(id) > (old state).letters.count_under(id)
+  }
 
   proposal = propose(state, id, policy, today)
   if proposal.code != code { fail Rejection.stale }

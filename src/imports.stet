@@ -1,8 +1,10 @@
 // Brings a shop's export into a loaded store, without undoing any erasure.
+part import_promises
+
 import ./audit
 import ./dataset { BadRecord, Offer }
 import ./holds { Hold, HoldId }
-import ./records { Kind, Record, RecordId }
+import ./records { Record, RecordId }
 import ./rejection { Rejection }
 import ./requests { RequestId }
 import ./state { State }
@@ -19,9 +21,26 @@ pub data Outcome {
 pub data LateRecords { request: RequestId, customer: RecordId, count: Int }
 
 pub fn run(edit state: State, offer: Offer) -> Outcome {
+  claim if succeeds { undoes_nothing(old state, state) }
+  claim if succeeds { adds_all_new(offer, old state, state) }
+  claim if succeeds { state.is_as_valid_as(old state) }
+  claim if succeeds {
+    places_all(offer.holds, state) and state.has_only_gained_holds(offer.holds, old state)
+  }
+
+  claim if succeeds {
+    state.has_only_handed_over(old state) and state.owes_letters_for_additions(old state)
+  }
+
+  claim identical(state.traces, (old state).traces) and identical(state.log, (old state).log)
+
   check(state, offer)
   added = select(state, offer)
+  spec before = state
   state.add_records(added)
+  proof selection_is_harmless(before, state, offer, added)
+  prove if before.is_sound() { state.is_sound() } by { selection_fits(before, state, offer, added) }
+
   late = hand_over(edit state, added)
   placed = place_holds(edit state, offer.holds)
   not_stored = offer.holds.filter(hold => not state.records.has(hold.record))
@@ -39,12 +58,28 @@ pub fn run(edit state: State, offer: Offer) -> Outcome {
 }
 
 fn hand_over(edit state: State, added: Map<RecordId, Record>) -> List<LateRecords> {
+  claim state.has_only_handed_over(old state)
+  claim every _, record in added {
+    if record.owner is some(owner) and (old state).has_confirmed_request(owner) {
+      state.owes_letter(owner)
+    }
+  }
+
   var counts = Map<RecordId, Int>(), late = List<LateRecords>()
   for _, record in added {
     if record.owner is some(owner) { counts.increment(owner) }
   }
 
+  prove every _, record in added {
+    if record.owner is some(owner) { counts.has(owner) }
+  }
+
   for customer, count in counts {
+    invariant state.has_only_handed_over(old state)
+    invariant every owner, _ in counts {
+      _rest.has(owner) or state.owes_letter(owner) or not (old state).has_confirmed_request(owner)
+    }
+
     request = state.hand_over_records(customer) else continue
     late.push(LateRecords { request, customer, count })
   }
@@ -53,6 +88,12 @@ fn hand_over(edit state: State, added: Map<RecordId, Record>) -> List<LateRecord
 }
 
 fn place_holds(edit state: State, wanted: [Hold]) -> List<(HoldId, Hold)> {
+  claim if succeeds {
+    places_all(wanted, state) and state.has_only_gained_holds(wanted, old state)
+  }
+
+  claim if (old state).holds_are_on_records() { state.holds_are_on_records() }
+
   var placed = List<(HoldId, Hold)>()
   for hold in wanted {
     if state.records.has(hold.record) and not state.has_hold(hold) {
@@ -75,6 +116,8 @@ pub fn Outcome.lines(self) -> List<Text> {
 // ## Checking the file
 
 fn check(state: State, offer: Offer) {
+  claim if succeeds { are_checked(state, offer) }
+
   for id, record in offer.by_id {
     if reference_problem(state, offer, id, record) is some(problem) {
       fail Rejection.bad_record(BadRecord { id, problem })
@@ -92,25 +135,29 @@ fn check(state: State, offer: Offer) {
 }
 
 // An address has no owner, and nor has a record that an erasure removed or cut off.
-data Known { kind: Kind, owner: RecordId? }
+data Known { is_customer: Bool, owner: RecordId? }
 
 // A stored record counts, and not the file's copy of it.
 fn look_up(state: State, offer: Offer, id: RecordId) -> Known? {
   if state.records.get(id) is some(stored) {
-    return Known { kind: stored.kind, owner: stored.owner }
+    return Known { is_customer: stored.kind is :customer, owner: stored.owner }
   }
 
-  if state.traces.get(id) is some(:removed(kind)) {
-    return Known { kind, owner: offer.by_id.get(id)?.owner }
+  if state.traces.has(id) {
+    return Known { is_customer: false, owner: offer.by_id.get(id)?.owner }
   }
 
   offered = try offer.by_id.get(id)
-  Known { kind: offered.kind, owner: offered.owner }
+  Known { is_customer: offered.kind is :customer, owner: offered.owner }
 }
 
 fn reference_problem(state: State, offer: Offer, id: RecordId, record: Record) -> Text? {
+  claim if result is none and offer.by_id.get(id) == some(record) and is_new(state, id, record) {
+    is_checked(state, offer, record)
+  }
+
   owner = try record.owner  // An address refers to nothing.
-  if record.kind is not :customer and look_up(state, offer, owner)?.kind != some(:customer) {
+  if record.kind is not :customer and look_up(state, offer, owner)?.is_customer != some(true) {
     return "has an owner that isn't a customer"
   }
 
@@ -136,29 +183,49 @@ fn reference_problem(state: State, offer: Offer, id: RecordId, record: Record) -
 
 // Returns the records to add, as they'll be stored.
 fn select(state: State, offer: Offer) -> Map<RecordId, Record> {
+  claim is_selection(state, offer, result) and has_all_new(state, offer, result)
+
   var added = Map<RecordId, Record>()
   for id, record in offer.by_id {
+    invariant is_selection(state, offer, added)
+    invariant every key, offered in offer.by_id {
+      if is_new(state, key, offered) { added.has(key) != _rest.has(key) }
+    }
+
     owner = record.owner else continue  // An address only comes in by a link.
     if state.records.has(id) or state.traces.has(id) or state.has_untraced_erasure(owner) {
       continue
     }
 
     arrived = with_lost_links_blank(state, offer, owner, record)
-    for target in arrived.targets() {
-      if offer.by_id.get(target) is some(address)
-          and address.kind is :address
-          and not state.records.has(target) {
-        added[target] = address
-      }
-    }
-
+    bring_addresses(state, offer, arrived, edit added)
     added[id] = arrived
   }
 
   added
 }
 
+fn bring_addresses(state: State, offer: Offer, user: Record, edit added: Map<RecordId, Record>) {
+  claim every id: RecordId {
+    is_brought = user.links_to(id) and is_missing_address(state, offer, id)
+    added.get(id) == if is_brought { offer.by_id.get(id) } else { (old added).get(id) }
+  }
+
+  targets = user.targets()
+  for at, target in targets {
+    invariant every id: RecordId {
+      is_brought = targets[..at].has(id) and is_missing_address(state, offer, id)
+      added.get(id) == if is_brought { offer.by_id.get(id) } else { (old added).get(id) }
+    }
+
+    address = offer.by_id.get(target) else continue
+    if address.kind is :address and not state.records.has(target) { added[target] = address }
+  }
+}
+
 fn with_lost_links_blank(state: State, offer: Offer, owner: RecordId, record: Record) -> Record {
+  claim if record.owner == some(owner) { arrives_as(state, offer, record, result) }
+
   var arrived = Record { ..record, fields: [] }
   for field in record.fields {
     if field.value is :link(target) and is_lost_to(state, offer, owner, target) {
@@ -173,6 +240,8 @@ fn with_lost_links_blank(state: State, offer: Offer, owner: RecordId, record: Re
 
 // Whether a link from this customer's record would undo an erasure.
 fn is_lost_to(state: State, offer: Offer, customer: RecordId, id: RecordId) -> Bool {
+  claim result or is_open_to(state, offer, customer, id)
+
   trace = state.traces.get(id)
   stored = state.records.get(id) else {
     comes_back = trace is some(:removed(:address))

@@ -36,10 +36,12 @@ claim before listener.serve {
   }
 }
 
-// There's no way to erase, end a hold, mark a request as verified or log but the one that's proved.
+// There's no way to erase, import, end a hold, change a request or log but the one that's proved.
 claim never uses state.State.carry_out except [commands.run]
 claim never uses state.State.release_hold except [commands.run]
 claim never uses state.State.update_request except [commands.run]
+claim never uses state.State.add_records except [commands.run]
+claim never uses state.State.hand_over_records except [commands.run]
 claim never uses state.State.add_to_log except [commands.run]
 
 data Options is cli.Cli {

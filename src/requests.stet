@@ -69,6 +69,18 @@ pub fn Request.take_records(edit self, are_late: Bool) {
   if @status is :done { @status = :retaining }
 }
 
+pub spec fn Request.awaits_letter(self) -> Bool {
+  @has_late_records and @status is not :done | :canceled
+}
+
+// It's as it was, unless late records have reopened it.
+pub spec fn Request.has_only_taken_records(self, was: Request) -> Bool {
+  is_reopened = was.status is :done and @status is :retaining and @has_late_records
+  @customer == was.customer
+    and (@has_late_records or not was.has_late_records)
+    and (@status == was.status or is_reopened)
+}
+
 // Fails unless an officer may see and erase the customer's records.
 pub fn Request.check_verified(self) {
   match @status {

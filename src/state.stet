@@ -172,7 +172,16 @@ pub fn State.load(edit self, checked: CheckedRecords, first_holds: [Hold]) {
   @is_loaded = true
 }
 
+pub spec fn State.has_gained(self, added: Map<RecordId, Record>, before: State) -> Bool {
+  every id: RecordId {
+    @records.row(id) == (added.get(id) else before.records.row(id))
+  }
+}
+
 pub fn State.add_records(edit self, added: Map<RecordId, Record>) {
+  require @is_loaded
+  claim @has_gained(added, old self)
+
   for id, record in added { @records.insert(id, record) }
 }
 
@@ -180,6 +189,14 @@ pub fn State.add_records(edit self, added: Map<RecordId, Record>) {
 pub fn State.find_customers(self, contact: Str) -> List<RecordId> {
   matches = @records.all_with_key(it => it.contact, contact_key(contact)).values()
   Set.of(matches.filter_map(record => record.owner)).keys().sorted()
+}
+
+// No trace is lost, and no record goes without one.
+pub spec fn State.remembers_ids_of(self, before: State) -> Bool {
+  every id: RecordId {
+    was_removed = before.records.row(id) is not none and @records.row(id) is none
+    if was_removed or before.traces.row(id) is not none { @traces.row(id) is not none }
+  }
 }
 
 // This is the only thing that changes a record once it's loaded.
@@ -195,6 +212,7 @@ pub fn State.carry_out(edit self, plan: Plan) {
     every step in plan.steps { @records.row(step.id) == step.after }
   }
 
+  claim @remembers_ids_of(old self)
   claim identical(self, State { ..old self, records: @records, traces: @traces })
 
   for at, step in plan.steps {
@@ -276,6 +294,13 @@ pub spec fn State.leads_to_held_address(self, field: Field) -> Bool {
   field.value is :link(id) and @is_address(id) and @is_under_hold(id)
 }
 
+pub spec fn State.has_only_gained_holds(self, wanted: [Hold], before: State) -> Bool {
+  every id: HoldId {
+    @holds.row(id) == before.holds.row(id)
+      or (before.holds.row(id) is none and @holds.row(id) is some(hold) and wanted.has(hold))
+  }
+}
+
 // Returns the ground of the record's oldest hold.
 pub fn State.hold_on(self, id: RecordId) -> Ground? {
   claim (result is not none) == @is_under_hold(id)
@@ -284,6 +309,10 @@ pub fn State.hold_on(self, id: RecordId) -> Ground? {
 }
 
 pub fn State.has_hold(self, hold: Hold) -> Bool {
+  claim if result {
+    any id: HoldId { @holds.row(id) == some(hold) }
+  }
+
   @holds.all_with_key(it => it.record, hold.record).values().has(hold)
 }
 
@@ -303,11 +332,48 @@ pub fn State.release_hold(edit self, id: HoldId) -> Hold {
 
 // ## Requests
 
+pub spec fn State.has_confirmed_request(self, customer: RecordId) -> Bool {
+  any id: RequestId {
+    @requests.row(id) is some(request)
+      and request.customer == customer
+      and request.status is :retaining | :done
+  }
+}
+
+// The customer has an unfinished request, which has late records to account for.
+pub spec fn State.owes_letter(self, customer: RecordId) -> Bool {
+  any id: RequestId {
+    @requests.row(id) is some(request) and request.customer == customer and request.awaits_letter()
+  }
+}
+
+pub spec fn State.owes_letters_for_additions(self, before: State) -> Bool {
+  every id: RecordId {
+    if before.records.row(id) is none
+        and @records.row(id) is some(record)
+        and record.owner is some(owner)
+        and before.has_confirmed_request(owner) {
+      @owes_letter(owner)
+    }
+  }
+}
+
+pub spec fn State.has_only_handed_over(self, before: State) -> Bool {
+  every id: RequestId {
+    match before.requests.row(id) {
+      some(was) => @requests.row(id) is some(request) and request.has_only_taken_records(was)
+      none => @requests.row(id) is none
+    }
+  }
+}
+
 pub fn State.request(self, id: RequestId) -> Request {
   @requests.get(id) else fail Rejection.no_request
 }
 
 pub fn State.was_erased(self, customer: RecordId) -> Bool {
+  claim result == @has_confirmed_request(customer)
+
   @requests.count_by(it => it.confirmed_for, customer) > 0
 }
 
@@ -332,6 +398,13 @@ pub fn State.update_request(edit self, id: RequestId, change: fn(edit Request) f
 }
 
 pub fn State.cancel_request(edit self, id: RequestId) {
+  claim if succeeds
+      and (old @requests).row(id) is some(was)
+      and was.has_late_records
+      and (old self).has_confirmed_request(was.customer) {
+    @owes_letter(was.customer)
+  }
+
   canceled = @request(id)
   @update_request(id, request => request.cancel())
   if canceled.has_late_records { _ = @hand_over_records(canceled.customer) }
@@ -340,6 +413,9 @@ pub fn State.cancel_request(edit self, id: RequestId) {
 // Gives a customer's imported records to their unfinished request, or else to their latest done
 // one. Returns that request if the records are late.
 pub fn State.hand_over_records(edit self, customer: RecordId) -> RequestId? {
+  claim @has_only_handed_over(old self)
+  claim if (old self).has_confirmed_request(customer) { @owes_letter(customer) }
+
   latest = @requests.all_with_key(it => it.confirmed_for, customer).keys().last()
   id = try (@requests.find(it => it.active_for, customer).map(row => row.0) else latest)
   are_late = latest is not none
