@@ -23,7 +23,7 @@ type Happening =
   | new_policy(Terms)
 
 // The real state, and the model that it has to agree with.
-data Shop { state: State, model: Model }
+data Shop { state: State, model: Model, canceled: List<RequestId> = [] }
 
 // Runs a command as the store would, with its rules.
 fn Shop.run(edit self, command: Command) {
@@ -228,7 +228,9 @@ fn wind_up(edit shop: Shop) {
     expect record.date is none or (record.kind is :customer and not record.fields.is_empty())
   }
 
-  expect shop.state.requests.all().values().all(request => request.status is :done)
+  for (id, request) in shop.state.requests.all().to_list() {
+    expect request.status == if shop.canceled.has(id) { :canceled } else { :done }
+  }
 }
 
 test "erasures leave just what the model does, and in the end nothing personal" (
@@ -319,6 +321,7 @@ fn Shop.take_turn(edit self, turn: Turn) {
     :cancel(n) => if @active_request("C{n}") is some((id, request))
         and request.status is :verified {
       @run(:cancel(id))
+      @canceled.push(id)
     }
   }
 
