@@ -48,10 +48,43 @@ lists the fields that the policy will keep even then. An officer keeps that prom
 `DUE` lists. The letter also tells the customer that they can ask what remains, by its reference.
 
 **The dataset is loaded once.** After that, a start with `--dataset` exits with 2 and doesn't read the
-file, so place new holds with `HOLD`. If the first load was refused, or cut short before it was saved,
-start with the flag again. The server never changes that file or your backups, so erased values stay
-in them until you delete them. While the file exists, `--dataset` with a missing or wrong `--data`
-folder makes a new store with every erased customer back in it.
+file, so bring in new records and holds with `IMPORT`. If the first load was refused, or cut short
+before it was saved, start with the flag again. The server never changes that file or your backups, so
+erased values stay in them until you delete them. While the file exists, `--dataset` with a missing or
+wrong `--data` folder makes a new store with every erased customer back in it.
+
+## Importing
+
+`IMPORT name` reads `name.json`, in the dataset's format, from the folder that `--imports` gives. A name
+has only ASCII letters, digits, `-` and `_`. The file may have only what's new, or the whole shop with
+its erased customers. Start with `--imports sample/exports`, erase C-1 as above, and send
+`IMPORT december`:
+
+      placed HOLD-2 on I-3 for tax_audit
+      no hold on I-1 for tax_audit: it isn't stored
+      REQ-1 for C-1 got 1 late record
+    OK imported: 3 records added, 1 skipped, 1 links blanked, 1 holds placed
+
+A record that's stored, or that an erasure removed, is skipped. An address comes in only if an added
+record links to it, and a removed one only for a customer who was never erased. Any other link to what
+an erasure removed or cut off arrives blank. A released hold is placed again if the file still lists it.
+
+A record that's added for an erased customer is **late**. Their unfinished request takes it. If they
+have none, or it's canceled, their latest `done` request is `retaining` again, and `DUE` lists it.
+`PLAN` and `CONFIRM` then write the next letter.
+
+The limits:
+- **A record is known only by its id.** An erased record comes back if the shop gives it a new one.
+- **Changes to a stored record aren't taken over,** such as a customer's new e-mail address or home.
+- **A returning customer needs a new number.** Under the old one, their account stays erased and their
+  new records are late.
+- **The file keeps erased values until you delete it.** The server never changes it.
+- Versions without `IMPORT` kept no list of what they removed, so every record of a customer whom they
+  erased is skipped. An address that they removed looks new if someone else's record links to it. They
+  can't open a store once this version has erased or imported in it.
+
+An import is one change, so other changes wait for it. Where a first load of 500,000 records takes 6 s,
+importing them takes 2 s if they're all stored, and 10 s if they're all new.
 
 ## Commands
 
@@ -70,7 +103,8 @@ A reply is any number of indented lines, and then one that begins with `OK` or `
 | `CANCEL request` | Ends a request that hasn't been confirmed. |
 | `HOLD record ground` | Places a hold for `litigation`, `tax_audit` or `official_order`. |
 | `RELEASE hold` | Ends one hold. |
-| `DUE [after]` | Lists confirmed requests with more to erase today. `PLAN` and `CONFIRM` those again. |
+| `IMPORT name` | Adds the new records and holds in `name.json`, all or nothing. |
+| `DUE [after]` | Lists confirmed requests with late records, or more to erase today. `PLAN` and `CONFIRM` those again. |
 | `REQUESTS [after]`, `HOLDS [after]`, `LOG [after]` | List requests, holds, and who did what. Like `DUE`, they give 100 at a time. |
 | `HELP`, `QUIT` | Lists the commands, and closes the connection. |
 
@@ -92,13 +126,14 @@ of each kind to `delete`, to `blank`, or to `keep` because they aren't personal.
 ## How sure it is
 
 **Proved,** for commands that finish without a panic, and taking the store library's word for how its
-tables work. [promises.stet](src/promises.stet), [harms.stet](src/harms.stet) and
+tables work. [promises.stet](src/promises.stet), [harms.stet](src/harms.stet),
+[import_promises.stet](src/import_promises.stet) and
 [command_promises.stet](src/command_promises.stet) have the exact words.
 - A server that was given a dataset listens only after it has loaded that file's records and holds, in
   that same run. This claim is in [main.stet](src/main.stet).
-- `CONFIRM` is the only command that changes records. It needs the request's latest identity check to
-  have passed, and the code of today's plan. It erases that request's customer, by the policy that
-  the server was started with, as of the time of the change.
+- `CONFIRM` is the only command that changes a stored record. It needs the request's latest identity
+  check to have passed, and the code of today's plan. It erases that request's customer, by the policy
+  that the server was started with, as of the time of the change.
 - It changes only that customer's own records, and addresses that they use and nobody else does.
 - It leaves a record exactly as it is if there's a hold on it or on its owner, and so too any address
   that such a record links to. A hold stays until it's released.
@@ -117,17 +152,25 @@ tables work. [promises.stet](src/promises.stet), [harms.stet](src/harms.stet) an
 - No reference is ever broken, and no link leads to another customer's record. A dataset that breaks
   this isn't loaded, and every change keeps it true.
 - A verified request gets a plan if the policy lists its fields, and `CONFIRM` accepts the code of a
-  plan that's due. A first plan is due, and so is any that would change a record.
+  plan that's due. A first plan is due, and so is any that would change a record or has a late one.
+- An import changes no stored record. It brings back none that this version removed, except an address
+  that a customer who was never erased now uses.
+- An import that's accepted stores every new record but an address, with its kind, owner and date,
+  unless an earlier version erased that owner. Telling which customers those are is only tested. Each
+  of the file's holds on a stored record is then in force. All that's proved of an erasure holds for
+  imported records too.
+- A late record's customer has an unfinished request, until one of their requests gets another letter.
 - A command keeps every entry in the log. The one that it adds has the time, the officer, fixed words,
   numbers and the ids of stored records, and no other text. `LOG` looks nothing up in the records,
   and the code that runs a command or a query writes nothing to the process's own log.
 - A restricted field is described in the same words whatever its value is.
 
 **Checked before every change is saved,** without looking at the plan: no held record changes, no
-hold ends unless its release is logged, no reference breaks, the log is only added to, and records
-change only when a verified request is confirmed, and then only that customer's records and the
-addresses that nobody else uses. A command's change is also checked to erase nothing that a period
-still covers.
+hold ends unless its release is logged, no reference breaks, the log is only added to, and stored
+records change only when a verified request is confirmed, and then only that customer's records and
+the addresses that nobody else uses. A removed record's id is remembered, an import brings back only
+the addresses that it may, and a late record has an unfinished request. A command's change is also
+checked to erase nothing that a period still covers.
 
 **Only tested,** which is where the proofs stop:
 - That the two files and an officer's lines are read rightly, that a good dataset is accepted, and
@@ -136,6 +179,10 @@ still covers.
   done again.
 - That the checks above let every right erasure through.
 - That the log's counts are right.
+- That a good import is accepted and a bad one changes nothing, that its fields and addresses arrive as
+  the file has them, which links arrive blank, and which request takes a late record.
+- That a code from before an import erases nothing that it added, and that no reply or log has the
+  file's values or name.
 - That a plan's text says what will happen, and that its code changes with the plan.
 - That the letter names just what was erased, and all that remains, with the right date and reason.
 - That what a letter says will stay is just what its follow-ups leave, under the same policy.
@@ -149,8 +196,8 @@ still covers.
 - When a request is done, what `DUE` lists, sign-in, and crashes, disk faults and races between
   officers.
 
-Generated shops, policies and histories are also compared with a plain model, in every stored value,
-plan and letter.
+Generated shops, policies, imports and histories are also compared with a plain model, in every stored
+value, plan and letter.
 
 Each confirmation rewrites the store's files, which takes about 0.2 s for 400,000 records. Freed disk
 blocks aren't wiped, so use an encrypted disk.

@@ -252,10 +252,10 @@ fn is_lost_to(state: State, offer: Offer, customer: RecordId, id: RecordId) -> B
 
   if stored.kind is not :address { return stored.owner is none }
   match trace {
-    none => not stored.blanked.is_empty()  // An earlier version cut it off.
+    none => not stored.blanked.is_empty()  // A blank shows that an earlier version cut it off.
     some(:cut_off_address) => true
 
-    // It came back, and is only theirs who have used it since.
+    // It has come back, but not for an erased customer, unless they've used it since.
     some(:removed(_)) => state.was_erased(customer) and not state.is_linked_from(id, customer)
   }
 }

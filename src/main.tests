@@ -1027,6 +1027,20 @@ test "a canceled request passes its late records on, and an address returns for 
   })
 }
 
+const sample_export: [u8] = embed "../sample/exports/december.json"
+
+test "the sample export gives the reply that README.md shows" {
+  with_server(() => {
+    _ = confirm(verified_request("C-1"))
+    expect import_file(sample_export) == `
+        placed HOLD-2 on I-3 for tax_audit
+        no hold on I-1 for tax_audit: it isn't stored
+        REQ-1 for C-1 got 1 late record
+      OK imported: 3 records added, 1 skipped, 1 links blanked, 1 holds placed
+      `
+  })
+}
+
 test "an import that races with a confirmation either stops it or is late" {
   with_server(() => {
     sign_in("b", paul)
