@@ -55,11 +55,9 @@
 - The file is checked like a dataset, but an owner, link or hold may also name a record that the store has or had. A stored record counts, and not the file's copy of it.
 - Rows that are skipped are checked too. The file's copy of a stored record may link to the records of its owner in the file, or of its owner in the store.
 - The store keeps the id and kind of each record that an erasure removed, and the id of each address that one cut off, but not whose it was.
-- A record whose id is stored, or was removed by an erasure, is skipped.
-- An address comes in only if an added record links to it. One that was removed comes back only for a customer who was never erased, and only if the file has it.
-- Any other link to a record that an erasure removed, or cut off from its customer, arrives blank. Like any blank field, it keeps its record from being removed.
+- A removed address comes back only if the file has it. Otherwise the link to it arrives blank.
+- Like any blank field, a link that arrives blank keeps its record from being removed. The record stays as an anonymous one.
 - Each hold is placed, unless its record has one on that ground now, or isn't stored. So a released hold that the file still lists is placed again.
-- A record that's added for a customer who has had an erasure confirmed is late. Their unfinished request takes it. If they have none, or that one is then canceled, their latest `done` request becomes `retaining` again, with no new identity check.
 - A `retaining` request with a late record is due even if nothing can be erased yet.
 - A code that was shown before an import never erases a record that the import added, late or not.
 - Every record of a customer whom an earlier version erased is skipped, even after a follow-up or a new request. Such a record may link to an unknown id, which that version may have removed. A hold on an unknown id is refused, since it may be misspelled.

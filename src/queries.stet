@@ -44,7 +44,7 @@ fn inspect(state: State, id: RequestId) -> Reply {
   request.check_verified()
   entries = dossier.gather(state, request.customer).entries
 
-  // A shared address is never marked as restricted, since the other customer still uses it. When
+  // No plan marks a shared address as restricted, since the other customer still uses it. When
   // they have gone, it stays unmarked until the next confirmation.
   fields = entries.values().flat_map(entry => entry.record.fields)
   in_use =
