@@ -83,8 +83,8 @@ The limits:
   erased is skipped. An address that they removed looks new if someone else's record links to it. They
   can't open a store once this version has erased or imported in it.
 
-An import is one change, so other changes wait for it. Where a first load of 500,000 records takes 6 s,
-importing them takes 2 s if they're all stored, and 10 s if they're all new.
+An import is one change, so other changes wait for it. Where a first load of 500,000 records takes 7 s,
+importing them takes 2 s if they're all stored, and 11 s if they're all new.
 
 ## Commands
 
