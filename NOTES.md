@@ -1,9 +1,8 @@
 # Notes
 
 ## Open questions
-- **May a late record link to an address that has come back for someone else?** Here that link arrives blank, in the same import or a later one, unless one of that customer's stored records links to the address. Otherwise it would tie an erased address to its customer again.
-- **What if a new customer moves to an address that an erasure restricted or cut off?** An import changes no stored record. So here a restricted one stays restricted, and INSPECT doesn't show its text. A link to one that was cut off arrives blank.
-- **What about an address that an earlier version removed?** Nothing tells it from a new one. So here it comes in with any added record that links to it, even another customer's late one.
+- **Should `LETTER` and a repeated `CONFIRM` be addressed too?** Here they aren't. They give the saved copy, and a name or address in that would outlive its erasure, against rule 7. So if the first reply is lost, the address may be gone with it.
+- **Should the letter say that the copy we keep has no name or address?** Its wording is unchanged, so it still says that we keep "this letter".
 
 ## Rules that must always hold
 1. A record under a hold is never erased.
@@ -18,6 +17,8 @@
 10. An import changes no stored record, and brings back no erased record or field, except an address that a customer who was never erased now uses.
 11. Until a letter accounts for a late record, its customer has an unfinished request.
 12. Every rule that holds for loaded records holds for imported ones.
+13. A letter is never addressed from another customer's records.
+14. Addressing a letter changes nothing in what a plan erases, restricts or keeps.
 
 ## Other rules
 - A start with `--dataset` on a loaded store changes no record, hold, request, letter or log entry. A store that's in use or damaged is reported first, with exit code 3 or 4.
@@ -42,8 +43,12 @@
 - That list has the kept fields of a shared address with a hold of its own, since the letter shows it as held and not as shared.
 - That list doesn't name the account's date, even if a kept field makes it stay for good. It's listed only among the dates that stay, or within "all of it" while the account is held.
 - The letter is in English. Its reasons are the policy's own words.
-- Saved letters stay as they were sent, even those of earlier versions, which name records or promise more.
-- A letter counts records by kind. It's saved, so neither it nor its plan's code depends on a value, or on any record's id but the customer's.
+- Only the CONFIRM that carries out a plan returns an addressed letter. The saved copy begins with its date, and says "Dear customer,".
+- A restricted value never addresses a letter, though one that this very confirmation restricts does. A restricted `home` link gives no street or town, even if INSPECT shows that address for another link.
+- A `home` that isn't a link to an address gives no street or town, and a `name` or `email` that's a link gives no line.
+- In an address or greeting, white space is Unicode's, and control characters include the marks that change the direction of text.
+- Saved letters stay as they were written, even those of earlier versions, which name records or promise more.
+- A letter counts records by kind. Neither its saved copy nor its plan's code depends on a value, or on any record's id but the customer's.
 - The log records changes, and not what an officer looked at. Every officer may use every command.
 - The log may keep the id of a record that was held, even once that record is anonymous.
 - The server never changes or removes the dataset file, or one that it imports.
@@ -56,6 +61,9 @@
 - Rows that are skipped are checked too. The file's copy of a stored record may link to the records of its owner in the file, or of its owner in the store.
 - The store keeps the id and kind of each record that an erasure removed, and the id of each address that one cut off, but not whose it was.
 - A removed address comes back only if the file has it. Otherwise the link to it arrives blank.
+- A late record's link to an address that has come back for someone else arrives blank, in the same import or a later one, unless one of that customer's stored records links to the address.
+- A restricted address stays restricted when a new customer moves to it, and INSPECT doesn't show its text. A link to an address that was cut off arrives blank.
+- An address that an earlier version removed counts as new, also for rule 10. It comes in with any added record that links to it, even another customer's late one.
 - Like any blank field, a link that arrives blank keeps its record from being removed. The record stays as an anonymous one.
 - Each hold is placed, unless its record has one on that ground now, or isn't stored. So a released hold that the file still lists is placed again.
 - A `retaining` request with a late record is due even if nothing can be erased yet.
