@@ -46,7 +46,7 @@
 - Only the CONFIRM that carries out a plan returns an addressed letter. The saved copy begins with its date, and says "Dear customer,".
 - A restricted value never addresses a letter, though one that this very confirmation restricts does. A restricted `home` link gives no street or town, even if INSPECT shows that address for another link.
 - A `home` that isn't a link to an address gives no street or town, and a `name` or `email` that's a link gives no line.
-- In an address or greeting, white space is Unicode's, and control characters include the marks that change the direction of text.
+- In an address or greeting, white space is Unicode's, and control characters are those that INSPECT shows as `\u` escapes, including the marks that change the direction of text.
 - Saved letters stay as they were written, even those of earlier versions, which name records or promise more.
 - A letter counts records by kind. Neither its saved copy nor its plan's code depends on a value, or on any record's id but the customer's.
 - The log records changes, and not what an officer looked at. Every officer may use every command.

@@ -1,0 +1,50 @@
+// Whom a letter goes to. These are values that an erasure takes away, so they mustn't be saved or
+// logged.
+import unicode
+import ./records { Record, RecordId, Value }
+import ./state { State }
+
+pub data Addressee {
+  name: Text? = none,
+  street: Text? = none,
+  town: Text? = none,
+  email: Text? = none,
+}
+
+pub fn look_up(state: State, customer: RecordId) -> Addressee {
+  account = state.records.get(customer) else panic("a customer's number always stays")
+  var found = Addressee { name: shown_text(account, "name"), email: shown_text(account, "email") }
+  if shown_value(account, "home") is some(:link(id))
+      and state.records.get(id) is some(home)
+      and home.kind is :address {
+    found.street = shown_text(home, "street")
+    found.town = shown_text(home, "town")
+  }
+
+  found
+}
+
+fn shown_value(record: Record, name: Str) -> Value? {
+  record.fields.first_where(field => field.name == name and not field.is_restricted())?.value
+}
+
+fn shown_text(record: Record, name: Str) -> Text? {
+  if shown_value(record, name) is some(:text(text)) { text } else { none }
+}
+
+// ## As a letter shows it
+
+pub fn Addressee.lines(self) -> List<Text> {
+  var lines = [@name, @street, @town].filter_map(value => on_one_line(value))
+  if on_one_line(@email) is some(email) { lines.push("E-mail: {email}") }
+  lines
+}
+
+pub fn Addressee.greeting(self) -> Text { "Dear {on_one_line(@name) else "customer"}," }
+
+// Returns none if nothing is left.
+fn on_one_line(value: Text?) -> Text? {
+  parts = unicode.split_where(try value, c => c.is_space() or c.is_unsafe_to_print())
+  words = parts.filter(part => not part.is_empty())
+  if words.is_empty() { none } else { words.join(" ") }
+}
