@@ -68,7 +68,7 @@ fn perform(
     succeeds
   }
 
-  // An officer whose reply was lost can send the same confirmation again.
+  // An officer whose reply was lost can send the same confirmation again, for the saved letter.
   if command is :confirm(id, code)
       and state.latest_letter(id) is some(letter)
       and letter.code == code {
@@ -78,10 +78,6 @@ fn perform(
   var lines = List<Text>()
   event = apply(edit state, command, policy, calendar.day_of(now), edit lines)
   state.add_to_log(audit.Entry { at: now, officer, event })
-  if event is :confirmed(id, _) {
-    lines = (state.latest_letter(id) else panic("a confirmation writes a letter")).lines
-  }
-
   Reply { lines, summary: event.describe() }
 }
 
@@ -99,8 +95,11 @@ fn apply(
       state.update_request(id, request => request.record_check(has_passed))
       :checked(id, method, has_passed)
     }
-    :confirm(id, code) =>
-      :confirmed(id, erasure.confirm(edit state, id, code, policy, today).tally())
+    :confirm(id, code) => {
+      confirmation = erasure.confirm(edit state, id, code, policy, today)
+      lines = confirmation.letter
+      :confirmed(id, confirmation.plan.tally())
+    }
     :cancel(id) => {
       state.cancel_request(id)
       :canceled(id)

@@ -2,6 +2,7 @@
 import codec
 import sha256
 import time
+import ./addressee
 import ./letter
 import ./plan { Plan }
 import ./plan_text
@@ -60,6 +61,9 @@ pub fn propose(state: State, id: RequestId, policy: Policy, today: time.Date) ->
   Proposal { plan: proposed, code: codec.hex(digest[..6]), is_due }
 }
 
+// This letter is addressed, unlike the copy that's saved.
+pub data Confirmation { plan: Plan, letter: List<Text> }
+
 // The plan is made again here, since a hold or the date may have changed it since it was shown.
 pub fn confirm(
   edit state: State,
@@ -67,7 +71,7 @@ pub fn confirm(
   code: Str,
   policy: Policy,
   today: time.Date,
-) -> Plan {
+) -> Confirmation {
   // Records are only touched for a verified request, and by today's plan if it has this code.
   claim before State.carry_out(_, carried) {
     any propose(_, asked, _, _) returned shown {
@@ -88,6 +92,7 @@ pub fn confirm(
   if proposal.code != code { fail Rejection.stale }
   if not proposal.is_due { fail Rejection.early }
 
+  recipient = addressee.look_up(state, state.request(id).customer)  // The plan may erase these.
   spec erasure = Erasure { before: state, customer: proposal.plan.customer, policy, today }
   state.carry_out(proposal.plan)
   prove if erasure.before.is_sound() { erasure.ends_in(state) }
@@ -96,9 +101,9 @@ pub fn confirm(
   }
 
   state.update_request(id, request => request.confirm(proposal.plan.is_final()))
-  lines = letter.write(id, state.request(id).opened, proposal.plan, policy, today)
-  state.add_letter(id, Letter { code, lines })
-  proposal.plan
+  wording = letter.write(id, state.request(id).opened, proposal.plan, policy, today)
+  state.add_letter(id, Letter { code, lines: wording.unaddressed() })
+  Confirmation { plan: proposal.plan, letter: wording.addressed_to(recipient) }
 }
 
 // PLAN would offer this code.

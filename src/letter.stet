@@ -1,9 +1,10 @@
-// The letter that tells the customer what was erased, what remains and why. It's saved under the
-// customer's number, so it has no field's value, not even a name to address it by. It counts
+// The letter that tells the customer what was erased, what remains and why. A copy is saved under
+// the customer's number, so that has no field's value, not even a name to address it by. It counts
 // records and names none, or it would tie the customer to a shared address or an anonymous record
 // for good.
 import time
 import unicode/wrapping
+import ./addressee { Addressee }
 import ./holds { Ground }
 import ./plan { Action, Bar, Plan, Step }
 import ./policy { Policy }
@@ -12,19 +13,29 @@ import ./requests { RequestId }
 
 const line_width = 76.0
 
+// All of a letter but its address and greeting.
+pub data Wording { heading: List<Text>, body: List<Text> }
+
+pub fn Wording.addressed_to(self, recipient: Addressee) -> List<Text> {
+  var lines = recipient.lines()
+  if not lines.is_empty() { lines.push("") }
+  lines + @heading + [Text(), recipient.greeting()] + @body
+}
+
+pub fn Wording.unaddressed(self) -> List<Text> { @addressed_to(Addressee {}) }
+
 pub fn write(
   id: RequestId,
   opened: time.Date,
   plan: Plan,
   policy: Policy,
   today: time.Date,
-) -> List<Text> {
-  var lines: List<Text> = [
+) -> Wording {
+  heading: List<Text> = [
     "Date: {today}",
     "Reference: {requests.label(id)}, customer number {plan.customer}",
   ]
-  lines += paragraph("Dear customer,")
-  lines += paragraph(
+  var lines = paragraph(
     "We have dealt with your request of {opened} to erase your personal data (Art. 17 GDPR)."
   )
   lines += erased(plan) + barred(plan) + attached(plan) + anonymous(plan) + shared(plan)
@@ -42,7 +53,7 @@ pub fn write(
       + "request. You may complain to a data protection authority (Art. 77 GDPR) or go to court "
       + "(Art. 79 GDPR)."
   )
-  lines + paragraph("Yours sincerely,") + ["The privacy office"]
+  Wording { heading, body: lines + paragraph("Yours sincerely,") + ["The privacy office"] }
 }
 
 fn paragraph(text: Str) -> List<Text> {

@@ -503,12 +503,25 @@ test "a hold that races with a confirmation either stops it or finds the record 
 
 // ## Letters
 
-test "a confirmation returns the letter, and repeating it returns the same one" {
+// Returns a reply's letter, without the indent.
+fn letter_in(reply: Str) -> Text {
+  reply.lines().filter_map(line => line.strip_prefix("  ")).join("\n")
+}
+
+// Takes the address and the greeting's name out of a reply to CONFIRM.
+fn unaddressed(reply: Str) -> Text {
+  (_, some(rest)) = reply.cut_text("  Date: ") else panic("a letter has a date")
+  var lines = rest.split('\n').map(line => Text(line))
+  lines[3] = "  Dear customer,"
+  "  Date: " + lines.join("\n")
+}
+
+test "a confirmation returns the letter, and repeating it returns the saved copy" {
   with_server(() => {
     id = verified_request("C-4")
     code = plan_code(id)
     expect send("a", "LETTER {id}") == "ERR missing: there's no such letter"
-    (letter, _) = confirm(id).cut_text("OK confirmed")
+    (letter, _) = unaddressed(confirm(id)).cut_text("OK confirmed")
     expect letter.contains("- your account: name, email, home") and not letter.contains("Until")
 
     set_day("2027-01-09")
@@ -526,7 +539,7 @@ const erased_values: List<Text> = [
 
 fn is_on_disk(value: Str) -> Bool { scenarios.count_files_containing(value) > 0 }
 
-test "erased values are in no file, no log and no letter" {
+test "erased values are in no file, no log and no saved letter" {
   with_server(() => {
     scenarios.remove_file("dataset.json")
     since = checkpoint()
@@ -536,7 +549,9 @@ test "erased values are in no file, no log and no letter" {
     }
 
     id = verified_request("C-4")
-    told = send("a", "PLAN {id}") + confirm(id) + send("a", "LOG")
+    code = plan_code(id)
+    var told = send("a", "PLAN {id}") + unaddressed(confirm(id))
+    for line in ["CONFIRM {id} {code}", "LETTER {id}", "LOG"] { told += send("a", line) }
     for value in erased_values {
       expect not is_on_disk(value) and not since.was_logged(value) and not told.contains(value)
     }
@@ -669,7 +684,7 @@ test "a letter says what will outlast a hold, and the last letter promises nothi
     id = verified_request("C-3")
     expect confirm(id).contains("{promise}\n  \n{lasting_order}\n  \n")
     _ = send("a", "RELEASE HOLD-1")
-    expect confirm(id).lines().filter_map(line => line.strip_prefix("  ")).join("\n") == `
+    expect letter_in(confirm(id)) == `
       Date: 2027-01-08
       Reference: REQ-1, customer number C-3
 
@@ -764,7 +779,7 @@ fn erase_whole_shop(name: Str, dataset_file: [u8]) -> List<Text> {
   start_shop(later_start, name, samples.policy_file)
   told += ["HOLD A-4 tax_audit", "OPEN C-1", "OPEN O-1"].map(line => send("a", line))
   for id in ids {
-    told += [send("a", "PLAN {id}"), send("a", "CONFIRM {id} 0"), confirm(id)]
+    told += [send("a", "PLAN {id}"), send("a", "CONFIRM {id} 0"), unaddressed(confirm(id))]
     told += [send("a", "CONFIRM {id} {guessed_code(id)}"), send("a", "CANCEL {id}")]
   }
 
@@ -776,7 +791,7 @@ fn erase_whole_shop(name: Str, dataset_file: [u8]) -> List<Text> {
     set_day(day)
     for due in headings(send("a", "DUE")) {
       (id, _) = due.cut(' ')
-      told += [due, send("a", "PLAN {id}"), confirm(id), send("a", "LETTER {id}")]
+      told += [due, send("a", "PLAN {id}"), unaddressed(confirm(id)), send("a", "LETTER {id}")]
     }
   }
 
@@ -784,7 +799,7 @@ fn erase_whole_shop(name: Str, dataset_file: [u8]) -> List<Text> {
   told + log("a")
 }
 
-test "the log, plans, letters and refusals are the same whatever the erased values were" {
+test "the log, plans, unaddressed letters and refusals are the same whatever the erased values were" {
   with_server(() => {
     since = checkpoint()
     plain = erase_whole_shop("plain", samples.dataset_file)
@@ -964,7 +979,7 @@ fn statuses() -> Text {
 
 test "a late invoice reopens a done request, and gets a letter of its own" {
   with_server(() => {
-    (first, _) = confirm(verified_request("C-4")).cut_text("OK confirmed")
+    (first, _) = unaddressed(confirm(verified_request("C-4"))).cut_text("OK confirmed")
     rows = [samples.owned("I-5", "C-4", "A-4"), samples.address("A-4", "Rebgasse 21")]
     expect import_rows(rows, ["M-3 litigation"]) == `
         no hold on M-3 for litigation: it isn't stored
@@ -1054,6 +1069,99 @@ test "an import that races with a confirmation either stops it or is late" {
     was_late = confirmed.contains("OK confirmed") and added.contains("1 late record")
     expect was_stopped or was_late
     expect send("a", "PLAN REQ-1").contains("M-5 subscription: removed")
+  })
+}
+
+// ## Addressing a letter
+
+fn letter_to(customer: Str) -> Text { letter_in(confirm(verified_request(customer))) }
+
+// A row for a file to import. `parts` is the rest of its JSON.
+fn new_row(id: Str, kind: Str, parts: Str) -> Text {
+  "\{\"id\": \"{id}\", \"kind\": \"{kind}\", \"date\": \"2026-12-20\", {parts}}"
+}
+
+test "each resident of a shared address gets a letter in their own name" {
+  with_server(() => {
+    id = verified_request("C-1")
+    expect plan_code(id) == "523ed2b89299"
+    expect letter_in(confirm(id)).starts_with(`
+      Anna Krüger
+      Lindenweg 12
+      04109 Leipzig
+      E-mail: anna.krueger@example.org
+
+      Date: 2027-01-08
+      Reference: REQ-1, customer number C-1
+
+      Dear Anna Krüger,
+
+      We have dealt with your request
+      `)
+
+    ben = letter_to("C-2")
+    expect ben.starts_with(
+      "Ben Vogel\nLindenweg 12\n04109 Leipzig\nE-mail: ben.vogel@example.org\n"
+    )
+    expect ben.contains("\nDear Ben Vogel,\n") and not ben.contains("Krüger")
+  })
+}
+
+test "an imported customer's letter is addressed too" {
+  with_server(() => {
+    _ = import_file(sample_export)
+    expect letter_to("C-5")
+      .starts_with("Dana Roth\nSalzgasse 4\n01067 Dresden\nE-mail: dana.roth@example.org\n")
+  })
+}
+
+test "an order's recipient and address don't stand in for a blank name and a missing home" {
+  with_server(() => {
+    account = new_row("C-6", "customer", `"fields": {"name": "   ", "email": "c6@example.org"}`)
+    expect import_rows([account, samples.owned("O-6", "C-6", "A-1")]) == imported(2, 0, 0, 0)
+    letter = letter_to("C-6")
+    expect letter.starts_with("E-mail: c6@example.org\n\nDate: 2027-01-08\n")
+    expect letter.contains("\nDear customer,\n")
+  })
+}
+
+test "a name stays on one line, whatever is in it and however long it is" {
+  long = "Eva ".repeat(50) + "Roth"
+  (name, shown): (Text, Text) = each((" Eva\nOK \t Roth ", "Eva OK Roth"), (long, long))
+  with_server(() => {
+    _ = import_rows([new_row("C-7", "customer", "\"fields\": \{\"name\": {json.encode(name)}}")])
+    letter = letter_to("C-7")
+    expect letter.starts_with("{shown}\n\nDate: 2027-01-08\n")
+    expect letter.contains("\nDear {shown},\n")
+  })
+}
+
+test "with nothing in the account to address it by, a letter begins with its date" {
+  with_server(() => {
+    _ = import_rows([
+      new_row("C-8", "customer", `"fields": {"phone": "+49 341 5550108"}`),
+      new_row("M-8", "subscription", `"owner": "C-8", "fields": {"email": "c8@example.org"}`),
+    ])
+    expect letter_to("C-8") == `
+      Date: 2027-01-08
+      Reference: REQ-1, customer number C-8
+
+      Dear customer,
+
+      We have dealt with your request of 2027-01-08 to erase your personal data
+      (Art. 17 GDPR).
+
+      We have erased:
+        - your account: phone
+        - 1 subscription: email
+
+      We keep your customer number, this letter and a log of our steps, to show
+      that we handled your request. You may complain to a data protection
+      authority (Art. 77 GDPR) or go to court (Art. 79 GDPR).
+
+      Yours sincerely,
+      The privacy office
+      `
   })
 }
 
