@@ -1165,6 +1165,62 @@ test "with nothing in the account to address it by, a letter begins with its dat
   })
 }
 
+test "a follow-up is addressed while the account is held, and not once it's erased" {
+  with_server(() => {
+    top = "Anna Krüger\nRebgasse 21\n79098 Freiburg\nE-mail: a.krueger@example.com\n\nDate: "
+    _ = send("a", "HOLD C-4 tax_audit")
+    expect letter_to("C-4").starts_with(top)
+    _ = send("a", "RELEASE HOLD-2")
+    expect letter_in(confirm("REQ-1")).starts_with(top)
+
+    // Someone else lives at her address by now, and her namesake is still a customer.
+    _ = import_rows([
+      samples.owned("M-5", "C-4"),
+      samples.customer("C-5", "A-4"),
+      samples.address("A-4"),
+    ])
+    last = confirm("REQ-1")
+    expect last == unaddressed(last)
+  })
+}
+
+test "a restricted name or home addresses no follow-up, though a late order goes to that home" {
+  with_server(() => {
+    retains_account = samples.policy_file.replace(
+      `"order", "fields": ["items", "recipient"], "years": 2`,
+      `"customer", "fields": ["name", "home"], "years": 10`,
+    )
+    start_shop("{first_start} --imports exports", "other", retains_account)
+    expect letter_to("C-2").starts_with("Ben Vogel\nLindenweg 12\n")
+    _ = import_rows([samples.owned("O-5", "C-2", "A-1")])
+    expect send("a", "INSPECT REQ-1").contains(`street="Lindenweg 12"`)
+    second = confirm("REQ-1")
+    expect second == unaddressed(second)
+  })
+}
+
+test "an address that another customer's erasure restricted isn't on a newcomer's letter" {
+  with_server(() => {
+    _ = letter_to("C-1")
+    expect import_rows([samples.customer("C-5", "A-2")]) == imported(1, 0, 0, 0)
+    expect letter_to("C-5").starts_with("Dana Roth\n\nDate: ")
+  })
+}
+
+test "when officers confirm for namesakes at once, each plan gives one letter with its own address" {
+  with_server(() => {
+    for name in ["b", "c"] { sign_in(name, paul) }
+    anna = "CONFIRM REQ-1 {plan_code(verified_request("C-1"))}"
+    namesake = "CONFIRM REQ-2 {plan_code(verified_request("C-4"))}"
+    sent = [("a", anna), ("b", namesake), ("c", anna)]
+    replies = simulate(only: [], () => tasks.map(sent, ((name, line)) => send(name, line)))
+    tops = replies.map(reply => Text(letter_in(reply).cut_text("Date: ").0))
+    expect tops[1] == "Anna Krüger\nRebgasse 21\n79098 Freiburg\nE-mail: a.krueger@example.com\n\n"
+    expect [tops[0], tops[2]].sorted()
+      == ["", "Anna Krüger\nLindenweg 12\n04109 Leipzig\nE-mail: anna.krueger@example.org\n\n"]
+  })
+}
+
 // ## Stores of earlier versions
 
 // The last version without IMPORT wrote this on the sample. It erased C-4 by REQ-1, which is done,
