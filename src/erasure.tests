@@ -26,13 +26,16 @@ type Happening =
 data Shop { state: State, model: Model, canceled: List<RequestId> = [] }
 
 // Runs a command as the store would, with its rules.
-fn Shop.run(edit self, command: Command) {
+fn Shop.reply_to(edit self, command: Command) -> protocol.Reply {
   var after = copy @state, tx = saved_state.fake_tx("", @model.today.start_of_day())
-  _ = commands.run(edit after, edit tx, command, @model.policy, "olga")
+  reply = commands.run(edit after, edit tx, command, @model.policy, "olga")
   saved_state.run_rules(@state, after, edit tx)
   expect tx.broken_rule is none
   @state = after
+  reply
 }
+
+fn Shop.run(edit self, command: Command) { _ = @reply_to(command) }
 
 fn Shop.verified_request(edit self, customer: RecordId) -> RequestId {
   if @state.requests.find(it => it.active_for, customer) is some((id, _)) { return id }
@@ -50,8 +53,9 @@ fn Shop.erase(edit self, customer: RecordId) {
   shown = plan_text.lines(proposal.plan)
   expect reading.decisions_in(shown).sorted() == @model.decisions(customer).sorted()
   if proposal.is_due {
-    @run(:confirm(id, proposal.code))
+    reply = @reply_to(:confirm(id, proposal.code))
     written = @state.latest_letter(id) else panic("a confirmation writes a letter")
+    expect reply.lines == @model.addressed(customer, written.lines)
     expect_full_account(@state, customer, written.lines)
     expect_true_account(@model, customer, written.lines)
     expect_true_promise(copy @state, @model.policy, proposal.plan, written.lines)
@@ -223,7 +227,7 @@ fn wind_up(edit shop: Shop) {
   used = Set.of(shop.model.rows.flat_map(row => row.links.values()))
   for (id, record) in shop.state.records.all().to_list() {
     is_unused = record.kind is :address and not used.has(id)
-    expect is_unused or record.fields.all(field => field.name == "detail")
+    expect is_unused or record.fields.all(field => field.name == shops.detail_of(record.kind))
     expect record.owner is none or record.kind is :customer
     expect record.date is none or (record.kind is :customer and not record.fields.is_empty())
   }
@@ -344,7 +348,7 @@ test "imported records come in as the model says, and are then erased like any o
 ) {
   all = shops.rows_for(accounts, purchases)
   first = all.filter(row => row.id == "C0")
-  home = all.filter(row => row.id == first[0].links["place"])
+  home = all.filter(row => row.id == first[0].links["home"])
   var shop = Shop(first + home, Terms { periods: copy periods[..], handlings })
 
   // Each customer arrives just before their first purchase.

@@ -226,6 +226,32 @@ pub fn Model.decisions(self, customer: RecordId) -> List<Text> {
   }))
 }
 
+// What CONFIRM has to return, given the letter that it saves. No generated text needs tidying.
+pub fn Model.addressed(self, customer: RecordId, saved: [Text]) -> List<Text> {
+  var top = List<Text>(), greeting = "Dear customer,"
+  if @shown(customer, "name") is some(:text(name)) {
+    top.push(name)
+    greeting = "Dear {name},"
+  }
+
+  if @shown(customer, "home") is some(:link(home)) {
+    if @shown(home, "street") is some(:text(street)) { top.push(street) }
+    if @shown(home, "town") is some(:text(town)) { top.push(town) }
+  }
+
+  if @shown(customer, "email") is some(:text(email)) { top.push("E-mail: {email}") }
+  if top.size > 0 { top.push("") }
+  top + saved.map(line => if line == "Dear customer," { greeting } else { line })
+}
+
+fn Model.shown(self, id: RecordId, name: Str) -> records.Value? {
+  for field in @records[id].fields {
+    if field.name == name and field.restricted_until is none { return field.value }
+  }
+
+  none
+}
+
 // Something that a letter has to say. If several holds apply, or several periods end on the same
 // day, it may give any one of them.
 pub data Owed { item: Text, headings: List<Text> }

@@ -29,10 +29,22 @@ fn Age.date(self) -> time.Date {
   time.Date.of(first_year - @years, month, day) else panic("that's a date")
 }
 
+// Each kind has a place, a note, a detail and a previous record. An account and an address call
+// them by the names that a letter is addressed from.
+fn field_names(kind: Kind) -> List<FieldName> {
+  match kind {
+    :customer => ["home", "name", "email", "previous"]
+    :address => ["place", "street", "town", "previous"]
+    else => ["place", "note", "detail", "previous"]
+  }
+}
+
+pub fn detail_of(kind: Kind) -> FieldName { field_names(kind)[2] }
+
 // No two values are alike, so one that ends up in the wrong place is noticed.
 fn new_row(id: RecordId, kind: Kind) -> Row {
   var row = Row { id, kind, owner: none, date: none }
-  for name in ["note", "detail"] { row.fields[name] = "secret {name} of {id}" }
+  for name in field_names(kind)[1..3] { row.fields[name] = "secret {name} of {id}" }
   row
 }
 
@@ -52,7 +64,7 @@ pub fn rows_for(accounts: [Account; 3], purchases: [Purchase]) -> List<Row> {
   for n, account in accounts {
     var customer = new_row("C{n}", :customer)
     customer.date = account.age.date()
-    customer.links["place"] = account.home.id_for(n)
+    customer.links["home"] = account.home.id_for(n)
     rows += [customer, new_row("A{n}", :address)]
   }
 
@@ -77,7 +89,6 @@ fn twin_id(id: RecordId) -> RecordId {
 // ## Policies
 
 const kinds: [Kind; 4] = [:order, :invoice, :customer, :address]
-const field_names: List<FieldName> = ["place", "note", "detail", "previous"]
 
 pub type FieldNumber = Int where 0 <= it <= 3
 
@@ -93,9 +104,9 @@ fn Handling.treatments(self, kind: Kind) -> Treatments {
   var listed = Treatments { kind }
   for n, treatment in [@links, note, @detail, @links] {
     match treatment {
-      :delete => listed.delete.push(field_names[n])
-      :blank => listed.blank.push(field_names[n])
-      :keep => listed.keep.push(field_names[n])
+      :delete => listed.delete.push(field_names(kind)[n])
+      :blank => listed.blank.push(field_names(kind)[n])
+      :keep => listed.keep.push(field_names(kind)[n])
     }
   }
 
@@ -107,7 +118,8 @@ pub fn Terms.policy(self) -> Policy {
     on_erasure: List.filled_by(kinds.size, n => @handlings[n].treatments(kinds[n])),
     retention: List.filled_by(@periods.size, n => {
       Period { kind, field, years, months, from } = @periods[n]
-      fields: List<FieldName> = if field is some(only) { [field_names[only]] } else { field_names }
+      names = field_names(kinds[kind])
+      fields: List<FieldName> = if field is some(only) { [names[only]] } else { names }
       Rule { kind: kinds[kind], fields, years, months, from, basis: "law {n}", reason: "of {n}" }
     }),
   }
