@@ -12,6 +12,11 @@ pub data Addressee {
 }
 
 pub fn look_up(state: State, customer: RecordId) -> Addressee {
+  claim state.records.row(customer) is some(own)
+    and is_from(own, "name", result.name)
+    and is_from(own, "email", result.email)
+    and result.lives_at_home_of(own, state)
+
   account = state.records.get(customer) else panic("a customer's number always stays")
   var found = Addressee { name: shown_text(account, "name"), email: shown_text(account, "email") }
   if shown_value(account, "home") is some(:link(id))
@@ -47,4 +52,38 @@ fn on_one_line(value: Text?) -> Text? {
   parts = unicode.split_where(try value, c => c.is_space() or c.is_unsafe_to_print())
   words = parts.filter(part => not part.is_empty())
   if words.is_empty() { none } else { words.join(" ") }
+}
+
+// ## For claims
+
+spec fn shows(record: Record, name: Str, value: Value) -> Bool {
+  any field in record.fields {
+    field.name == name and field.value == value and field.restricted_until is none
+  }
+}
+
+spec fn is_from(record: Record, name: Str, found: Text?) -> Bool {
+  if found is some(text) { shows(record, name, :text(text)) }
+}
+
+spec fn Addressee.lives_at_home_of(self, account: Record, state: State) -> Bool {
+  (@street is none and @town is none) or any id: RecordId {
+    shows(account, "home", :link(id))
+      and state.records.row(id) is some(home)
+      and home.kind is :address
+      and is_from(home, "street", @street)
+      and is_from(home, "town", @town)
+  }
+}
+
+// Other customers' records make no difference, whatever they hold and whether or not they exist.
+pub proof fn ignores_other_customers(one: State, other: State, customer: RecordId) {
+  require one.records.row(customer) is not none
+  require every id: RecordId {
+    if id == customer or one.is_address(id) or other.is_address(id) {
+      identical(one.records.row(id), other.records.row(id))
+    }
+  }
+
+  claim look_up(one, customer) == look_up(other, customer)
 }

@@ -74,7 +74,7 @@ spec fn follows_up_late_records(before: State, after: State, command: Command) -
     if before.requests.row(id) is some(was) and was.awaits_letter() {
       match command {
         :confirm(confirmed, _) if confirmed == id and not is_repeat(before, command) =>
-          after.letters.count_under(id) > before.letters.count_under(id)
+          after.has_gained_letter(id, before)
         :cancel(canceled) if canceled == id =>
           after.owes_letter(was.customer) or not before.has_confirmed_request(was.customer)
         else => after.requests.row(id) is some(request) and request.awaits_letter()

@@ -35,6 +35,12 @@ pub fn run(
   claim if succeeds { keeps_confirmations(old state, state) }
   claim if succeeds { is_logged(old state, state, command, officer, (old tx).now) }
 
+  claim if succeeds and command is :confirm(id, _) and not is_repeat(old state, command) {
+    any erasure.confirm(_, asked, _, _, _) returned confirmation {
+      asked == id and result.lines == confirmation.letter
+    }
+  }
+
   // No value can reach the process's own log from here.
   claim never uses Log
   claim never uses Stdout
@@ -89,6 +95,11 @@ fn apply(
   today: time.Date,
   edit lines: List<Text>,
 ) -> audit.Event {
+  proved require not is_repeat(state, command)
+  claim if succeeds { heeds_checks(old state, state, command) }
+  claim if succeeds { follows_up_late_records(old state, state, command) }
+  claim if succeeds { keeps_confirmations(old state, state) }
+
   match command {
     :open(customer) => :opened(state.open_request(customer, today), customer)
     :verify(id, method, has_passed) => {

@@ -84,8 +84,28 @@ pub fn confirm(
   claim identical(state.holds, (old state).holds) and identical(state.log, (old state).log)
   claim if succeeds { state.is_as_valid_as(old state) }
   claim state.remembers_ids_of(old state)
+  claim if succeeds { state.has_gained_letter(id, old state) }
+
+  // This request is now confirmed, and no other has changed.
   claim if succeeds {
-    state.letters.count_under(id) > (old state).letters.count_under(id)
+    every other: RequestId {
+      if other == id {
+        state.requests.row(id) is some(request) and request.status is :retaining | :done
+      } else {
+        state.requests.row(other) == (old state).requests.row(other)
+      }
+    }
+  }
+
+  // The letter is addressed from the records as they were, and the copy that's saved isn't.
+  claim if succeeds and (old state).requests.row(id) is some(asked) {
+    any letter.write returned written {
+      result.letter == written.addressed_to(addressee.look_up(old state, asked.customer))
+    }
+  }
+
+  claim before State.add_letter(_, _, saved) {
+    any letter.write returned written { saved.lines == written.unaddressed() }
   }
 
   proposal = propose(state, id, policy, today)

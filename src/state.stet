@@ -425,7 +425,13 @@ pub fn State.hand_over_records(edit self, customer: RecordId) -> RequestId? {
 
 // ## Letters
 
+pub spec fn State.has_gained_letter(self, id: RequestId, before: State) -> Bool {
+  @letters.count_in(:under(id)) > before.letters.count_in(:under(id))
+}
+
 pub fn State.add_letter(edit self, id: RequestId, take letter: Letter) {
+  claim @has_gained_letter(id, old self)
+
   @letters.insert((id, @letters.count_under(id) + 1), letter)
 }
 
