@@ -58,11 +58,12 @@ class Console:
         self.send(f"LOGIN {TOKEN}")
 
     def send(self, command):
-        """Returns the reply's last line, which has to begin with OK."""
+        """Returns the reply's last line, which has to begin with OK. The others go in `lines`."""
         began = time.monotonic()
         print(command, file=self.file, flush=True)
+        self.lines = []
         while (line := self.file.readline()).startswith("  "):
-            pass
+            self.lines.append(line[2:-1])
         assert line.startswith("OK"), f"{command} gave {line!r}"
         if (seconds := time.monotonic() - began) > 0.1:
             print(f"{seconds:6.2f}s for {command}")
@@ -89,6 +90,18 @@ def imported(added, skipped):
     return f"OK imported: {added} records added, {skipped} skipped, 0 links blanked, 0 holds placed"
 
 
+def check_long_name(console):
+    words = ["Krüger"] * (10 * CUSTOMERS)
+    account = {"id": "LONG", "kind": "customer", "date": "2001-01-01", "links": {"home": "LOCKER"},
+               "fields": {"name": "\r\n".join(words)}}
+    pathlib.Path("long.json").write_text(json.dumps({"records": [account]}))
+    assert console.send("IMPORT long") == imported(1, 0)
+    console.erase("LONG")
+    name = " ".join(words)
+    assert console.lines[:3] == [name, "Packstation 101", ""] and f"Dear {name}," in console.lines
+    assert not is_on_disk("Krüger")
+
+
 write_dataset()
 server = start("--dataset", "dataset.json")
 try:
@@ -113,6 +126,7 @@ try:
     assert console.send("FIND max mustermann") == f"OK {CUSTOMERS - 9} found"
     assert console.send("LETTER REQ-1") == "OK letter 1 of 1"
     assert console.send("DUE") == "OK 0 listed"
+    check_long_name(console)
     server.terminate()
     assert server.wait(timeout=30) == 0, "the server didn't stop cleanly"
 
