@@ -38,10 +38,29 @@ The plan ends with the `CONFIRM` line that carries it out. This is part of it, a
         delete: order
       A-1 address: untouched, shared with another customer
 
-The letter counts records and names none. It has no name or address either, so note where to send it
-before you confirm. In the made-up sample, C-1 and C-2 share an address, C-3 has an order under a
-hold, and C-4 is C-1's namesake and can be erased at once. The sample policy is an illustration, and
-not legal advice.
+In the made-up sample, C-1 and C-2 share an address, C-3 has an order under a hold, and C-4 is C-1's
+namesake and can be erased at once. The sample policy is an illustration, and not legal advice.
+
+`CONFIRM` returns a letter that's ready to send. It counts records and names none, and begins:
+
+    Anna Krüger
+    Lindenweg 12
+    04109 Leipzig
+    E-mail: anna.krueger@example.org
+
+    Date: 2027-01-08
+    Reference: REQ-1, customer number C-1
+
+    Dear Anna Krüger,
+
+The first four lines are the account's `name`, the `street` and `town` of the address that its `home`
+link leads to, and its `email`, as `INSPECT` would show them just before. Each run of white space or
+control characters becomes one space, with none at either end. A line is left out if its value is
+missing, restricted or empty, as is usual in a follow-up. Without a name, it says "Dear customer,".
+
+**Only that one reply is addressed, so keep it until the letter is sent.** The saved copy, which
+`LETTER` and a repeated `CONFIRM` show, has no name or address, or they would never be erased. If the
+reply is lost, the server may no longer know them.
 
 If something has to stay for now, the letter says that it will be erased when the reason ends, and
 lists the fields that the policy will keep even then. An officer keeps that promise by confirming what
@@ -98,8 +117,8 @@ A reply is any number of indented lines, and then one that begins with `OK` or `
 | `VERIFY request method passed\|failed` | Records an identity check by `id_document`, `postident`, `account_login` or `email_reply`. |
 | `INSPECT request` | Shows the customer's records and addresses. |
 | `PLAN request` | Shows what an erasure would do today, and that plan's code. |
-| `CONFIRM request code` | Carries out the plan, unless it has changed, and returns the letter. It's safe to repeat. |
-| `LETTER request [number]` | Shows the latest letter, or an earlier one. |
+| `CONFIRM request code` | Carries out the plan, unless it has changed, and returns the addressed letter. It's safe to repeat, which gives the saved copy. |
+| `LETTER request [number]` | Shows the saved copy of the latest letter, or of an earlier one. |
 | `CANCEL request` | Ends a request that hasn't been confirmed. |
 | `HOLD record ground` | Places a hold for `litigation`, `tax_audit` or `official_order`. |
 | `RELEASE hold` | Ends one hold. |
@@ -160,6 +179,11 @@ tables work. [promises.stet](src/promises.stet), [harms.stet](src/harms.stet),
   of the file's holds on a stored record is then in force. All that's proved of an erasure holds for
   imported records too.
 - A late record's customer has an unfinished request, until one of their requests gets another letter.
+- The values that address a letter come only from the `name` and `email` of that request's customer's
+  account, and the `street` and `town` of its `home` address, as they were before the confirmation.
+  None of them, nor that link, was restricted. No other customer's record makes a difference, and the
+  saved copy is written without them ([addressee.stet](src/addressee.stet) and
+  [erasure.stet](src/erasure.stet)). That no line is missing, and how the lines read, is only tested.
 - A command keeps every entry in the log. The one that it adds has the time, the officer, fixed words,
   numbers and the ids of stored records, and no other text. `LOG` looks nothing up in the records,
   and the code that runs a command or a query writes nothing to the process's own log.
@@ -186,10 +210,10 @@ checked to erase nothing that a period still covers.
 - That a plan's text says what will happen, and that its code changes with the plan.
 - That the letter names just what was erased, and all that remains, with the right date and reason.
 - That what a letter says will stay is just what its follow-ups leave, under the same policy.
-- That plans, letters, refusals and the log's numbers don't depend on any field's text, that the store
-  logs none, and that `FIND` and `INSPECT` give away no restricted text. Two shops that differ in
-  every text are erased in full, and have to give the same replies. `INSPECT` and `PLAN` do give the
-  id of an address that a restricted link leads to.
+- That plans, saved letters, refusals and the log's numbers don't depend on any field's text, that the
+  store logs none, and that `FIND` and `INSPECT` give away no restricted text. Two shops that differ in
+  every text are erased in full, and have to give the same replies, apart from a letter's address and
+  greeting. `INSPECT` and `PLAN` do give the id of an address that a restricted link leads to.
 - That a saved letter and its plan's code don't depend on any record's id but the customer's, apart
   from the order that the ids sort in.
 - That erased values are gone from the store's files before a letter is shown.
