@@ -148,8 +148,8 @@ of each kind to `delete`, to `blank`, or to `keep` because they aren't personal.
 tables work. [promises.stet](src/promises.stet), [harms.stet](src/harms.stet),
 [import_promises.stet](src/import_promises.stet) and
 [command_promises.stet](src/command_promises.stet) have the exact words.
-- A server that was given a dataset listens only after it has loaded that file's records and holds, in
-  that same run. This claim is in [main.stet](src/main.stet).
+
+Erasing:
 - `CONFIRM` is the only command that changes a stored record. It needs the request's latest identity
   check to have passed, and the code of today's plan. It erases that request's customer, by the policy
   that the server was started with, as of the time of the change.
@@ -160,18 +160,22 @@ tables work. [promises.stet](src/promises.stet), [harms.stet](src/harms.stet),
   restricted until the very day that the last of those periods ends. The same goes for an address
   that isn't shared, by the periods of the links to it. No period covers a record that the first
   version left without a date (see [NOTES.md](NOTES.md)).
-- Every other field of those records and addresses goes, unless it's text that the policy says to keep
-  or a link to a held address. Those stay, and a field that the policy says to blank is left blank.
-  It stays blank in later erasures, and a field to delete is never just blanked.
-- Of the fields that are held or retained, the server picks out just those that a follow-up under the
-  same policy will keep once no hold, period or other customer needs them
-  ([plan_promises.stet](src/plan_promises.stet)). That the letter lists them is only tested.
-- A record loses its owner and date unless it's the customer's account, something in it has to stay,
-  or a held or retained link leads to it.
+- Every other field of those records and addresses is deleted or blanked, as the policy says, and a
+  blank field stays blank. The exceptions are text that the policy keeps, and a link to a held address.
+- The server works out exactly which held or retained text the same policy will keep for good
+  ([plan_promises.stet](src/plan_promises.stet)). That the letter lists it is only tested.
+- A record loses its owner and date unless it's the customer's account, a hold or period keeps
+  something in it, or a held or retained link leads to it.
 - No reference is ever broken, and no link leads to another customer's record. A dataset that breaks
   this isn't loaded, and every change keeps it true.
-- A verified request gets a plan if the policy lists its fields, and `CONFIRM` accepts the code of a
-  plan that's due. A first plan is due, and so is any that would change a record or has a late one.
+- A verified request gets a plan if the policy lists its fields. That plan can be confirmed if it's the
+  first, would change a record or has a late one. That it isn't then mistaken for a repeat, or stopped
+  by the checks below, is only tested.
+
+Loading and importing:
+- A server that was given a dataset listens only after it has read that file and saved a load of it, in
+  that same run ([main.stet](src/main.stet)). That none of the file's records or holds is missing from
+  that load is only tested.
 - An import changes no stored record. It brings back none that this version removed, except an address
   that a customer who was never erased now uses.
 - An import that's accepted stores every new record but an address, with its kind, owner and date,
@@ -179,11 +183,13 @@ tables work. [promises.stet](src/promises.stet), [harms.stet](src/harms.stet),
   of the file's holds on a stored record is then in force. All that's proved of an erasure holds for
   imported records too.
 - A late record's customer has an unfinished request, until one of their requests gets another letter.
-- The values that address a letter come only from the `name` and `email` of that request's customer's
-  account, and the `street` and `town` of its `home` address, as they were before the confirmation.
-  None of them, nor that link, was restricted. No other customer's record makes a difference, and the
-  saved copy is written without them ([addressee.stet](src/addressee.stet) and
-  [erasure.stet](src/erasure.stet)). That no line is missing, and how the lines read, is only tested.
+
+Letters, the log and restricted values:
+- A letter is addressed only from the customer's own `name` and `email`, and the `street` and `town` of
+  their `home` address, as stored just before the confirmation. It's never addressed from a restricted
+  value or link, or from another customer's record ([addressee.stet](src/addressee.stet) and
+  [erasure.stet](src/erasure.stet)). That no line is missing, how the lines read, and that the saved
+  copy has no name or address are only tested.
 - A command keeps every entry in the log. The one that it adds has the time, the officer, fixed words,
   numbers and the ids of stored records, and no other text. `LOG` looks nothing up in the records,
   and the code that runs a command or a query writes nothing to the process's own log.
@@ -197,8 +203,8 @@ the addresses that it may, and a late record has an unfinished request. A comman
 checked to erase nothing that a period still covers.
 
 **Only tested,** which is where the proofs stop:
-- That the two files and an officer's lines are read rightly, that a good dataset is accepted, and
-  which day it is in Germany.
+- That the dataset, the policy, an imported file and an officer's lines are read rightly, that a good
+  dataset is accepted, and which day it is in Germany.
 - That a refused start exits with 2 and changes nothing, and that a load that was cut short can be
   done again.
 - That the checks above let every right erasure through.
@@ -209,6 +215,7 @@ checked to erase nothing that a period still covers.
   file's values or name.
 - That a plan's text says what will happen, and that its code changes with the plan.
 - That the letter names just what was erased, and all that remains, with the right date and reason.
+  For a held record it gives only the hold, even if a period runs longer ([REVIEWS.md](REVIEWS.md)).
 - That what a letter says will stay is just what its follow-ups leave, under the same policy.
 - That plans, saved letters, refusals and the log's numbers don't depend on any field's text, that the
   store logs none, and that `FIND` and `INSPECT` give away no restricted text. Two shops that differ in
