@@ -66,3 +66,72 @@ I saw each of these. All but the last follow from README.md or NOTES.md, but cou
 - **`--dataset` with a missing data folder brings erased customers back.**
 - **`FIND` needs a name's inner white space to match.** `FIND Anna Meier` misses a name that's stored
   with two spaces, though a letter would print one. A no-break space hides a name in the same way.
+
+## 2027-01-08, second review, at 32f50fb
+
+The code is as the first review saw it, so its three bugs still stand. I tried what it hadn't:
+- A kill, an I/O error and a full disk at each write, sync and truncation of a confirmation (72 runs).
+- The data folder moved, removed, replaced and hard-linked while in use, a second server on it, and a
+  limit of 200 MB on memory.
+- Imports through links, from a pipe, from a folder that's swapped, in other encodings, with repeated
+  keys, and with a value where a key belongs.
+- Stores that I wrote with the first version and with the last one without `IMPORT`, upgraded and then
+  erased in full, and going back to those versions.
+- 160 confirmations by 16 officers during large imports, with a search of the store's files after each
+  letter. One customer with 600,000 records, a record with 70,000 links, and paging through 1,000 due
+  requests while confirming them.
+- A line cut off by a closed connection, a whole session sent at once, and 300 silent strangers.
+
+I saw no half-done erasure, no erased value on disk once a letter was shown, and no value in a refusal.
+
+### Bugs, worst first
+Each uses the sample policy and a new store on the sample dataset.
+
+**1. On a nearly full disk, `CONFIRM` erases the customer and never gives out the addressed letter.**
+- Input: the disk has room for one more change, but not for a second copy of the store. Erase C-4. Then
+  make room, and send the same `CONFIRM` again, as the reply asks. I stood in for the disk by attaching
+  `strace -f -P FILE -e trace=pwrite64 -e inject=pwrite64:error=ENOSPC` to the server, where FILE is the
+  full path of the smaller of `state.0` and `state.1`.
+- Right answer: the officer gets the letter to "Anna Krüger / Rebgasse 21 / 79098 Freiburg" from one of
+  the two replies, or else her records are still there. TICKET.md says that when `CONFIRM` carries out a
+  plan, its letter is ready to send. README.md warns only of a reply that's lost, and here the server
+  and the connection stay up, and every reply arrives.
+- What it did: it replied `ERR down: that may not have been saved; check, and send it again`, though
+  `REQUESTS` showed the request as `done`. The repeat gave "Dear customer," with no address, `INSPECT`
+  gave `ERR closed`, and `FIND` found nobody. So the server can no longer say where to send her letter.
+  Other commands still worked on that disk, and C-2's confirmation was saved and answered with the
+  same `ERR down`. A single I/O error during the rewrite loses the address too.
+
+**2. A letter also hides the period of an address, and of links in records that aren't held.** This
+widens the first review's bug 1, so mend them together.
+- Input: `HOLD A-2 litigation`, and erase C-1. Then `RELEASE HOLD-2`, and plan again.
+- Right answer: the letter says that the address and the invoice's `bill_to` stay until 2033-12-31, and
+  the order's `ship_to` until 2031-12-31, however soon the dispute ends. README.md promises "the right
+  date and reason", and excepts only a held record, which neither the invoice nor the order is.
+- What it did: it gave only the legal dispute for `bill to`, `ship to` and the address, and promised to
+  erase them when that reason ends. The next plan erases nothing, and restricts them until those dates.
+  With `HOLD O-2 litigation` instead, the letter hides the period of A-2, which has no hold of its own.
+
+### For the owner to decide
+I saw each of these. All but the last follow from README.md or NOTES.md, but could hurt someone.
+- **An imported hold can vanish into an officer's hold for another dispute.** Send `HOLD M-3 litigation`,
+  and import a file with a `litigation` hold on M-3. The reply doesn't mention that hold. Release the
+  officer's, and erasing C-4 removes M-3, though nobody released the file's.
+- **A corrected date is ignored, so an invoice can go inside its period.** Import the shop with I-1 dated
+  2024-02-04 instead of 2014-02-04. The row just counts as skipped, and erasing C-1 removes the invoice.
+- **After the shop merges two accounts, its full export can be refused, with all its holds.** Give C-2's
+  records to C-4, and add a review of C-4's that links to O-3. The reply is "links to O-3, which is
+  another customer's", and no command can make the store agree with the shop.
+- **A newcomer at a removed address loses it for good, if the export has only what's new.** Erase C-4,
+  and import a customer and her invoice that link to A-4, without A-4's row. Both links arrive blank, a
+  later full export doesn't mend them, and her letter has no street.
+- **A wrong `keep` can't be put right.** Erase C-1 by a policy that keeps a review's `text` and an
+  account's `phone`, and restart with one that erases them. `DUE` lists nothing. A new request erases the
+  phone number, but no command reaches the review's text.
+- **A new record of a customer whom an earlier version erased is dropped.** On test/earlier-store, import
+  a 2027 invoice of C-3's, whose request is still `retaining`. It counts as skipped, `DUE` lists nothing,
+  and no letter will mention it.
+- **A hold that comes too late looks as if it worked.** Erase C-1, and `HOLD R-1 litigation` says
+  `OK placed`, with no word that the review's author and text are already gone.
+- **An import that doesn't fit in memory closes the connection with no `ERR`.** With
+  `STET_MEMORY=200000000`, 120,000 records did that. The server went on, and said why only in its log.
