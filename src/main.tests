@@ -900,6 +900,21 @@ test "a full export undoes no erasure, but places a released hold again" {
   })
 }
 
+test "releasing an officer's hold leaves the same hold from a file in force" {
+  with_server(() => {
+    _ = send("a", "HOLD M-3 litigation")
+    expect import_rows([], ["M-3 litigation"])
+      == "  placed HOLD-3 on M-3 for litigation\n{imported(0, 0, 0, 1)}"
+
+    restart(importing_start)
+    expect import_rows([], ["M-3 litigation"]) == imported(0, 0, 0, 0)
+    expect import_file(samples.dataset_file) == imported(0, 20, 0, 0)
+    expect send("a", "RELEASE HOLD-2") == "OK released HOLD-2 on M-3"
+    expect send("a", "PLAN {verified_request("C-4")}")
+      .contains("M-3 subscription: untouched, held for litigation")
+  })
+}
+
 test "a bad name or file is refused with its reason, and changes nothing" {
   with_server(() => {
     scenarios.write_file("full.json", samples.dataset_file)
@@ -1228,14 +1243,18 @@ test "when officers confirm for namesakes at once, each plan gives one letter wi
 const earlier_store = embed "../test/earlier-store/"
 const earlier_code = "4eabf12293f9"
 
-fn start_on_earlier_store() {
-  for (name, contents) in earlier_store { scenarios.write_file("earlier/{name}", contents) }
+// A later version wrote this on the sample. An officer placed HOLD-2 on M-3 for litigation. Then an
+// import placed HOLD-3 on I-3 for tax_audit, and added C-6 to C-9.
+const imported_store = embed "../test/imported-store/"
+
+fn start_on(files: [(Str, [u8])]) {
+  for (name, contents) in files { scenarios.write_file("earlier/{name}", contents) }
   restart("{importing_start} --data earlier")
 }
 
 test "every record of a customer whom an earlier version erased is skipped" {
   with_server(() => {
-    start_on_earlier_store()
+    start_on(earlier_store)
     more = "\"records\": [{samples.owned("M-5", "C-4")},"
     expect import_file(samples.dataset_file.replace(`"records": [`, more)) == imported(0, 21, 0, 0)
     expect statuses() == "done retaining verified"
@@ -1251,9 +1270,17 @@ test "every record of a customer whom an earlier version erased is skipped" {
 
 test "a request that an earlier version only opened takes late records" {
   with_server(() => {
-    start_on_earlier_store()
+    start_on(earlier_store)
     expect send("a", "CONFIRM REQ-3 {earlier_code}").contains("OK confirmed")
     expect import_rows([samples.owned("M-2", "C-2"), samples.owned("M-5", "C-2")])
       == "  REQ-3 for C-2 got 1 late record\n{imported(1, 1, 0, 0)}"
+  })
+}
+
+test "of an earlier version's holds, only the dataset's and an import's stand in for a file's" {
+  with_server(() => {
+    start_on(imported_store)
+    expect import_rows([], ["O-4 litigation", "M-3 litigation", "I-3 tax_audit"])
+      == "  placed HOLD-4 on M-3 for litigation\n{imported(0, 0, 0, 1)}"
   })
 }
