@@ -17,6 +17,8 @@ pub type Event =
 
 pub data Entry { at: Moment, officer: Text, event: Event }
 
+pub spec fn Entry.places(self, id: HoldId) -> Bool { @event is :placed(placed, _) and placed == id }
+
 pub fn Event.describe(self) -> Text {
   match self {
     :opened(request, customer) => "opened {requests.label(request)} for {customer}"

@@ -24,7 +24,8 @@ spec fn is_repeat(state: State, command: Command) -> Bool {
   command is :confirm(id, code) and state.latest_letter(id) is some(letter) and letter.code == code
 }
 
-// HOLD and IMPORT store their holds, and each stays until a RELEASE names it.
+// HOLD and IMPORT store their holds, and each stays until a RELEASE names it. Whatever HOLD places
+// counts as an officer's.
 spec fn keeps_holds(before: State, after: State, command: Command) -> Bool {
   if command is :import(offer) {
     return imports.places_all(offer.holds, after)
@@ -38,8 +39,8 @@ spec fn keeps_holds(before: State, after: State, command: Command) -> Bool {
   is_placed and every id: HoldId {
     match command {
       :release(ended) if ended == id => after.holds.row(id) is none
-      :hold(hold) if before.holds.row(id) is none =>
-        after.holds.row(id) is none or after.holds.row(id) == some(hold)
+      :hold(hold) if before.holds.row(id) is none => after.holds.row(id) is none
+        or (after.holds.row(id) == some(hold) and after.is_officers_hold(id))
       else => after.holds.row(id) == before.holds.row(id)
     }
   }

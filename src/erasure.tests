@@ -4,7 +4,7 @@ import ./commands
 import ./dataset { Dataset, Row }
 import ./holds { Ground, Hold }
 import ./imports
-import ./model { Model, Owed }
+import ./model { Model, Owed, PlacedHold }
 import ./protocol { Command }
 import ./reading { Statement }
 import ./records { Record, RecordId }
@@ -187,7 +187,7 @@ fn Shop.undergo(edit self, happening: Happening) {
       hold = Hold { record: @model.rows.reversed()[n % @model.rows.size].id, ground }
       if not @model.records.has(hold.record) { return }
       @run(:hold(hold))
-      @model.holds.push(hold)
+      @model.holds.push(PlacedHold { record: hold.record, ground, is_from_file: false })
     }
     :release_oldest => {
       oldest = @state.holds.all().keys().first() else return
@@ -284,8 +284,14 @@ test "saved letters and codes don't depend on any value, or on which records wer
 type Turn = usual(Happening) | export(Export) | open(Small) | cancel(Small)
 
 // Since its last export, the shop has gained `1 + more` records. A partial export has only those,
-// and perhaps the addresses.
-data Export { more: Small, is_full: Bool, has_addresses: Bool, hold: (Any, Ground)? }
+// and perhaps the addresses. It may ask for a new hold, and for each one that's in force.
+data Export {
+  more: Small,
+  is_full: Bool,
+  has_addresses: Bool,
+  hold: (Any, Ground)?,
+  repeats_holds: Bool,
+}
 
 fn Shop.has_had(self, id: RecordId) -> Bool { @model.records.has(id) or @model.removed.has(id) }
 
@@ -300,7 +306,7 @@ fn Shop.take_in(edit self, export: Export) {
   })
 
   nameable = @model.rows.filter(row => @has_had(row.id) or rows.has(row))
-  var held = List<Hold>()
+  var held: List<Hold> = if export.repeats_holds { @state.holds.all().values() } else { [] }
   if export.hold is some((n, ground)) {
     held.push(Hold { record: nameable[n % nameable.size].id, ground })
   }
@@ -309,7 +315,8 @@ fn Shop.take_in(edit self, export: Export) {
   (added, skipped, blanked, placed) = @model.take_in(rows, held)
   expect @state.log.get(@state.log.size())?.event
     == some(:imported(imports.Counts { added, skipped, blanked, placed }))
-  expect @state.holds.all().values() == @model.holds
+  expect @state.holds.all().values()
+    == @model.holds.map(hold => Hold { record: hold.record, ground: hold.ground })
   @expect_same_records()
 }
 

@@ -35,10 +35,13 @@ spec fn is_new(state: State, id: RecordId, record: Record) -> Bool {
     and not state.has_untraced_erasure(owner)
 }
 
-// Each of the file's holds is in force, if its record is stored.
+// Each of the file's holds is in force if its record is stored, and would be even if every hold
+// that an officer placed were released.
 pub spec fn places_all(wanted: [Hold], after: State) -> Bool {
   every hold in wanted {
-    after.records.row(hold.record) is none or any id: HoldId { after.holds.row(id) == some(hold) }
+    after.records.row(hold.record) is none or any id: HoldId {
+      after.holds.row(id) == some(hold) and not after.is_officers_hold(id)
+    }
   }
 }
 

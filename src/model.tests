@@ -11,12 +11,14 @@ pub data Model {
   records: Map<RecordId, Record>,
   policy: Policy,
   today: time.Date,
-  holds: List<Hold> = [],
+  holds: List<PlacedHold> = [],
   removed: Set<RecordId> = Set(),
   cut_off: Set<RecordId> = Set(),
   erased: Set<RecordId> = Set(),         // the customers who have had an erasure confirmed
   owed_a_letter: Set<RecordId> = Set(),  // those of them who have late records
 }
+
+pub data PlacedHold { record: RecordId, ground: Ground, is_from_file: Bool }
 
 pub fn Model.new(rows: List<Row>, policy: Policy, today: time.Date) -> Model {
   Model { rows, records: Map.of(rows, row => (row.id, as_stored(row))), policy, today }
@@ -53,14 +55,14 @@ fn Model.users_of(self, id: RecordId) -> Set<RecordId> {
   Set.of(owned.filter_map(each => @records[each].owner))
 }
 
-fn Model.holds_over(self, id: RecordId) -> List<Hold> {
+fn Model.holds_over(self, id: RecordId) -> List<PlacedHold> {
   record = @records[id]
   direct = @holds.filter(hold => hold.record == id or some(hold.record) == record.owner)
   if record.kind is not :address { return direct }
   direct + @links_to(id).flat_map(link => @holds_over(link.0))
 }
 
-fn Model.holds_on_linked_address(self, field: Field) -> List<Hold> {
+fn Model.holds_on_linked_address(self, field: Field) -> List<PlacedHold> {
   @holds.filter(
     hold => field.value == :link(hold.record) and @records[hold.record].kind is :address
   )
@@ -196,7 +198,13 @@ pub fn Model.take_in(edit self, rows: [Row], holds: [Hold]) -> (Int, Int, Int, I
   }
 
   for hold in holds {
-    if @records.has(hold.record) { @holds.push_unique(hold) }
+    if @records.has(hold.record) {
+      @holds.push_unique(PlacedHold {
+        record: hold.record,
+        ground: hold.ground,
+        is_from_file: true,
+      })
+    }
   }
 
   added = @records.size - before.records.size
@@ -328,7 +336,7 @@ fn retained(item: Str, until: time.Date, periods: [Period]) -> Owed {
   Owed { item, headings }
 }
 
-fn held(item: Str, holds: [Hold]) -> Owed {
+fn held(item: Str, holds: [PlacedHold]) -> Owed {
   Owed {
     item,
     headings: holds.map(hold => "We can't erase the following while {why(hold.ground)}"),

@@ -294,6 +294,12 @@ pub spec fn State.leads_to_held_address(self, field: Field) -> Bool {
   field.value is :link(id) and @is_address(id) and @is_under_hold(id)
 }
 
+// The log has an entry for each hold that an officer has placed, in any version, and none for a
+// hold from the dataset or an import.
+pub spec fn State.is_officers_hold(self, id: HoldId) -> Bool {
+  any number: Int { @log.row(number) is some(entry) and entry.places(id) }
+}
+
 pub spec fn State.has_only_gained_holds(self, wanted: [Hold], before: State) -> Bool {
   every id: HoldId {
     @holds.row(id) == before.holds.row(id)
