@@ -19,6 +19,7 @@
 12. Every rule that holds for loaded records holds for imported ones.
 13. A letter is never addressed from another customer's records.
 14. Addressing a letter changes nothing in what a plan erases, restricts or keeps.
+15. Releasing a hold that an officer placed never ends the protection that a file asked for.
 
 ## Other rules
 - A start with `--dataset` on a loaded store changes no record, hold, request, letter or log entry. A store that's in use or damaged is reported first, with exit code 3 or 4.
@@ -65,7 +66,8 @@
 - A restricted address stays restricted when a new customer moves to it, and INSPECT doesn't show its text. A link to an address that was cut off arrives blank.
 - An address that an earlier version removed counts as new, also for rule 10. It comes in with any added record that links to it, even another customer's late one.
 - Like any blank field, a link that arrives blank keeps its record from being removed. The record stays as an anonymous one.
-- Each hold is placed, unless its record has one on that ground now, or isn't stored. So a released hold that the file still lists is placed again.
+- Each hold is placed, unless its record isn't stored, or now has one on that ground from the dataset or an import. So a released hold that the file still lists is placed again.
+- A hold is an officer's if the log says that they placed it. Every version has logged that, so an older store's holds are told apart too.
 - A `retaining` request with a late record is due even if nothing can be erased yet.
 - A code that was shown before an import never erases a record that the import added, late or not.
 - Every record of a customer whom an earlier version erased is skipped, even after a follow-up or a new request. Such a record may link to an unknown id, which that version may have removed. A hold on an unknown id is refused, since it may be misspelled.

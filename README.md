@@ -86,7 +86,11 @@ its erased customers. Start with `--imports sample/exports`, erase C-1 as above,
 
 A record that's stored, or that an erasure removed, is skipped. An address comes in only if an added
 record links to it, and a removed one only for a customer who was never erased. Any other link to what
-an erasure removed or cut off arrives blank. A released hold is placed again if the file still lists it.
+an erasure removed or cut off arrives blank.
+
+A file's hold is placed unless one from the dataset or an import is in force, with the same record and
+ground. An officer's hold never stands in for it, and a released hold is placed again if the file still
+lists it. Earlier versions did drop it for an officer's, so import those files' holds again.
 
 A record that's added for an erased customer is **late**. Their unfinished request takes it. If they
 have none, or it's canceled, their latest `done` request is `retaining` again, and `DUE` lists it.
@@ -180,8 +184,8 @@ Loading and importing:
   that a customer who was never erased now uses.
 - An import that's accepted stores every new record but an address, with its kind, owner and date,
   unless an earlier version erased that owner. Telling which customers those are is only tested. Each
-  of the file's holds on a stored record is then in force. All that's proved of an erasure holds for
-  imported records too.
+  of the file's holds on a stored record is then in force, as a hold that no officer placed, so
+  releasing an officer's doesn't end it. All that's proved of an erasure holds for imported records too.
 - A late record's customer has an unfinished request, until one of their requests gets another letter.
 
 Letters, the log and restricted values:

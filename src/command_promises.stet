@@ -28,7 +28,7 @@ spec fn is_repeat(state: State, command: Command) -> Bool {
 // counts as an officer's.
 spec fn keeps_holds(before: State, after: State, command: Command) -> Bool {
   if command is :import(offer) {
-    return imports.places_all(offer.holds, after)
+    return (imports.places_all(offer.holds, after) or not before.is_valid())
       and after.has_only_gained_holds(offer.holds, before)
   }
 

@@ -79,6 +79,7 @@ pub proof fn no_reference_breaks(erasure: Erasure, after: State) {
 pub proof fn the_store_stays_valid(erasure: Erasure, after: State) {
   require erasure.before.is_valid(), erasure.ends_in(after)
   require identical(after.holds, erasure.before.holds), after.is_loaded == erasure.before.is_loaded
+  require after.logs_no_unused_hold_id()
 
   claim after.is_as_valid_as(erasure.before)
 

@@ -24,10 +24,8 @@ pub fn run(edit state: State, offer: Offer) -> Outcome {
   claim if succeeds { undoes_nothing(old state, state) }
   claim if succeeds { adds_all_new(offer, old state, state) }
   claim if succeeds { state.is_as_valid_as(old state) }
-  claim if succeeds {
-    places_all(offer.holds, state) and state.has_only_gained_holds(offer.holds, old state)
-  }
-
+  claim if succeeds and (old state).logs_no_unused_hold_id() { places_all(offer.holds, state) }
+  claim if succeeds { state.has_only_gained_holds(offer.holds, old state) }
   claim if succeeds {
     state.has_only_handed_over(old state) and state.owes_letters_for_additions(old state)
   }
@@ -88,15 +86,14 @@ fn hand_over(edit state: State, added: Map<RecordId, Record>) -> List<LateRecord
 }
 
 fn place_holds(edit state: State, wanted: [Hold]) -> List<(HoldId, Hold)> {
-  claim if succeeds {
-    places_all(wanted, state) and state.has_only_gained_holds(wanted, old state)
-  }
-
+  claim if succeeds and (old state).logs_no_unused_hold_id() { places_all(wanted, state) }
+  claim if succeeds { state.has_only_gained_holds(wanted, old state) }
   claim if (old state).holds_are_on_records() { state.holds_are_on_records() }
+  claim if (old state).logs_no_unused_hold_id() { state.logs_no_unused_hold_id() }
 
   var placed = List<(HoldId, Hold)>()
   for hold in wanted {
-    if state.records.has(hold.record) and not state.has_hold(hold) {
+    if state.records.has(hold.record) and not state.has_hold_from_file(hold) {
       placed.push((state.place_hold(hold), hold))
     }
   }

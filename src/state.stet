@@ -64,6 +64,18 @@ pub RequestIndexes is store.Indexes<RequestId, Request> {
   }
 }
 
+pub data LogIndexes { placed: store.Index<HoldId> }
+
+pub LogIndexes is store.Indexes<Int, audit.Entry> {
+  fn add_keys(edit self, _number: Int, entry: audit.Entry) {
+    claim every id: HoldId {
+      @placed.has(id) == ((old @placed).has(id) or entry.places(id))
+    }
+
+    if entry.event is :placed(id, _) { @placed.add(id) }
+  }
+}
+
 // A request has a letter for each plan that was confirmed, numbered from 1. `code` is that plan's.
 pub data Letter { code: Text, lines: List<Text> }
 
@@ -83,7 +95,7 @@ pub type State {
     store.Table(),
   pub readonly letters: store.Table<(RequestId, Int), Letter> = store.Table(),
   pub purged_erasures: Int = 0,
-  pub readonly log: store.Table<Int, audit.Entry> = store.Table(),
+  pub readonly log: store.Table<Int, audit.Entry, store.InMemory, LogIndexes> = store.Table(),
 }
 
 pub State is store.Tables
@@ -106,12 +118,19 @@ pub State is saved_state.Stored {
 pub spec fn State.is_valid(self) -> Bool {
   @is_sound()
     and @holds_are_on_records()
+    and @logs_no_unused_hold_id()
     and (@is_loaded or every id: RecordId { @records.row(id) is none })
 }
 
 pub spec fn State.holds_are_on_records(self) -> Bool {
   every id: HoldId {
     if @holds.row(id) is some(hold) { @records.row(hold.record) is not none }
+  }
+}
+
+pub spec fn State.logs_no_unused_hold_id(self) -> Bool {
+  every id: HoldId {
+    if @is_officers_hold(id) { Int(id) <= @holds_placed }
   }
 }
 
@@ -314,12 +333,14 @@ pub fn State.hold_on(self, id: RecordId) -> Ground? {
   @holds.all_with_key(it => it.record, id).values().first()?.ground
 }
 
-pub fn State.has_hold(self, hold: Hold) -> Bool {
-  claim if result {
-    any id: HoldId { @holds.row(id) == some(hold) }
+pub fn State.has_hold_from_file(self, hold: Hold) -> Bool {
+  claim result == any id: HoldId { @holds.row(id) == some(hold) and not @is_officers_hold(id) }
+
+  for row in @holds.all_with_key(it => it.record, hold.record) {
+    if row.value() == hold and @log.count_by(it => it.placed, row.key()) == 0 { return true }
   }
 
-  @holds.all_with_key(it => it.record, hold.record).values().has(hold)
+  false
 }
 
 pub fn State.place_hold(edit self, hold: Hold) -> HoldId {
