@@ -739,6 +739,74 @@ test "a shared address goes with the last customer who used it" {
   })
 }
 
+// ## Periods under a hold
+
+const under_a_hold = "Even if that ends sooner, we must keep the following until "
+
+// Returns each such section as its date and its items.
+fn periods_under_holds(letter: Str) -> List<Text> {
+  letter.split_text("\n\n").list().filter_map(section => {
+    (date, _) = (try section.strip_prefix(under_a_hold)).cut(',')
+    "{date} " + section.lines().filter_map(line => line.strip_prefix("  - ")).join("; ")
+  })
+}
+
+test "a letter gives a held invoice's retention period too" {
+  with_server(() => {
+    _ = send("a", "HOLD I-3 tax_audit")
+    id = verified_request("C-2")
+    expect plan_code(id) == "e2d9fbaf2c24"
+    reply = confirm(id)
+    expect reply.ends_with("5 fields deleted, 0 blanked, 4 restricted")
+    for shown in [reply, send("a", "LETTER {id}")] {
+      expect letter_in(shown).contains(`
+          - 1 invoice: all of it
+
+        Even if that ends sooner, we must keep the following until 2034-12-31,
+        because tax law requires us to keep invoices (§ 147 AO, § 14b UStG):
+          - 1 invoice: billed to, amount, order, bill to
+
+        These dates stay
+        `)
+    }
+  })
+}
+
+test "it gives the periods of a held address, and of the links that wait for it" {
+  with_server(() => {
+    _ = send("a", "HOLD A-2 litigation")
+    expect periods_under_holds(letter_to("C-1"))
+      == ["2031-12-31 1 order: ship to", "2033-12-31 1 invoice: bill to; 1 address: street, town"]
+  })
+}
+
+test "a held order's address has its longest period, though that comes from another record" {
+  with_server(() => {
+    _ = send("a", "HOLD O-2 litigation")
+    expect periods_under_holds(letter_to("C-1")) == [
+      "2031-12-31 1 order: items, total, recipient, ship to",
+      "2033-12-31 1 address: street, town",
+    ]
+  })
+}
+
+test "a shared address gets no period, and a held field that the policy doesn't list stops nothing" {
+  with_server(() => {
+    order = new_row("O-5", "order", `"owner": "C-2", "fields": {"gift_note": "Alles Gute"}`)
+    expect import_rows([order.replace("2026-12-20", "2015-01-01")]) == imported(1, 0, 0, 0)
+    _ = send("a", "HOLD C-2 official_order")
+    if each(true, false) { _ = send("a", "HOLD A-1 litigation") }
+    expect periods_under_holds(letter_to("C-2")) == [
+      "2032-12-31 1 order: items, total, recipient, ship to",
+      "2034-12-31 1 invoice: billed to, amount, order, bill to",
+    ]
+  })
+}
+
+test "a held record whose periods have ended gets none" {
+  with_server(() => { expect periods_under_holds(letter_to("C-3")) == [] })
+}
+
 // ## What mustn't be told
 
 const mark = "marked-value"
