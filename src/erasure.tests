@@ -59,6 +59,7 @@ fn Shop.erase(edit self, customer: RecordId) {
     expect_full_account(@state, customer, written.lines)
     expect_true_account(@model, customer, written.lines)
     expect_true_promise(copy @state, @model.policy, proposal.plan, written.lines)
+    expect_no_new_dates(copy @state, @model, customer, written.lines)
     expect_true_counts(@state, id, @model.decisions(customer))
   }
 
@@ -80,6 +81,7 @@ fn Shop.expect_same_records(self) {
 fn expect_full_account(state: State, customer: RecordId, letter_lines: [Text]) {
   said = reading.statements_in(letter_lines)
     .filter(statement => statement.heading != "We have erased:")
+    .filter(statement => not statement.heading.starts_with("Even if"))  // Those are listed twice.
     .map(statement => statement.item)
   left = state.records_of(customer).map(row => row.1)
   for record in left {
@@ -163,6 +165,26 @@ fn expect_true_promise(take state: State, policy: Policy, confirmed: Plan, lette
     .filter(statement => statement.heading.starts_with("These details don't identify you"))
     .map(statement => statement.item)
   expect left.sorted() == said_to_stay.sorted()
+}
+
+// As the holds are released one by one, no follow-up restricts a field until a date that the letter
+// didn't give for it.
+fn expect_no_new_dates(take state: State, model: Model, customer: RecordId, letter_lines: [Text]) {
+  said = reading.statements_in(letter_lines)
+  for id in state.holds.all().keys() {
+    _ = state.release_hold(id)
+    var restricted = Map<(Text, Text), Int>()
+    for step in plan.for_customer(state, customer, model.policy, model.today).steps {
+      for decision in step.decisions {
+        :barred(:retention(period)) = decision.action else continue
+        restricted.increment(("{step.before.kind.name}: {decision.field.name}", "{period.until}"))
+      }
+    }
+
+    for (item, date), count in restricted {
+      expect said.count(each => each.item == item and each.heading.contains(date)) >= count
+    }
+  }
 }
 
 fn expect_true_counts(state: State, id: RequestId, decisions: [Text]) {

@@ -285,6 +285,7 @@ pub fn Model.account(self, customer: RecordId) -> List<Owed> {
     } else {
       account.push(held("{record.kind.name}: all of it", @holds_over(id)))
       account += @lasting_among(record.kind, record.fields)
+      if @users_of(id).size == 1 { account += @periods_among(id, record.fields) }
     }
   }
 
@@ -299,6 +300,15 @@ fn Model.lasting_among(self, kind: Kind, covered: [Field]) -> List<Owed> {
     .map(field => Owed { item: "{kind.name}: {field.name}", headings: [lasting] })
 }
 
+// The letter gives a held field's period as well.
+fn Model.periods_among(self, id: RecordId, held_fields: [Field]) -> List<Owed> {
+  held_fields.filter_map(field => {
+    until = try @retained_until(id, field)
+    opening = "Even if that ends sooner, we must keep the following until {until}"
+    retained("{@records[id].kind.name}: {field.name}", opening, until, @running_periods(id, field))
+  })
+}
+
 fn Model.account_of(self, id: RecordId, after: Model) -> List<Owed> {
   kind = @records[id].kind
   is_attached = after.records.has(id) and not after.users_of(id).is_empty()
@@ -306,7 +316,10 @@ fn Model.account_of(self, id: RecordId, after: Model) -> List<Owed> {
     item = "{kind.name}: {field.name}"
     match @outcome(id, field) {
       :waits_for_address => held(item, @holds_on_linked_address(field))
-      :restricted(until) => retained(item, until, @running_periods(id, field))
+      :restricted(until) => {
+        opening = "Until {until}, we keep the following for one purpose only"
+        retained(item, opening, until, @running_periods(id, field))
+      }
       :kept if is_attached => Owed { item, headings: [attached] }
       :kept => Owed { item, headings: [anonymous] }
       :blanked | :deleted => Owed { item, headings: [erased] }
@@ -315,6 +328,8 @@ fn Model.account_of(self, id: RecordId, after: Model) -> List<Owed> {
 
   covered = @records[id].fields.filter(field => @retained_until(id, field) is not none)
   account += @lasting_among(kind, covered)
+  waiting = @records[id].fields.filter(field => @outcome(id, field) is :waits_for_address)
+  account += @periods_among(id, waiting)
 
   if is_attached {
     if after.records[id].date is not none {
@@ -327,10 +342,9 @@ fn Model.account_of(self, id: RecordId, after: Model) -> List<Owed> {
   account
 }
 
-fn retained(item: Str, until: time.Date, periods: [Period]) -> Owed {
+fn retained(item: Str, opening: Str, until: time.Date, periods: [Period]) -> Owed {
   headings = periods.filter(period => period.last_day == until).map(period => {
-    "Until {until}, we keep the following for one purpose only, because "
-      + "{period.rule.reason} ({period.rule.basis}):"
+    "{opening}, because {period.rule.reason} ({period.rule.basis}):"
   })
 
   Owed { item, headings }
