@@ -20,6 +20,7 @@
 13. A letter is never addressed from another customer's records.
 14. Addressing a letter changes nothing in what a plan erases, restricts or keeps.
 15. Releasing a hold that an officer placed never ends the protection that a file asked for.
+16. If holds are released and nothing else changes, a follow-up restricts no field until a date that the letter before it didn't give.
 
 ## Other rules
 - A start with `--dataset` on a loaded store changes no record, hold, request, letter or log entry. A store that's in use or damaged is reported first, with exit code 3 or 4.
@@ -39,6 +40,7 @@
 - A customer's number always stays, since their request refers to it. So does a record that a retained one links to, though its own personal fields go.
 - A record with kept or blanked fields stays, and loses its owner and date once nothing in it is retained and nothing retained links to it. One with no value left loses its date at once.
 - A record under the customer's number keeps its date beside a kept field, so that a later policy's period can count from it. For the customer's own record, that's for good.
+- A field that a letter puts under a hold is also listed under its longest period, if it would be restricted today were there no holds at all. So a shared address never is. Those sections follow the last hold's, in the order of their dates.
 - While anything is held or restricted, the letter promises to erase it when the reason ends, unless another customer uses it or it doesn't identify the customer. It never promises another letter.
 - After that promise, it lists each text field that a period or a hold covers today and that the policy keeps, if there are any. That includes held records, and addresses that no other customer uses. A field that the policy doesn't list is left out.
 - That list has the kept fields of a shared address with a hold of its own, since the letter shows it as held and not as shared.

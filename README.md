@@ -64,7 +64,8 @@ reply is lost, the server may no longer know them.
 
 If something has to stay for now, the letter says that it will be erased when the reason ends, and
 lists the fields that the policy will keep even then. An officer keeps that promise by confirming what
-`DUE` lists. The letter also tells the customer that they can ask what remains, by its reference.
+`DUE` lists. A held field that a period covers too is listed under both, the second time after "Even if
+that ends sooner". The letter also tells the customer that they can ask what remains, by its reference.
 
 **The dataset is loaded once.** After that, a start with `--dataset` exits with 2 and doesn't read the
 file, so bring in new records and holds with `IMPORT`. If the first load was refused, or cut short
@@ -219,7 +220,7 @@ checked to erase nothing that a period still covers.
   file's values or name.
 - That a plan's text says what will happen, and that its code changes with the plan.
 - That the letter names just what was erased, and all that remains, with the right date and reason.
-  For a held record it gives only the hold, even if a period runs longer ([REVIEWS.md](REVIEWS.md)).
+- That once holds are released, a follow-up restricts no field until a date that the letter didn't give.
 - That what a letter says will stay is just what its follow-ups leave, under the same policy.
 - That plans, saved letters, refusals and the log's numbers don't depend on any field's text, that the
   store logs none, and that `FIND` and `INSPECT` give away no restricted text. Two shops that differ in

@@ -6,9 +6,9 @@ import time
 import unicode/wrapping
 import ./addressee { Addressee }
 import ./holds { Ground }
-import ./plan { Action, Bar, Plan, Step }
+import ./plan { Action, Bar, HeldPeriod, Plan, Step }
 import ./policy { Policy }
-import ./records { FieldName, Kind }
+import ./records { FieldName, Kind, RecordId }
 import ./requests { RequestId }
 
 const line_width = 76.0
@@ -28,6 +28,7 @@ pub fn write(
   id: RequestId,
   opened: time.Date,
   plan: Plan,
+  held_periods: Map<RecordId, List<HeldPeriod>>,
   policy: Policy,
   today: time.Date,
 ) -> Wording {
@@ -38,7 +39,8 @@ pub fn write(
   var lines = paragraph(
     "We have dealt with your request of {opened} to erase your personal data (Art. 17 GDPR)."
   )
-  lines += erased(plan) + barred(plan) + attached(plan) + anonymous(plan) + shared(plan)
+  lines += erased(plan) + barred(plan) + under_holds(plan, held_periods)
+  lines += attached(plan) + anonymous(plan) + shared(plan)
   if not plan.is_final() {
     lines += paragraph(
       "When the reason for keeping something ends, we will erase it, unless another customer uses "
@@ -98,16 +100,16 @@ fn erased(plan: Plan) -> List<Text> {
 
 // ## What remains
 
-// There's a section for each reason, with the fields that stay because of it.
-fn barred(plan: Plan) -> List<Text> {
+// A part of a record, and the heading that says why it stays.
+data Reason { heading: Text, part: Text }
+
+// There's a section for each reason, with the parts that stay because of it.
+fn by_reason(plan: Plan, reasons_for: fn(Step) -> List<Reason>) -> List<Text> {
   var items_by_heading = Map<Text, List<Item>>()
   for step in plan.steps {
     var parts_by_heading = Map<Text, List<Text>>()
-    if step.fate is :held(ground) { parts_by_heading[explain(:hold(ground))] = ["all of it"] }
-    for decision in step.decisions {
-      if decision.action is :barred(bar) {
-        parts_by_heading.get_or_insert(explain(bar), []).push(in_words(decision.field.name))
-      }
+    for reason in reasons_for(step) {
+      parts_by_heading.get_or_insert(reason.heading, []).push(reason.part)
     }
 
     for heading, parts in parts_by_heading {
@@ -116,6 +118,31 @@ fn barred(plan: Plan) -> List<Text> {
   }
 
   items_by_heading.keys().sorted().flat_map(heading => section(heading, items_by_heading[heading]))
+}
+
+fn barred(plan: Plan) -> List<Text> {
+  by_reason(plan, step => {
+    if step.fate is :held(ground) {
+      return [Reason { heading: explain(:hold(ground)), part: "all of it" }]
+    }
+
+    step.decisions.filter_map(decision => {
+      :barred(bar) = decision.action else return none
+      Reason { heading: explain(bar), part: in_words(decision.field.name) }
+    })
+  })
+}
+
+// These follow the holds' sections, whose headings sort after the periods'.
+fn under_holds(plan: Plan, held_periods: Map<RecordId, List<HeldPeriod>>) -> List<Text> {
+  by_reason(plan, step => {
+    periods = held_periods.get(step.id) else return []
+    periods.map((HeldPeriod { field, retention }) => Reason {
+      heading: "Even if that ends sooner, we must keep the following until {retention.until}, "
+        + "because {retention.reason} ({retention.basis}):",
+      part: in_words(field),
+    })
+  })
 }
 
 fn explain(bar: Bar) -> Text {

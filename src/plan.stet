@@ -336,16 +336,49 @@ pub fn Step.names_where(self, test: fn(Action) -> Bool) -> List<FieldName> {
   @decisions.filter(decision => test(decision.action)).map(decision => decision.field.name)
 }
 
+fn Step.fields_barred_by(self, test: fn(Bar) -> Bool) -> List<Field> {
+  if @fate is :held(ground) and test(:hold(ground)) { return @before.fields }
+  @decisions
+    .filter(decision => decision.action is :barred(bar) and test(bar))
+    .map(decision => decision.field)
+}
+
 // Names the fields that a hold or a period covers today, and that a follow-up by this policy will
 // keep.
 pub fn Step.lasting_names(self, policy: Policy) -> List<FieldName> {
-  covered: List<Field> = if @fate is :held(_) {
-    @before.fields
-  } else {
-    @decisions.filter(decision => decision.action is :barred(_)).map(decision => decision.field)
-  }
-
-  covered
+  @fields_barred_by(_ => true)
     .filter(field => erasure_for(@before, field, policy) is some(:keep))
     .map(field => field.name)
+}
+
+// ## Periods under a hold
+
+pub data HeldPeriod { field: FieldName, retention: Retention }
+
+// Returns each record's fields that this plan leaves for a hold, and that it would restrict if
+// there were no holds at all. That isn't read off a second plan, which a field that the policy
+// doesn't know could stop. `state` is the one that the plan was made from.
+pub fn Plan.held_periods(
+  self,
+  state: State,
+  policy: Policy,
+  today: time.Date,
+) -> Map<RecordId, List<HeldPeriod>> {
+  var periods = Map<RecordId, List<HeldPeriod>>()
+  if not @steps.any(step => step.fate is :held(_)) { return periods }
+
+  unheld = dossier.gather(state, @customer).without_holds()
+  pins = find_pins(unheld, policy, today)
+  for step in @steps {
+    entry = unheld.entries[step.id]
+    if entry.is_shared { continue }
+    for field in step.fields_barred_by(bar => bar is :hold(_)) {
+      bar = bar_on(entry, field, pins.get(step.id), unheld, policy, today)
+      if bar is some(:retention(retention)) {
+        periods.get_or_insert(step.id, []).push(HeldPeriod { field: field.name, retention })
+      }
+    }
+  }
+
+  periods
 }
