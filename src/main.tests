@@ -1304,6 +1304,48 @@ test "when officers confirm for namesakes at once, each plan gives one letter wi
   })
 }
 
+// ## Addressing a letter on a failing disk
+
+const address_lines = `
+    Anna Krüger
+    Rebgasse 21
+    79098 Freiburg
+    E-mail: a.krueger@example.com
+  `
+
+const unfinished: Text = "ERR unfinished: confirmed, but erased values may still be on disk; "
+  + "keep this address, and repeat the command for the letter"
+
+const down = "ERR down: that may not have been saved; check, and send it again"
+
+test "if the disk takes an erasure but not the rewrite, the reply has the address and no letter" {
+  with_server(() => {
+    scenarios.remove_file("dataset.json")
+    line = "CONFIRM REQ-1 {plan_code(verified_request("C-4"))}"
+    since = checkpoint()
+    scenarios.set_disk_fault(:error_after(1))
+    expect send("a", line) == "{address_lines}\n{unfinished}"
+    expect send("a", line) == down and send("a", "LETTER REQ-1") == down
+
+    scenarios.set_disk_fault(:ok)
+    repeat = send("a", line)
+    expect repeat == unaddressed(repeat) and repeat.ends_with("OK already confirmed REQ-1")
+    expect not is_on_disk("Rebgasse") and not since.was_logged("Rebgasse")
+    expect not send("a", "LOG").contains("Rebgasse")
+  })
+}
+
+test "a follow-up that has no address says that it's unfinished too" {
+  with_server(() => {
+    _ = letter_to("C-3")
+    _ = send("a", "RELEASE HOLD-1")
+    line = "CONFIRM REQ-1 {plan_code("REQ-1")}"
+    scenarios.set_disk_fault(:error_after(1))
+    expect send("a", line) == unfinished
+    scenarios.set_disk_fault(:ok)
+  })
+}
+
 // ## Stores of earlier versions
 
 // The last version without IMPORT wrote this on the sample. It erased C-4 by REQ-1, which is done,
