@@ -1346,6 +1346,36 @@ test "a follow-up that has no address says that it's unfinished too" {
   })
 }
 
+// Confirms C-4's plan by `send_badly`, and looks at what a restart finds.
+fn expect_address_if_erased(send_badly: fn(Str) -> Text) {
+  restart(later_start)  // After a fault, the server comes back with its latest arguments.
+  reply = send_badly("CONFIRM REQ-1 {plan_code(verified_request("C-4"))}")
+  restart(later_start)
+  if send("a", "FIND a.krueger@example.com").ends_with("OK 1 found") {
+    expect reply == down
+  } else if reply.contains("OK confirmed") {
+    expect reply.starts_with("{address_lines}\n  \n  Date: ")
+  } else {
+    expect reply == "{address_lines}\n{unfinished}"
+  }
+}
+
+test "whichever disk call fails, a customer is erased only if the officer gets her address" {
+  with_server(
+    () => expect_address_if_erased(line => simulate(only: [:error], () => send("a", line)))
+  )
+}
+
+test "the same goes for a disk that keeps failing, from any sync on" {
+  good_syncs = each(0..12)
+  with_server(() => expect_address_if_erased(line => {
+    scenarios.set_disk_fault(:error_after(good_syncs), optional: true)
+    reply = send("a", line)
+    scenarios.set_disk_fault(:ok)
+    reply
+  }))
+}
+
 // ## Stores of earlier versions
 
 // The last version without IMPORT wrote this on the sample. It erased C-4 by REQ-1, which is done,
