@@ -46,7 +46,8 @@
 - That list has the kept fields of a shared address with a hold of its own, since the letter shows it as held and not as shared.
 - That list doesn't name the account's date, even if a kept field makes it stay for good. It's listed only among the dates that stay, or within "all of it" while the account is held.
 - The letter is in English. Its reasons are the policy's own words.
-- Only the CONFIRM that carries out a plan returns an addressed letter. The saved copy begins with its date, and says "Dear customer,".
+- Only the CONFIRM that carries out a plan returns an addressed letter. The saved copy begins with its date, and says "Dear customer,". LETTER and a repeated CONFIRM give that copy.
+- Only that first CONFIRM can give `ERR unfinished`, whatever stopped the store's rewrite or the note that it's done. If its letter has no address, the reply is that line alone.
 - A restricted value never addresses a letter, though one that this very confirmation restricts does. A restricted `home` link gives no street or town, even if INSPECT shows that address for another link.
 - A `home` that isn't a link to an address gives no street or town, and a `name` or `email` that's a link gives no line.
 - In an address or greeting, white space is Unicode's, and control characters are those that INSPECT shows as `\u` escapes, including the marks that change the direction of text.

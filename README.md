@@ -59,8 +59,17 @@ control characters becomes one space, with none at either end. A line is left ou
 missing, restricted or empty, as is usual in a follow-up. Without a name, it says "Dear customer,".
 
 **Only that one reply is addressed, so keep it until the letter is sent.** The saved copy, which
-`LETTER` and a repeated `CONFIRM` show, has no name or address, or they would never be erased. If the
-reply is lost, the server may no longer know them.
+`LETTER` and a repeated `CONFIRM` show, has no name or address, or they would never be erased.
+
+If a disk error stops `CONFIRM` after its erasure is saved, the reply is just those address lines, and
+`ERR unfinished`. Keep them, and repeat the command for the saved copy once the disk works. Until then,
+a repeat and `LETTER` give `ERR down`.
+
+**The address can still be lost,** since it's never saved or logged. So note it from `INSPECT` before
+you confirm. It's lost if:
+- The connection breaks, or the server stops or runs out of memory, between the save and the reply.
+- The disk fails during the save itself, and keeps the change all the same. That reply is `ERR down`.
+- Nobody keeps the one reply. If two officers confirm a plan, only the first gets it.
 
 If something has to stay for now, the letter says that it will be erased when the reason ends, and
 lists the fields that the policy will keep even then. An officer keeps that promise by confirming what
@@ -229,6 +238,7 @@ checked to erase nothing that a period still covers.
 - That a saved letter and its plan's code don't depend on any record's id but the customer's, apart
   from the order that the ids sort in.
 - That erased values are gone from the store's files before a letter is shown.
+- That the officer gets the address if a disk error comes after the erasure is saved.
 - When a request is done, what `DUE` lists, sign-in, and crashes, disk faults and races between
   officers.
 

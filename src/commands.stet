@@ -37,7 +37,9 @@ pub fn run(
 
   claim if succeeds and command is :confirm(id, _) and not is_repeat(old state, command) {
     any erasure.confirm(_, asked, _, _, _) returned confirmation {
-      asked == id and result.lines == confirmation.letter
+      asked == id
+        and result.lines == confirmation.letter
+        and result.address == some(confirmation.address)
     }
   }
 
@@ -81,19 +83,19 @@ fn perform(
     return Reply { lines: letter.lines, summary: "already confirmed {requests.label(id)}" }
   }
 
-  var lines = List<Text>()
-  event = apply(edit state, command, policy, calendar.day_of(now), edit lines)
+  var reply = Reply { summary: "" }
+  event = apply(edit state, command, policy, calendar.day_of(now), edit reply)
   state.add_to_log(audit.Entry { at: now, officer, event })
-  Reply { lines, summary: event.describe() }
+  Reply { ..reply, summary: event.describe() }
 }
 
-// `lines` is for what the officer is told, but the log mustn't keep.
+// `reply` is for what the officer is told, but the log mustn't keep.
 fn apply(
   edit state: State,
   command: Command,
   policy: Policy,
   today: time.Date,
-  edit lines: List<Text>,
+  edit reply: Reply,
 ) -> audit.Event {
   proved require not is_repeat(state, command)
   claim if succeeds { heeds_checks(old state, state, command) }
@@ -108,7 +110,8 @@ fn apply(
     }
     :confirm(id, code) => {
       confirmation = erasure.confirm(edit state, id, code, policy, today)
-      lines = confirmation.letter
+      reply.lines = confirmation.letter
+      reply.address = confirmation.address
       :confirmed(id, confirmation.plan.tally())
     }
     :cancel(id) => {
@@ -119,7 +122,7 @@ fn apply(
     :release(id) => :released(id, state.release_hold(id))
     :import(offer) => {
       outcome = imports.run(edit state, offer.value)
-      lines = outcome.lines()
+      reply.lines = outcome.lines()
       :imported(outcome.counts)
     }
   }

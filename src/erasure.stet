@@ -62,7 +62,7 @@ pub fn propose(state: State, id: RequestId, policy: Policy, today: time.Date) ->
 }
 
 // This letter is addressed, unlike the copy that's saved.
-pub data Confirmation { plan: Plan, letter: List<Text> }
+pub data Confirmation { plan: Plan, letter: List<Text>, address: List<Text> }
 
 // The plan is made again here, since a hold or the date may have changed it since it was shown.
 pub fn confirm(
@@ -104,6 +104,10 @@ pub fn confirm(
     }
   }
 
+  claim if succeeds and (old state).requests.row(id) is some(asked) {
+    result.address == addressee.look_up(old state, asked.customer).lines()
+  }
+
   claim before State.add_letter(_, _, saved) {
     any letter.write returned written { saved.lines == written.unaddressed() }
   }
@@ -124,7 +128,11 @@ pub fn confirm(
   state.update_request(id, request => request.confirm(proposal.plan.is_final()))
   wording = letter.write(id, state.request(id).opened, proposal.plan, held_periods, policy, today)
   state.add_letter(id, Letter { code, lines: wording.unaddressed() })
-  Confirmation { plan: proposal.plan, letter: wording.addressed_to(recipient) }
+  Confirmation {
+    plan: proposal.plan,
+    letter: wording.addressed_to(recipient),
+    address: recipient.lines(),
+  }
 }
 
 // PLAN would offer this code.

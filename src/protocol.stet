@@ -123,11 +123,24 @@ fn parse_hold(word: Str) -> HoldId? {
 }
 
 // A reply is any number of indented lines, and then one that begins with OK or ERR.
-pub data Reply { lines: List<Text> = [], summary: Text }
-
-pub fn Reply.text(self) -> Text {
-  @lines.map(line => "  {line}\n").join("") + "OK {@summary}\n"
+pub data Reply {
+  lines: List<Text> = [],
+  summary: Text,
+  address: List<Text>? = none,  // The top of the letter, if this command carried out an erasure.
 }
+
+pub fn Reply.text(self) -> Text { indented(@lines) + "OK {@summary}\n" }
+
+// An erasure is saved but not purged. Its letter has to wait, but no later reply has the address.
+pub data Unfinished { address: List<Text> }
+
+pub fn Unfinished.reply(self) -> Text {
+  indented(@address)
+    + "ERR unfinished: confirmed, but erased values may still be on disk; "
+    + "keep this address, and repeat the command for the letter\n"
+}
+
+fn indented(lines: [Text]) -> Text { lines.map(line => "  {line}\n").join("") }
 
 // Quotes a stored value, so that it can't pass for a line of the protocol or steer a terminal.
 pub fn quote(value: Str) -> Text {

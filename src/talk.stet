@@ -12,7 +12,7 @@ import ./calendar
 import ./commands
 import ./dataset { Dataset, Offer }
 import ./policy { Policy }
-import ./protocol { Command, ImportName, Query, Reply }
+import ./protocol { Command, ImportName, Query, Reply, Unfinished }
 import ./purge
 import ./queries
 import ./rejection { Rejection }
@@ -34,6 +34,7 @@ pub fn handle_connection(
     reply = respond(line, officer, policy, import_folder) catch e {
       match e {
         Rejection(reason) => connection.send(reason.reply())
+        Unfinished(erasure) => connection.send(erasure.reply())
         listener.EndReason(reason) => fail reason
         error.Error(failure) => {
           Log.line("can't save a change: {failure}")
@@ -93,7 +94,14 @@ fn run_command(command: Command, officer: Str, policy: Policy) -> Reply {
     (state, tx) => commands.run(edit state, edit tx, command, policy, officer),
   )
 
-  if command is :confirm(_, _) { purge.catch_up_with(database.state()) }
+  if command is :confirm(_, _) {
+    purge.catch_up_with(database.state()) catch e {
+      address = reply.address else fail e
+      Log.line("can't yet remove erased data from the disk: {e}")
+      fail Unfinished { address }
+    }
+  }
+
   reply
 }
 
