@@ -1,8 +1,7 @@
 # Notes
 
 ## Open questions
-- **Should `LETTER` and a repeated `CONFIRM` be addressed too?** Here they aren't. They give the saved copy, and a name or address in that would outlive its erasure, against rule 7. So if the first reply is lost, the address may be gone with it.
-- **Should the letter say that the copy we keep has no name or address?** Its wording is unchanged, so it still says that we keep "this letter".
+None.
 
 ## Rules that must always hold
 1. A record under a hold is never erased.

@@ -51,9 +51,9 @@ pub fn write(
   }
 
   lines += paragraph(
-    "We keep your customer number, this letter and a log of our steps, to show that we handled your "
-      + "request. You may complain to a data protection authority (Art. 77 GDPR) or go to court "
-      + "(Art. 79 GDPR)."
+    "We keep your customer number, a copy of this letter without your name or address, and a log "
+      + "of our steps, to show that we handled your request. You may complain to a data protection "
+      + "authority (Art. 77 GDPR) or go to court (Art. 79 GDPR)."
   )
   Wording { heading, body: lines + paragraph("Yours sincerely,") + ["The privacy office"] }
 }

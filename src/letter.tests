@@ -67,9 +67,10 @@ test "the letter says what was erased, what remains and why" {
     These details don't identify you, so they will stay even then:
       - 1 order: items, total
 
-    We keep your customer number, this letter and a log of our steps, to show
-    that we handled your request. You may complain to a data protection
-    authority (Art. 77 GDPR) or go to court (Art. 79 GDPR).
+    We keep your customer number, a copy of this letter without your name or
+    address, and a log of our steps, to show that we handled your request. You
+    may complain to a data protection authority (Art. 77 GDPR) or go to court
+    (Art. 79 GDPR).
 
     Yours sincerely,
     The privacy office

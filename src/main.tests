@@ -700,9 +700,10 @@ test "a letter says what will outlast a hold, and the last letter promises nothi
       These details don't identify you, and stay with no link to you:
         - 1 order: items, total
 
-      We keep your customer number, this letter and a log of our steps, to show
-      that we handled your request. You may complain to a data protection
-      authority (Art. 77 GDPR) or go to court (Art. 79 GDPR).
+      We keep your customer number, a copy of this letter without your name or
+      address, and a log of our steps, to show that we handled your request. You
+      may complain to a data protection authority (Art. 77 GDPR) or go to court
+      (Art. 79 GDPR).
 
       Yours sincerely,
       The privacy office
@@ -768,6 +769,7 @@ test "a letter gives a held invoice's retention period too" {
 
         These dates stay
         `)
+      expect shown.contains("a copy of this letter without your name or")
     }
   })
 }
@@ -1238,9 +1240,10 @@ test "with nothing in the account to address it by, a letter begins with its dat
         - your account: phone
         - 1 subscription: email
 
-      We keep your customer number, this letter and a log of our steps, to show
-      that we handled your request. You may complain to a data protection
-      authority (Art. 77 GDPR) or go to court (Art. 79 GDPR).
+      We keep your customer number, a copy of this letter without your name or
+      address, and a log of our steps, to show that we handled your request. You
+      may complain to a data protection authority (Art. 77 GDPR) or go to court
+      (Art. 79 GDPR).
 
       Yours sincerely,
       The privacy office
@@ -1422,5 +1425,12 @@ test "of an earlier version's holds, only the dataset's and an import's stand in
     start_on(imported_store)
     expect import_rows([], ["O-4 litigation", "M-3 litigation", "I-3 tax_audit"])
       == "  placed HOLD-4 on M-3 for litigation\n{imported(0, 0, 0, 1)}"
+  })
+}
+
+test "a letter that an earlier version saved keeps its words" {
+  with_server(() => {
+    start_on(earlier_store)
+    expect send("a", "LETTER REQ-1").contains("We keep your customer number, this letter and a log")
   })
 }
