@@ -98,6 +98,34 @@ test "a customer is found by a whole name or e-mail address, in any case" {
   })
 }
 
+// These are the names of C-6 to C-9.
+const tricky_names: List<Text> = ["Cem Yıldız", "İpek Işık", "Anna  Meier", "Eva\u{a0}Roth"]
+
+fn expect_tricky_names_found() {
+  for (typed, ids) in [
+    ("CEM YILDIZ", "C-3 C-6"),
+    ("cem yıldız", "C-3 C-6"),
+    ("İPEK IŞIK", "C-7"),
+    ("ipek ışık", "C-7"),
+    ("ipek isik", ""),
+    ("Anna Meier", "C-8"),
+    ("Eva Roth", "C-9"),
+    ("\u{2003}Eva \tRoth\u{a0}", "C-9"),
+  ] {
+    expect headings(send("a", "FIND {typed}")).map(line => Text(line.cut(' ').0)).join(" ") == ids
+  }
+}
+
+test "a name is found with any I and any white space" {
+  with_server(() => {
+    for n, name in tricky_names {
+      _ = import_rows([samples.customer("C-{6 + n}", "A-1").replace("Dana Roth", name)])
+    }
+
+    expect_tricky_names_found()
+  })
+}
+
 test "the dataset is only read once" {
   with_server(() => {
     power_loss()
@@ -1387,7 +1415,7 @@ const earlier_store = embed "../test/earlier-store/"
 const earlier_code = "4eabf12293f9"
 
 // A later version wrote this on the sample. An officer placed HOLD-2 on M-3 for litigation. Then an
-// import placed HOLD-3 on I-3 for tax_audit, and added C-6 to C-9.
+// import placed HOLD-3 on I-3 for tax_audit, and added the customers with `tricky_names`.
 const imported_store = embed "../test/imported-store/"
 
 fn start_on(files: [(Str, [u8])]) {
@@ -1432,5 +1460,12 @@ test "a letter that an earlier version saved keeps its words" {
   with_server(() => {
     start_on(earlier_store)
     expect send("a", "LETTER REQ-1").contains("We keep your customer number, this letter and a log")
+  })
+}
+
+test "a name that an earlier version imported is found with any I and any white space" {
+  with_server(() => {
+    start_on(imported_store)
+    expect_tricky_names_found()
   })
 }
