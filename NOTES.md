@@ -26,6 +26,7 @@ None.
 - After a first load, the server says on standard error that later starts must leave `--dataset` out, and that the file keeps every erased value.
 - The day is the one in Germany. A field is retained through its period's last day, and may go on the next.
 - Only an officer's confirmation erases, and never the clock. A field whose period has ended waits for a follow-up plan.
+- FIND takes any run of Unicode white space for any other, and ignores it at either end. It ignores a combining dot above an i too, since İ may be typed that way.
 - Only the latest identity check counts. INSPECT, PLAN and CONFIRM need it to have passed, and a follow-up needs no new one.
 - A customer has one unfinished request at a time. A request is `retaining` until nothing is held or restricted, and then `done` unless a late record reopens it.
 - Every plan uses the policy that the server was started with, so a new policy can move a restricted field's date either way.

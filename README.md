@@ -126,7 +126,7 @@ A reply is any number of indented lines, and then one that begins with `OK` or `
 | Command | What it does |
 |-|-|
 | `LOGIN token` | Signs in. It has to be the first line. |
-| `FIND name-or-email` | Finds customers by a whole name or e-mail address, in any case. |
+| `FIND name-or-email` | Finds customers by a whole name or e-mail address, in any case and with any white space between its words. I, İ, ı and i are one letter, but other accents count. |
 | `OPEN customer` | Opens a request. |
 | `VERIFY request method passed\|failed` | Records an identity check by `id_document`, `postident`, `account_login` or `email_reply`. |
 | `INSPECT request` | Shows the customer's records and addresses. |

@@ -42,7 +42,24 @@ pub RecordIndexes is store.Indexes<RecordId, Record> {
 }
 
 // It's a hash because an index limits the size of its keys.
-fn contact_key(text: Str) -> [u8; 32] { sha256.sha256(unicode.name_key(text)) }
+fn contact_key(text: Str) -> [u8; 32] {
+  sha256.sha256(with_plain_i(unicode.words(unicode.name_key(text)).join(" ")))
+}
+
+const dot_above: Char = '\u{307}'
+
+// In lower case, ı stays as it is, and İ becomes an i with one more dot, which may follow an
+// accent.
+fn with_plain_i(lower: Str) -> Text {
+  var plain = "", is_on_i = false
+  for c in unicode.nfd(lower).chars {
+    if unicode.category(c) is not :nonspacing_mark { is_on_i = c is 'i' | 'ı' }
+    if is_on_i and c == dot_above { continue }
+    plain.push_char(if c == 'ı' { 'i' } else { c })
+  }
+
+  plain
+}
 
 pub data HoldIndexes { record: store.Index<RecordId> }
 
