@@ -363,6 +363,13 @@ test "a shared address doesn't bring in the other customer's records" {
   })
 }
 
+test "an address is called held if a held record links to it" {
+  with_server(() => {
+    expect headings(send("a", "INSPECT {verified_request("C-3")}"))
+      .has("A-3 address, held for litigation")
+  })
+}
+
 // ## Planning
 
 fn plan_code(id: Str) -> Text {
@@ -1313,11 +1320,31 @@ test "a restricted name or home addresses no follow-up, though a late order goes
   })
 }
 
-test "an address that another customer's erasure restricted isn't on a newcomer's letter" {
+test "an address that another customer's erasure restricted is shown to a newcomer alone" {
   with_server(() => {
     _ = letter_to("C-1")
-    expect import_rows([samples.customer("C-5", "A-2")]) == imported(1, 0, 0, 0)
-    expect letter_to("C-5").starts_with("Dana Roth\n\nDate: ")
+    nina = samples.customer("C-9", "A-2").replace("Dana Roth", "Nina Neu")
+    expect import_rows([nina, samples.owned("O-5", "C-1", "A-2")]).ends_with(imported(2, 0, 0, 0))
+    id = verified_request("C-9")
+    expect send("a", "INSPECT REQ-1")
+      .contains("street (restricted until 2033-12-31)\n    town (restricted until 2033-12-31)")
+
+    if each(false, true) {
+      scenarios.write_file("policy.json", json.encode(Policy {
+        ..samples.sample_policy(),
+        retention: [],
+      }))
+
+      restart(later_start)
+      _ = confirm("REQ-1")
+      expect statuses() == "done verified"
+    }
+
+    rows = scenarios.stored_rows("records")
+    expect send("a", "INSPECT {id}")
+      .contains("street=\"Am Färberhof 3\"\n    town=\"99084 Erfurt\"")
+    expect scenarios.stored_rows("records") == rows
+    expect letter_in(confirm(id)).starts_with("Nina Neu\nAm Färberhof 3\n99084 Erfurt\n\nDate: ")
   })
 }
 
