@@ -6,6 +6,7 @@ import ./holds { Ground, Hold }
 import ./imports
 import ./model { Model, Owed, PlacedHold }
 import ./protocol { Command }
+import ./queries
 import ./reading { Statement }
 import ./records { Record, RecordId }
 import ./samples { day }
@@ -52,6 +53,11 @@ fn Shop.erase(edit self, customer: RecordId) {
   proposal = propose(@state, id, @model.policy, @model.today)
   shown = plan_text.lines(proposal.plan)
   expect reading.decisions_in(shown).sorted() == @model.decisions(customer).sorted()
+
+  inspected = queries.run(@state, :inspect(id), @model.policy, @model.today).lines
+  expect reading.texts_in(inspected).sorted() == @model.texts_for(customer).sorted()
+  expect reading.held_in(inspected) == reading.held_in(shown)
+
   if proposal.is_due {
     reply = @reply_to(:confirm(id, proposal.code))
     written = @state.latest_letter(id) else panic("a confirmation writes a letter")

@@ -243,8 +243,9 @@ pub fn Model.addressed(self, customer: RecordId, saved: [Text]) -> List<Text> {
   }
 
   if @shown(customer, "home") is some(:link(home)) {
-    if @shown(home, "street") is some(:text(street)) { top.push(street) }
-    if @shown(home, "town") is some(:text(town)) { top.push(town) }
+    for field in @records[home].fields {
+      if field.value is :text(line) and not @hides(customer, home, field) { top.push(line) }
+    }
   }
 
   if @shown(customer, "email") is some(:text(email)) { top.push("E-mail: {email}") }
@@ -258,6 +259,30 @@ fn Model.shown(self, id: RecordId, name: Str) -> records.Value? {
   }
 
   none
+}
+
+fn Model.own_links_to(self, customer: RecordId, address: RecordId) -> List<Field> {
+  @links_to(address).filter(link => @records[link.0].owner == some(customer)).map(link => link.1)
+}
+
+fn Model.hides(self, customer: RecordId, address: RecordId, field: Field) -> Bool {
+  links = @own_links_to(customer, address)
+  restricted = links.count(link => link.restricted_until is not none)
+  restricted == links.size or (restricted > 0 and field.restricted_until is not none)
+}
+
+// Every text that INSPECT has to show for this customer.
+pub fn Model.texts_for(self, customer: RecordId) -> List<Text> {
+  var texts = List<Text>()
+  for id, record in @records {
+    if not @users_of(id).has(customer) { continue }
+    for field in record.fields {
+      is_hidden = if record.kind is :address { @hides(customer, id, field) } else { field.restricted_until is not none }
+      if field.value is :text(text) and not is_hidden { texts.push(text) }
+    }
+  }
+
+  texts
 }
 
 // Something that a letter has to say. If several holds apply, or several periods end on the same

@@ -1,4 +1,4 @@
-// Reads a plan and a letter back from their text, as an officer and a customer would.
+// Reads records, plans and letters back from their text, as an officer and a customer would.
 
 // Returns a line such as "O-1 recipient: blank" for each field, without any legal basis.
 pub fn decisions_in(plan_lines: [Text]) -> List<Text> {
@@ -15,6 +15,19 @@ pub fn decisions_in(plan_lines: [Text]) -> List<Text> {
   }
 
   decisions
+}
+
+// Returns each text that INSPECT shows.
+pub fn texts_in(lines: [Text]) -> List<Text> {
+  lines.filter_map(line => Text(try line.split('"').get(1)))
+}
+
+// Returns a line such as "O-4 litigation" for each record that INSPECT or PLAN calls held.
+pub fn held_in(lines: [Text]) -> List<Text> {
+  lines.filter_map(line => {
+    ground = try line.cut_text(", held for ").1
+    "{line.cut(' ').0} {ground}"
+  })
 }
 
 // One thing that a letter says, such as "order: items", and the paragraph that it's under.
