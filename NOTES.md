@@ -20,6 +20,7 @@ None.
 14. Addressing a letter changes nothing in what a plan erases, restricts or keeps.
 15. Releasing a hold that an officer placed never ends the protection that a file asked for.
 16. If holds are released and nothing else changes, a follow-up restricts no field until a date that the letter before it didn't give.
+17. INSPECT never hides an address from a customer whose links to it are all unrestricted.
 
 ## Other rules
 - A start with `--dataset` on a loaded store changes no record, hold, request, letter or log entry. A store that's in use or damaged is reported first, with exit code 3 or 4.
@@ -37,6 +38,8 @@ None.
 - A hold on a customer covers all their records.
 - A link to a held address stays until the hold is released.
 - A held record is left unchanged, so it isn't marked as restricted, and INSPECT still shows it. INSPECT and FIND don't show or match restricted values, or an address that only restricted links lead to.
+- The one exception is an address to which none of the customer's own links is restricted. INSPECT shows them its text, and their letter uses it if it's their home. It stays restricted in the store.
+- INSPECT calls a record held just where PLAN does, and on the same ground. So a shared address is called held only for a hold of its own.
 - A customer's number always stays, since their request refers to it. So does a record that a retained one links to, though its own personal fields go.
 - A record with kept or blanked fields stays, and loses its owner and date once nothing in it is retained and nothing retained links to it. One with no value left loses its date at once.
 - A record under the customer's number keeps its date beside a kept field, so that a later policy's period can count from it. For the customer's own record, that's for good.
@@ -48,7 +51,7 @@ None.
 - The letter is in English. Its reasons are the policy's own words.
 - Only the CONFIRM that carries out a plan returns an addressed letter. The saved copy begins with its date, and says "Dear customer,". LETTER and a repeated CONFIRM give that copy.
 - Only that first CONFIRM can give `ERR unfinished`, whatever stopped the store's rewrite or the note that it's done. If its letter has no address, the reply is that line alone.
-- A restricted value never addresses a letter, though one that this very confirmation restricts does. A restricted `home` link gives no street or town, even if INSPECT shows that address for another link.
+- Apart from a home to which the customer has no restricted link, a restricted value never addresses a letter, though one that this very confirmation restricts does. A restricted `home` link gives no street or town, even if INSPECT shows that address for another link.
 - A `home` that isn't a link to an address gives no street or town, and a `name` or `email` that's a link gives no line.
 - In an address or greeting, white space is Unicode's, and control characters are those that INSPECT shows as `\u` escapes, including the marks that change the direction of text.
 - Saved letters stay as they were written, even those of earlier versions, which name records or promise more.
@@ -66,7 +69,7 @@ None.
 - The store keeps the id and kind of each record that an erasure removed, and the id of each address that one cut off, but not whose it was.
 - A removed address comes back only if the file has it. Otherwise the link to it arrives blank.
 - A late record's link to an address that has come back for someone else arrives blank, in the same import or a later one, unless one of that customer's stored records links to the address.
-- A restricted address stays restricted when a new customer moves to it, and INSPECT doesn't show its text. A link to an address that was cut off arrives blank.
+- A restricted address stays restricted when a new customer moves to it, though it's shown to them. A link to an address that was cut off arrives blank.
 - An address that an earlier version removed counts as new, also for rule 10. It comes in with any added record that links to it, even another customer's late one.
 - Like any blank field, a link that arrives blank keeps its record from being removed. The record stays as an anonymous one.
 - Each hold is placed, unless its record isn't stored, or now has one on that ground from the dataset or an import. So a released hold that the file still lists is placed again.

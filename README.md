@@ -58,6 +58,9 @@ link leads to, and its `email`, as `INSPECT` would show them just before. Each r
 control characters becomes one space, with none at either end. A line is left out if its value is
 missing, restricted or empty, as is usual in a follow-up. Without a name, it says "Dear customer,".
 
+There's one exception to hiding restricted values. If none of a customer's own links to an address is
+restricted, as when they've moved to an erased customer's, `INSPECT` shows it and their letter can use it.
+
 **Only that one reply is addressed, so keep it until the letter is sent.** The saved copy, which
 `LETTER` and a repeated `CONFIRM` show, has no name or address, or they would never be erased.
 
@@ -200,14 +203,16 @@ Loading and importing:
 
 Letters, the log and restricted values:
 - A letter is addressed only from the customer's own `name` and `email`, and the `street` and `town` of
-  their `home` address, as stored just before the confirmation. It's never addressed from a restricted
-  value or link, or from another customer's record ([addressee.stet](src/addressee.stet) and
-  [erasure.stet](src/erasure.stet)). That no line is missing, how the lines read, and that the saved
-  copy has no name or address are only tested.
+  their `home` address, as stored just before the confirmation. It's never addressed from another
+  customer's record, or from a restricted name, e-mail address or link. It has a restricted street or
+  town only if none of the customer's own links to that address is restricted
+  ([addressee.stet](src/addressee.stet) and [erasure.stet](src/erasure.stet)). That no line is missing,
+  how the lines read, and that the saved copy has no name or address are only tested.
 - A command keeps every entry in the log. The one that it adds has the time, the officer, fixed words,
   numbers and the ids of stored records, and no other text. `LOG` looks nothing up in the records,
   and the code that runs a command or a query writes nothing to the process's own log.
-- A restricted field is described in the same words whatever its value is.
+- A field that's shown as restricted is described in the same words whatever its value is. Which fields
+  are shown that way is only tested.
 
 **Checked before every change is saved,** without looking at the plan: no held record changes, no
 hold ends unless its release is logged, no reference breaks, the log is only added to, and stored
@@ -232,9 +237,12 @@ checked to erase nothing that a period still covers.
 - That once holds are released, a follow-up restricts no field until a date that the letter didn't give.
 - That what a letter says will stay is just what its follow-ups leave, under the same policy.
 - That plans, saved letters, refusals and the log's numbers don't depend on any field's text, that the
-  store logs none, and that `FIND` and `INSPECT` give away no restricted text. Two shops that differ in
-  every text are erased in full, and have to give the same replies, apart from a letter's address and
-  greeting. `INSPECT` and `PLAN` do give the id of an address that a restricted link leads to.
+  store logs none, and that `FIND` and `INSPECT` give away no restricted text but for the one exception.
+  Two shops that differ in every text are erased in full, and have to give the same replies, apart from
+  a letter's address and greeting. `INSPECT` and `PLAN` do give the id of an address that a restricted
+  link leads to.
+- That `INSPECT` hides no address from a customer whose links to it are all unrestricted, that it calls
+  the same records held as `PLAN` does, and which names `FIND` matches.
 - That a saved letter and its plan's code don't depend on any record's id but the customer's, apart
   from the order that the ids sort in.
 - That erased values are gone from the store's files before a letter is shown.

@@ -15,18 +15,23 @@ pub fn look_up(state: State, customer: RecordId) -> Addressee {
   claim state.records.row(customer) is some(own)
     and is_from(own, "name", result.name)
     and is_from(own, "email", result.email)
-    and result.lives_at_home_of(own, state)
+    and result.lives_at_home_of(customer, own, state)
 
   account = state.records.get(customer) else panic("a customer's number always stays")
   var found = Addressee { name: shown_text(account, "name"), email: shown_text(account, "email") }
   if shown_value(account, "home") is some(:link(id))
-      and state.records.get(id) is some(home)
-      and home.kind is :address {
+      and shown_address(state, id, customer) is some(home) {
     found.street = shown_text(home, "street")
     found.town = shown_text(home, "town")
   }
 
   found
+}
+
+fn shown_address(state: State, id: RecordId, customer: RecordId) -> Record? {
+  address = try state.records.get(id)
+  if address.kind is not :address { return none }
+  if state.is_restricted_for(id, customer) { address } else { address.unrestricted() }
 }
 
 fn shown_value(record: Record, name: Str) -> Value? {
@@ -66,13 +71,27 @@ spec fn is_from(record: Record, name: Str, found: Text?) -> Bool {
   if found is some(text) { shows(record, name, :text(text)) }
 }
 
-spec fn Addressee.lives_at_home_of(self, account: Record, state: State) -> Bool {
+spec fn is_stored_in(record: Record, name: Str, found: Text?) -> Bool {
+  if found is some(text) {
+    any field in record.fields { field.name == name and field.value == :text(text) }
+  }
+}
+
+spec fn Addressee.lives_at_home_of(
+  self,
+  customer: RecordId,
+  account: Record,
+  state: State,
+) -> Bool {
   (@street is none and @town is none) or any id: RecordId {
     shows(account, "home", :link(id))
       and state.records.row(id) is some(home)
       and home.kind is :address
-      and is_from(home, "street", @street)
-      and is_from(home, "town", @town)
+      and if state.has_restricted_link(customer, id) {
+        is_from(home, "street", @street) and is_from(home, "town", @town)
+      } else {
+        is_stored_in(home, "street", @street) and is_stored_in(home, "town", @town)
+      }
   }
 }
 
@@ -80,10 +99,13 @@ spec fn Addressee.lives_at_home_of(self, account: Record, state: State) -> Bool 
 pub proof fn ignores_other_customers(one: State, other: State, customer: RecordId) {
   require one.records.row(customer) is not none
   require every id: RecordId {
-    if id == customer or one.is_address(id) or other.is_address(id) {
+    is_own = id == customer or one.is_owned_by(id, customer) or other.is_owned_by(id, customer)
+    if is_own or one.is_address(id) or other.is_address(id) {
       identical(one.records.row(id), other.records.row(id))
     }
   }
 
-  claim look_up(one, customer) == look_up(other, customer)
+  claim if look_up(one, customer) returns first and look_up(other, customer) returns second {
+    first == second
+  }
 }

@@ -277,7 +277,12 @@ pub fn Model.texts_for(self, customer: RecordId) -> List<Text> {
   for id, record in @records {
     if not @users_of(id).has(customer) { continue }
     for field in record.fields {
-      is_hidden = if record.kind is :address { @hides(customer, id, field) } else { field.restricted_until is not none }
+      is_hidden = if record.kind is :address {
+        @hides(customer, id, field)
+      } else {
+        field.restricted_until is not none
+      }
+
       if field.value is :text(text) and not is_hidden { texts.push(text) }
     }
   }

@@ -351,7 +351,20 @@ pub fn Step.lasting_names(self, policy: Policy) -> List<FieldName> {
     .map(field => field.name)
 }
 
-// ## Periods under a hold
+// ## What's held
+
+// Returns the records that a plan would call held, even if it couldn't be made.
+pub fn held_records(dossier: Dossier, policy: Policy, today: time.Date) -> Map<RecordId, Ground> {
+  var held = Map<RecordId, Ground>()
+  if dossier.entries.all((_, entry) => entry.hold is none) { return held }
+
+  pins = find_pins(dossier, policy, today)
+  for id, entry in dossier.entries {
+    if untouched_fate(entry, pins.get(id)) is some(:held(ground)) { held[id] = ground }
+  }
+
+  held
+}
 
 pub data HeldPeriod { field: FieldName, retention: Retention }
 

@@ -3,6 +3,7 @@ import time
 import ./dossier
 import ./erasure
 import ./holds { HoldId }
+import ./plan
 import ./plan_text
 import ./policy { Policy }
 import ./protocol { Query, Reply }
@@ -20,7 +21,7 @@ pub fn run(state: State, query: Query, policy: Policy, today: time.Date) -> Repl
 
   match query {
     :find(contact) => find(state, contact)
-    :inspect(id) => inspect(state, id)
+    :inspect(id) => inspect(state, id, policy, today)
     :plan(id) => show_plan(state, id, policy, today)
     :letter(id, number) => show_letter(state, id, number)
     :requests(after) => list_requests(state, after)
@@ -39,23 +40,27 @@ fn find(state: State, contact: Str) -> Reply {
   Reply { lines, summary: "{lines.size} found" }
 }
 
-fn inspect(state: State, id: RequestId) -> Reply {
+fn inspect(state: State, id: RequestId, policy: Policy, today: time.Date) -> Reply {
   request = state.request(id)
   request.check_verified()
-  entries = dossier.gather(state, request.customer).entries
+  gathered = dossier.gather(state, request.customer)
+  entries = gathered.entries
+  held = plan.held_records(gathered, policy, today)
 
   // No plan marks a shared address as restricted, since the other customer still uses it. When
   // they have gone, it stays unmarked until the next confirmation.
   fields = entries.values().flat_map(entry => entry.record.fields)
   in_use =
     Set.of(fields.filter(field => not field.is_restricted()).filter_map(field => field.target()))
+  restricted =
+    Set.of(fields.filter_map(field => if field.is_restricted() { field.target() } else { none }))
 
   var lines = List<Text>()
   for record_id, entry in entries {
     var heading = "{record_id} {entry.record.kind.name}"
     if entry.record.date is some(date) { heading.add(" of {date}") }
     if entry.is_shared { heading.add(", shared with another customer") }
-    if entry.hold is some(ground) { heading.add(", held for {ground.name}") }
+    if held.get(record_id) is some(ground) { heading.add(", held for {ground.name}") }
     lines.push(heading)
     is_marked = entry.record.fields.any(field => field.is_restricted())
     if entry.record.kind is :address and not is_marked and not in_use.has(record_id) {
@@ -63,7 +68,9 @@ fn inspect(state: State, id: RequestId) -> Reply {
       continue
     }
 
-    for field in entry.record.fields { lines.push("  {describe_field(field)}") }
+    is_open = entry.record.kind is :address and not restricted.has(record_id)
+    shown = if is_open { entry.record.unrestricted() } else { entry.record }
+    for field in shown.fields { lines.push("  {describe_field(field)}") }
     for name in entry.record.blanked { lines.push("  {name} (blank)") }
   }
 

@@ -51,6 +51,12 @@ pub fn Record.targets(self) -> List<RecordId> {
   @fields.filter_map(field => field.target())
 }
 
+// An address is shown like this to a customer who has no restricted link to it. The restrictions
+// are then from someone else's erasure, or from links that have gone.
+pub fn Record.unrestricted(self) -> Record {
+  Record { ..self, fields: @fields.map(field => Field { ..field, restricted_until: none }) }
+}
+
 // ## For claims
 
 pub spec fn Record.has_value_of(self, field: Field) -> Bool {

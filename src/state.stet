@@ -193,6 +193,16 @@ pub spec fn State.is_used_by_others(self, id: RecordId, customer: RecordId) -> B
   any from: RecordId { @has_link(from, id) and not @is_owned_by(from, customer) }
 }
 
+pub spec fn State.has_restricted_link(self, customer: RecordId, to: RecordId) -> Bool {
+  any from: RecordId {
+    @records.row(from) is some(record)
+      and record.owner == some(customer)
+      and any link in record.fields {
+        link.value == :link(to) and link.restricted_until is not none
+      }
+  }
+}
+
 pub fn State.load(edit self, checked: CheckedRecords, first_holds: [Hold]) {
   require not @is_loaded
   claim if succeeds and (old self).is_valid() { @is_valid() and @is_dated() }
@@ -290,6 +300,18 @@ pub fn State.records_of(self, customer: RecordId) -> List<(RecordId, Record)> {
 pub fn State.is_linked_from(self, id: RecordId, customer: RecordId) -> Bool {
   for row in @records.all_with_key(it => it.owner, customer) {
     if row.value().targets().has(id) { return true }
+  }
+
+  false
+}
+
+pub fn State.is_restricted_for(self, id: RecordId, customer: RecordId) -> Bool {
+  claim result == @has_restricted_link(customer, id)
+
+  for row in @records.all_with_key(it => it.owner, customer) {
+    if row.value().fields.any(field => field.value == :link(id) and field.is_restricted()) {
+      return true
+    }
   }
 
   false
