@@ -102,6 +102,18 @@ def check_long_name(console):
     assert not is_on_disk("Krüger")
 
 
+def check_held_customer(console):
+    console.send("HOLD C0 litigation")
+    holds = [{"record": f"C{n}", "ground": "litigation"} for n in range(CUSTOMERS)]
+    pathlib.Path("holds.json").write_text(json.dumps({"records": [], "holds": holds}))
+    for placed in [CUSTOMERS, 0]:
+        assert console.send("IMPORT holds").endswith(f" {placed} holds placed")
+    console.send("RELEASE HOLD-1")
+    assert console.erase("C0").endswith(": 0 fields deleted, 0 blanked, 0 restricted")
+    assert "Even if that ends sooner, we must keep the following until 3005-12-31," in console.lines
+    assert f"  - {CUSTOMERS:,} orders: items, ship to" in console.lines
+
+
 write_dataset()
 server = start("--dataset", "dataset.json")
 try:
@@ -135,5 +147,6 @@ try:
     console = Console()
     assert console.send("IMPORT dataset") == imported(RECORDS, 0)
     assert console.send("FIND max mustermann") == f"OK {CUSTOMERS} found"
+    check_held_customer(console)
 finally:
     server.kill()
