@@ -1,5 +1,9 @@
 # Reviews
 
+Since these two reviews, all of their bugs have been mended but the first one's bug 2, the slow import.
+So have three of the gaps: the hold that vanished into an officer's, the newcomer's hidden street, and
+white space in `FIND`.
+
 ## 2027-01-08, at 5a0e0a8
 
 I read the code and its claims, and tried these on the built server:
