@@ -1,11 +1,11 @@
 // The corners of what comes in, on the sample shop.
 import json
-import ./dataset { Dataset }
+import ./dataset { Dataset, Row }
 import ./erasure
 import ./plan
 import ./plan_text
 import ./policy { Policy }
-import ./samples { address, customer, day, export, owned, sample_policy, sample_state }
+import ./samples { address, customer, day, export, owned, row, sample_policy, sample_state }
 
 const today = day("2027-01-08")
 
@@ -28,7 +28,7 @@ fn erase(edit state: State, who: RecordId, by: Policy = sample_policy()) {
 }
 
 // Returns the counts in the reply's order, or why the file was refused.
-fn bring_in(edit state: State, rows: [Text], held: [Text] = []) -> Text {
+fn bring_in(edit state: State, rows: [Row], held: [Text] = []) -> Text {
   offer = json.decode_strict<Dataset>(export(rows, held)).to_offer()
   outcome = run(edit state, offer) catch e { return e.explain() }
   Counts { added, skipped, blanked, placed } = outcome.counts
@@ -140,8 +140,7 @@ test "a record isn't late if no erasure has been confirmed" {
 
 test "an old code doesn't erase a record that was imported before the first confirmation" {
   var state = sample_state()
-  bare = `{"id": "C-5", "kind": "customer", "date": "2026-12-20"}`
-  _ = bring_in(edit state, [bare, owned("M-5", "C-5")])
+  _ = bring_in(edit state, [row("C-5"), owned("M-5", "C-5")])
   id = verified_request(edit state, "C-5")
   shown = erasure.propose(state, id, sample_policy(), today)
 

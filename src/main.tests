@@ -119,7 +119,7 @@ fn expect_tricky_names_found() {
 test "a name is found with any I and any white space" {
   with_server(() => {
     for n, name in tricky_names {
-      _ = import_rows([samples.customer("C-{6 + n}", "A-1").replace("Dana Roth", name)])
+      _ = import_rows([samples.customer("C-{6 + n}", "A-1", name)])
     }
 
     expect_tricky_names_found()
@@ -829,8 +829,8 @@ test "a held order's address has its longest period, though that comes from anot
 
 test "a shared address gets no period, and a held field that the policy doesn't list stops nothing" {
   with_server(() => {
-    order = new_row("O-5", "order", `"owner": "C-2", "fields": {"gift_note": "Alles Gute"}`)
-    expect import_rows([order.replace("2026-12-20", "2015-01-01")]) == imported(1, 0, 0, 0)
+    order = samples.row("O-5", "C-2", fields: [("gift_note", "Alles Gute")], date: "2015-01-01")
+    expect import_rows([order]) == imported(1, 0, 0, 0)
     _ = send("a", "HOLD C-2 official_order")
     if each(true, false) { _ = send("a", "HOLD A-1 litigation") }
     expect periods_under_holds(letter_to("C-2")) == [
@@ -957,7 +957,9 @@ fn import_file(contents: [u8]) -> Text {
   reply
 }
 
-fn import_rows(rows: [Text], held: [Text] = []) -> Text { import_file(samples.export(rows, held)) }
+fn import_rows(rows: [dataset.Row], held: [Text] = []) -> Text {
+  import_file(samples.export(rows, held))
+}
 
 fn imported(added: Int, skipped: Int, blanked: Int, placed: Int) -> Text {
   "OK imported: {added} records added, {skipped} skipped, {blanked} links blanked, {placed} holds placed"
@@ -1051,11 +1053,19 @@ test "a bad name or file is refused with its reason, and changes nothing" {
 test "no reply or log has a file's name or one of its values, wherever that stands" {
   with_server(() => {
     since = checkpoint()
-    good =
-      samples.export([samples.customer("C-5", "A-1").replace("Dana Roth", mark)], ["C-5 tax_audit"])
+    good = samples.export([samples.customer("C-5", "A-1", mark)], ["C-5 tax_audit"])
     var files =
       [good.replace("\"{mark}\"", mark), good.cut_text(mark).0 + mark][..].map(file => Text(file))
-    for word in ["records", "C-5", "kind", "customer", "2026-12-20", "name", "A-1", "tax_audit"] {
+    for word in [
+      "records",
+      "C-5",
+      "kind",
+      "customer",
+      samples.row_date,
+      "name",
+      "A-1",
+      "tax_audit",
+    ] {
       files.push(good.replace(word, "{mark} astray"))
     }
 
@@ -1196,11 +1206,6 @@ test "an import that races with a confirmation either stops it or is late" {
 
 fn letter_to(customer: Str) -> Text { letter_in(confirm(verified_request(customer))) }
 
-// A row for a file to import. `parts` is the rest of its JSON.
-fn new_row(id: Str, kind: Str, parts: Str) -> Text {
-  "\{\"id\": \"{id}\", \"kind\": \"{kind}\", \"date\": \"2026-12-20\", {parts}}"
-}
-
 test "each resident of a shared address gets a letter in their own name" {
   with_server(() => {
     id = verified_request("C-1")
@@ -1237,7 +1242,7 @@ test "an imported customer's letter is addressed too" {
 
 test "an order's recipient and address don't stand in for a blank name and a missing home" {
   with_server(() => {
-    account = new_row("C-6", "customer", `"fields": {"name": "   ", "email": "c6@example.org"}`)
+    account = samples.row("C-6", fields: [("name", "   "), ("email", "c6@example.org")])
     expect import_rows([account, samples.owned("O-6", "C-6", "A-1")]) == imported(2, 0, 0, 0)
     letter = letter_to("C-6")
     expect letter.starts_with("E-mail: c6@example.org\n\nDate: 2027-01-08\n")
@@ -1249,7 +1254,7 @@ test "a name stays on one line, whatever is in it and however long it is" {
   long = "Eva ".repeat(50) + "Roth"
   (name, shown): (Text, Text) = each((" Eva\nOK \t Roth ", "Eva OK Roth"), (long, long))
   with_server(() => {
-    _ = import_rows([new_row("C-7", "customer", "\"fields\": \{\"name\": {json.encode(name)}}")])
+    _ = import_rows([samples.row("C-7", fields: [("name", name)])])
     letter = letter_to("C-7")
     expect letter.starts_with("{shown}\n\nDate: 2027-01-08\n")
     expect letter.contains("\nDear {shown},\n")
@@ -1259,8 +1264,8 @@ test "a name stays on one line, whatever is in it and however long it is" {
 test "with nothing in the account to address it by, a letter begins with its date" {
   with_server(() => {
     _ = import_rows([
-      new_row("C-8", "customer", `"fields": {"phone": "+49 341 5550108"}`),
-      new_row("M-8", "subscription", `"owner": "C-8", "fields": {"email": "c8@example.org"}`),
+      samples.row("C-8", fields: [("phone", "+49 341 5550108")]),
+      samples.row("M-8", "C-8", fields: [("email", "c8@example.org")]),
     ])
     expect letter_to("C-8") == `
       Date: 2027-01-08
@@ -1323,7 +1328,7 @@ test "a restricted name or home addresses no follow-up, though a late order goes
 test "an address that another customer's erasure restricted is shown to a newcomer alone" {
   with_server(() => {
     _ = letter_to("C-1")
-    nina = samples.customer("C-9", "A-2").replace("Dana Roth", "Nina Neu")
+    nina = samples.customer("C-9", "A-2", "Nina Neu")
     expect import_rows([nina, samples.owned("O-5", "C-1", "A-2")]).ends_with(imported(2, 0, 0, 0))
     id = verified_request("C-9")
     expect send("a", "INSPECT REQ-1")
@@ -1453,7 +1458,7 @@ fn start_on(files: [(Str, [u8])]) {
 test "every record of a customer whom an earlier version erased is skipped" {
   with_server(() => {
     start_on(earlier_store)
-    more = "\"records\": [{samples.owned("M-5", "C-4")},"
+    more = "\"records\": [{json.encode(samples.owned("M-5", "C-4"))},"
     expect import_file(samples.dataset_file.replace(`"records": [`, more)) == imported(0, 21, 0, 0)
     expect statuses() == "done retaining verified"
 

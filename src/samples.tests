@@ -2,6 +2,7 @@
 import json
 import time
 import ./dataset { Dataset, Row }
+import ./holds { Ground, Hold }
 import ./policy { Policy }
 import ./records { FieldName, Kind, RecordId }
 import ./state { State }
@@ -22,42 +23,67 @@ pub fn sample_state() -> State {
 
 pub fn day(text: Str) -> time.Date { time.Date.parse(text) else panic("that's a date") }
 
-// ## Files to import
+// ## Rows and files to import
 
 // A hold is written as it is after HOLD, as in "O-4 litigation".
-pub fn export(rows: [Text], held: [Text] = []) -> Text {
+pub fn export(rows: [Row], held: [Text] = []) -> Text {
   holds = held.map(words => {
     [record, ground] = words.words().list() else panic("a hold has two words")
-    json.object().put("record", record).put("ground", ground).finish()
+    Hold { record, ground: Ground.from_name(ground) else panic("that's a ground") }
   })
 
-  "\{\"records\": [{rows.join(", ")}], \"holds\": [{holds.join(", ")}]}"
-}
-
-pub fn address(id: RecordId, street: Str = "Neuer Weg 1") -> Text {
-  var row = Row { id, kind: :address, owner: none, date: none }
-  row.fields["street"] = street
-  json.encode(row)
-}
-
-pub fn customer(id: RecordId, home: RecordId) -> Text {
-  var row = Row { id, kind: :customer, owner: none, date: day("2026-12-20") }
-  row.fields["name"] = "Dana Roth"
-  row.links["home"] = home
-  json.encode(row)
+  json.encode(Dataset { records: copy rows, holds })
 }
 
 // As in the sample, an id's first letter gives its kind.
-pub fn owned(id: RecordId, owner: RecordId, target: RecordId? = none) -> Text {
-  (kind, names, link): (Kind, List<FieldName>, FieldName) = match id[0] {
-    'O' => (:order, ["items", "recipient"], "ship_to")
-    'I' => (:invoice, ["billed_to", "amount"], "bill_to")
-    'R' => (:review, ["text"], "order")
-    else => (:subscription, ["list", "email"], "order")
+table kind_for(letter: u8) -> Kind {
+  'A'  => :address
+  'C'  => :customer
+  'O'  => :order
+  'I'  => :invoice
+  'R'  => :review
+  else => :subscription
+}
+
+pub const row_date = "2026-12-01"
+
+// This has just the fields and links that it's given. The three below it make typical rows.
+pub fn row(
+  id: RecordId,
+  owner: RecordId? = none,
+  fields: List<(FieldName, Text)> = [],
+  links: List<(FieldName, RecordId)> = [],
+  date: Str = row_date,
+  kind: Kind? = none,
+) -> Row {
+  made = kind else kind_for(id[0])
+  Row {
+    id,
+    kind: made,
+    owner,
+    date: if made is :address { none } else { day(date) },
+    fields: Map.of_pairs(fields),
+    links: Map.of_pairs(links),
+  }
+}
+
+pub fn address(id: RecordId, street: Str = "Neuer Weg 1") -> Row {
+  row(id, fields: [("street", street)], kind: :address)
+}
+
+pub fn customer(id: RecordId, home: RecordId, name: Str = "Dana Roth") -> Row {
+  row(id, fields: [("name", name)], links: [("home", home)], kind: :customer)
+}
+
+pub fn owned(id: RecordId, owner: RecordId, target: RecordId? = none) -> Row {
+  (names, link): (List<FieldName>, FieldName) = match kind_for(id[0]) {
+    :order => (["items", "recipient"], "ship_to")
+    :invoice => (["billed_to", "amount"], "bill_to")
+    :review => (["text"], "order")
+    else => (["list", "email"], "order")
   }
 
-  var row = Row { id, kind, owner, date: day("2026-12-20") }
-  for name in names { row.fields[name] = "secret {name}" }
-  if target is some(linked) { row.links[link] = linked }
-  json.encode(row)
+  var made = row(id, owner, fields: names.map(name => (name, "secret {name}")))
+  if target is some(linked) { made.links[link] = linked }
+  made
 }

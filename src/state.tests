@@ -1,5 +1,5 @@
-import ./dataset { Dataset, Row }
-import ./samples { day }
+import ./dataset { Dataset }
+import ./samples
 
 // Each list has the ways to write one letter, and no two lists are for the same one.
 const letters: List<List<Text>> = [
@@ -36,8 +36,7 @@ fn spell(name: [Piece; 3], style: Style) -> Text {
 }
 
 fn is_found(stored: Str, typed: Str) -> Bool {
-  var row = Row { id: "C-1", kind: :customer, owner: none, date: day("2026-12-20") }
-  row.fields["name"] = stored
+  row = samples.row("C-1", fields: [("name", stored)])
   var state = State.new()
   state.load(Dataset { records: [row] }.to_records(), [])
   state.find_customers(typed) == ["C-1"]
