@@ -3,88 +3,17 @@ import codec
 import json
 import sha256
 import tasks
-import time
-import server/scenarios { checkpoint, move_clock, power_loss, send_sigterm, start, write_bytes }
+import server/scenarios { checkpoint, power_loss, send_sigterm }
+import ./dataset { Dataset }
+import ./policy { Policy }
 import ./samples
+import ./scenes/console {
+  confirm, first_letter, first_start, headings, import_file, import_rows, imported, importing_start,
+  is_on_disk, later_start, letter_in, log, olga, paul, plan_code, restart, sample_export, send,
+  set_day, sign_in, start_shop, statuses, unaddressed, verified_request, with_server,
+}
 
 with scenarios
-
-const olga = "token-for-olga-0123456789"
-const paul = "token-for-paul-0123456789"
-
-// Starts the server, with Olga signed in on the connection "a", on 8 January 2027.
-fn with_server(scenario: fn()) {
-  scenarios.run(
-    main,
-    settings: [
-      "--port",
-      "8090",
-      "--policy",
-      "policy.json",
-      "--dataset",
-      "dataset.json",
-      "--imports",
-      "exports",
-      "OFFICERS=olga:{olga},paul:{paul}",
-    ],
-    files: [
-      ("dataset.json", samples.dataset_file),
-      ("policy.json", samples.policy_file),
-      ("exports/empty.json", samples.export([]).bytes),
-    ],
-    () => {
-      set_day("2027-01-08")
-      sign_in("a")
-      scenario()
-    },
-  )
-}
-
-const later_start = "--port 8090 --policy policy.json"
-const first_start = "{later_start} --dataset dataset.json"
-
-// Starts the server again, with Olga signed in on "a".
-fn restart(arguments: Str) {
-  scenarios.close("a")
-  start(arguments.words().map(word => Text(word)))
-  sign_in("a")
-}
-
-fn set_day(day: Str) {
-  noon = time.parse("{day}T11:00:00Z") else panic("that's a date")
-  move_clock(noon - Moment.from_ms(checkpoint().at))
-}
-
-// Sends a line on the named connection, which stays open. Returns the reply, which is empty if
-// there wasn't one.
-fn send(connection: Str, line: Str) -> Text {
-  write_bytes(connection, "{line}\n", 10s).bytes().utf8_lossy().trim_end()
-}
-
-fn sign_in(connection: Str, token: Str = olga) {
-  expect send(connection, "LOGIN {token}").starts_with("OK signed in")
-}
-
-test "nothing runs until an officer has signed in" {
-  with_server(() => {
-    for i, first in ["FIND Ben Vogel", "LOGIN wrong", "LOGIN", "", "LOGIN {olga}x"] {
-      reply = write_bytes("stranger-{i}", "{first}\nLOGIN {olga}\nFIND Ben Vogel\n", 1s)
-      expect reply.bytes() == "ERR denied: begin with LOGIN and an officer's token\n"
-      expect reply.is_closed()
-    }
-
-    expect send("b", "login {paul}\r") == "OK signed in as paul; HELP lists the commands"
-  })
-}
-
-test "an officer's typing mistake is explained, and the session goes on" {
-  with_server(() => {
-    expect send("a", "FNID Ben Vogel") == "ERR unknown: there's no such command; HELP lists them"
-    expect send("a", "FIND") == "ERR usage: FIND name-or-email"
-    expect send("a", "HELP").contains("FIND name-or-email")
-    expect write_bytes("a", "QUIT\n", 1s).is_closed()
-  })
-}
 
 test "a customer is found by a whole name or e-mail address, in any case" {
   with_server(() => {
@@ -132,16 +61,6 @@ test "the dataset is only read once" {
     scenarios.remove_file("dataset.json")
     restart(later_start)
     expect send("a", "FIND Ben Vogel").ends_with("OK 1 found")
-  })
-}
-
-test "a shutdown doesn't wait for an idle client" {
-  with_server(() => {
-    expect send("a", "FIND nobody") == "OK 0 found"
-    since = checkpoint()
-    send_sigterm()
-    expect since.exit_codes() == [0]
-    expect checkpoint().at - since.at < 1000
   })
 }
 
@@ -235,14 +154,6 @@ test "whatever cuts a first load short, it's either whole or can be done again" 
 
 // ## Requests
 
-// Returns the log's lines without their numbers and times.
-fn log(connection: Str) -> List<Text> {
-  send(connection, "LOG")
-    .lines()
-    .filter(line => line.starts_with("  "))
-    .map(line => { line.words().list()[2..].join(" ") })
-}
-
 test "a request records its checks, and the log says who did what" {
   with_server(() => {
     sign_in("b", paul)
@@ -311,20 +222,6 @@ test "each hold is released by itself, and its number isn't used again" {
 
 // ## Inspecting
 
-// Opens a request on the connection "a", records a passed check, and returns the request's id.
-fn verified_request(customer: Str) -> Text {
-  ["OK", "opened", id, ..] = send("a", "OPEN {customer}").words().list() else panic("OPEN failed")
-  expect send("a", "VERIFY {id} id_document passed").starts_with("OK")
-  id
-}
-
-// Returns the line that begins each record in a reply.
-fn headings(reply: Str) -> List<Text> {
-  reply.lines()
-    .filter(line => line.starts_with("  ") and line[2] != ' ')
-    .map(line => Text(line.trim()))
-}
-
 test "records are shown only while the latest identity check has passed" {
   with_server(() => {
     refusal = "ERR unverified: the customer's identity check has to pass first"
@@ -371,12 +268,6 @@ test "an address is called held if a held record links to it" {
 }
 
 // ## Planning
-
-fn plan_code(id: Str) -> Text {
-  reply = send("a", "PLAN {id}")
-  (_, code) = reply.cut_text("CONFIRM {id} ")
-  code else panic("there's no plan: {reply}")
-}
 
 test "a plan says what becomes of every field, and changes nothing" {
   with_server(() => {
@@ -445,12 +336,6 @@ test "a misspelled key never drops a hold or shortens a period, whatever the env
 }
 
 // ## Confirming
-
-fn confirm(id: Str) -> Text {
-  reply = send("a", "CONFIRM {id} {plan_code(id)}")
-  expect reply.lines().last() is some(last) and last.starts_with("OK confirmed")
-  reply
-}
 
 test "a confirmed plan is carried out, and restricted values are no longer shown" {
   with_server(() => {
@@ -538,19 +423,6 @@ test "a hold that races with a confirmation either stops it or finds the record 
 
 // ## Letters
 
-// Returns a reply's letter, without the indent.
-fn letter_in(reply: Str) -> Text {
-  reply.lines().filter_map(line => line.strip_prefix("  ")).join("\n")
-}
-
-// Takes the address and the greeting's name out of a reply to CONFIRM.
-fn unaddressed(reply: Str) -> Text {
-  (_, some(rest)) = reply.cut_text("  Date: ") else panic("a letter has a date")
-  var lines = rest.split('\n').map(line => Text(line))
-  lines[3] = "  Dear customer,"
-  "  Date: " + lines.join("\n")
-}
-
 test "a confirmation returns the letter, and repeating it returns the saved copy" {
   with_server(() => {
     id = verified_request("C-4")
@@ -571,8 +443,6 @@ test "a confirmation returns the letter, and repeating it returns the saved copy
 const erased_values: List<Text> = [
   "a.krueger@example.com", "garden tips", "Rebgasse 21", "79098 Freiburg",
 ]
-
-fn is_on_disk(value: Str) -> Bool { scenarios.count_files_containing(value) > 0 }
 
 test "erased values are in no file, no log and no saved letter" {
   with_server(() => {
@@ -812,7 +682,7 @@ test "a letter gives a held invoice's retention period too" {
 test "it gives the periods of a held address, and of the links that wait for it" {
   with_server(() => {
     _ = send("a", "HOLD A-2 litigation")
-    expect periods_under_holds(letter_to("C-1"))
+    expect periods_under_holds(first_letter("C-1"))
       == ["2031-12-31 1 order: ship to", "2033-12-31 1 invoice: bill to; 1 address: street, town"]
   })
 }
@@ -820,7 +690,7 @@ test "it gives the periods of a held address, and of the links that wait for it"
 test "a held order's address has its longest period, though that comes from another record" {
   with_server(() => {
     _ = send("a", "HOLD O-2 litigation")
-    expect periods_under_holds(letter_to("C-1")) == [
+    expect periods_under_holds(first_letter("C-1")) == [
       "2031-12-31 1 order: items, total, recipient, ship to",
       "2033-12-31 1 address: street, town",
     ]
@@ -833,7 +703,7 @@ test "a shared address gets no period, and a held field that the policy doesn't 
     expect import_rows([order]) == imported(1, 0, 0, 0)
     _ = send("a", "HOLD C-2 official_order")
     if each(true, false) { _ = send("a", "HOLD A-1 litigation") }
-    expect periods_under_holds(letter_to("C-2")) == [
+    expect periods_under_holds(first_letter("C-2")) == [
       "2032-12-31 1 order: items, total, recipient, ship to",
       "2034-12-31 1 invoice: billed to, amount, order, bill to",
     ]
@@ -841,7 +711,7 @@ test "a shared address gets no period, and a held field that the policy doesn't 
 }
 
 test "a held record whose periods have ended gets none" {
-  with_server(() => { expect periods_under_holds(letter_to("C-3")) == [] })
+  with_server(() => { expect periods_under_holds(first_letter("C-3")) == [] })
 }
 
 // ## What mustn't be told
@@ -856,12 +726,6 @@ fn marked_dataset() -> Text {
   }
 
   json.encode(marked)
-}
-
-// Starts the server on a store of its own, with Olga signed in on "a".
-fn start_shop(arguments: Str, name: Str, policy_file: [u8]) {
-  scenarios.write_file("policy.json", policy_file)
-  restart("{arguments} --data {name}")
 }
 
 // A plan that isn't due is shown without its code, but anyone can work that out from its lines.
@@ -946,24 +810,6 @@ test "FIND neither matches nor shows a restricted value" {
 }
 
 // ## Importing
-
-const importing_start = "{later_start} --imports exports"
-
-fn import_file(contents: [u8]) -> Text {
-  scenarios.write_file("exports/Shop_export-7.json", contents)
-  reply = send("a", "IMPORT Shop_export-7")
-  expect scenarios.read_file_bytes("exports/Shop_export-7.json") == some(contents)
-  scenarios.remove_file("exports/Shop_export-7.json")
-  reply
-}
-
-fn import_rows(rows: [dataset.Row], held: [Text] = []) -> Text {
-  import_file(samples.export(rows, held))
-}
-
-fn imported(added: Int, skipped: Int, blanked: Int, placed: Int) -> Text {
-  "OK imported: {added} records added, {skipped} skipped, {blanked} links blanked, {placed} holds placed"
-}
 
 test "new records and holds come in once, and outlive a restart" {
   with_server(() => {
@@ -1103,10 +949,6 @@ test "whatever fails, an import is saved whole or not at all" {
 
 // ## Late records
 
-fn statuses() -> Text {
-  headings(send("a", "REQUESTS")).filter_map(line => line.cut_last(' ').1).join(" ")
-}
-
 test "a late invoice reopens a done request, and gets a letter of its own" {
   with_server(() => {
     (first, _) = unaddressed(confirm(verified_request("C-4"))).cut_text("OK confirmed")
@@ -1172,8 +1014,6 @@ test "a canceled request passes its late records on, and an address returns for 
   })
 }
 
-const sample_export: [u8] = embed "../sample/exports/december.json"
-
 test "the sample export gives the reply that README.md shows" {
   with_server(() => {
     _ = confirm(verified_request("C-1"))
@@ -1204,8 +1044,6 @@ test "an import that races with a confirmation either stops it or is late" {
 
 // ## Addressing a letter
 
-fn letter_to(customer: Str) -> Text { letter_in(confirm(verified_request(customer))) }
-
 test "each resident of a shared address gets a letter in their own name" {
   with_server(() => {
     id = verified_request("C-1")
@@ -1224,7 +1062,7 @@ test "each resident of a shared address gets a letter in their own name" {
       We have dealt with your request
       `)
 
-    ben = letter_to("C-2")
+    ben = first_letter("C-2")
     expect ben.starts_with(
       "Ben Vogel\nLindenweg 12\n04109 Leipzig\nE-mail: ben.vogel@example.org\n"
     )
@@ -1235,7 +1073,7 @@ test "each resident of a shared address gets a letter in their own name" {
 test "an imported customer's letter is addressed too" {
   with_server(() => {
     _ = import_file(sample_export)
-    expect letter_to("C-5")
+    expect first_letter("C-5")
       .starts_with("Dana Roth\nSalzgasse 4\n01067 Dresden\nE-mail: dana.roth@example.org\n")
   })
 }
@@ -1244,7 +1082,7 @@ test "an order's recipient and address don't stand in for a blank name and a mis
   with_server(() => {
     account = samples.row("C-6", fields: [("name", "   "), ("email", "c6@example.org")])
     expect import_rows([account, samples.owned("O-6", "C-6", "A-1")]) == imported(2, 0, 0, 0)
-    letter = letter_to("C-6")
+    letter = first_letter("C-6")
     expect letter.starts_with("E-mail: c6@example.org\n\nDate: 2027-01-08\n")
     expect letter.contains("\nDear customer,\n")
   })
@@ -1255,7 +1093,7 @@ test "a name stays on one line, whatever is in it and however long it is" {
   (name, shown): (Text, Text) = each((" Eva\nOK \t Roth ", "Eva OK Roth"), (long, long))
   with_server(() => {
     _ = import_rows([samples.row("C-7", fields: [("name", name)])])
-    letter = letter_to("C-7")
+    letter = first_letter("C-7")
     expect letter.starts_with("{shown}\n\nDate: 2027-01-08\n")
     expect letter.contains("\nDear {shown},\n")
   })
@@ -1267,7 +1105,7 @@ test "with nothing in the account to address it by, a letter begins with its dat
       samples.row("C-8", fields: [("phone", "+49 341 5550108")]),
       samples.row("M-8", "C-8", fields: [("email", "c8@example.org")]),
     ])
-    expect letter_to("C-8") == `
+    expect first_letter("C-8") == `
       Date: 2027-01-08
       Reference: REQ-1, customer number C-8
 
@@ -1295,7 +1133,7 @@ test "a follow-up is addressed while the account is held, and not once it's eras
   with_server(() => {
     top = "Anna Krüger\nRebgasse 21\n79098 Freiburg\nE-mail: a.krueger@example.com\n\nDate: "
     _ = send("a", "HOLD C-4 tax_audit")
-    expect letter_to("C-4").starts_with(top)
+    expect first_letter("C-4").starts_with(top)
     _ = send("a", "RELEASE HOLD-2")
     expect letter_in(confirm("REQ-1")).starts_with(top)
 
@@ -1317,7 +1155,7 @@ test "a restricted name or home addresses no follow-up, though a late order goes
       `"customer", "fields": ["name", "home"], "years": 10`,
     )
     start_shop("{first_start} --imports exports", "other", retains_account)
-    expect letter_to("C-2").starts_with("Ben Vogel\nLindenweg 12\n")
+    expect first_letter("C-2").starts_with("Ben Vogel\nLindenweg 12\n")
     _ = import_rows([samples.owned("O-5", "C-2", "A-1")])
     expect send("a", "INSPECT REQ-1").contains(`street="Lindenweg 12"`)
     second = confirm("REQ-1")
@@ -1327,7 +1165,7 @@ test "a restricted name or home addresses no follow-up, though a late order goes
 
 test "an address that another customer's erasure restricted is shown to a newcomer alone" {
   with_server(() => {
-    _ = letter_to("C-1")
+    _ = first_letter("C-1")
     nina = samples.customer("C-9", "A-2", "Nina Neu")
     expect import_rows([nina, samples.owned("O-5", "C-1", "A-2")]).ends_with(imported(2, 0, 0, 0))
     id = verified_request("C-9")
@@ -1400,7 +1238,7 @@ test "if the disk takes an erasure but not the rewrite, the reply has the addres
 
 test "a follow-up that has no address says that it's unfinished too" {
   with_server(() => {
-    _ = letter_to("C-3")
+    _ = first_letter("C-3")
     _ = send("a", "RELEASE HOLD-1")
     line = "CONFIRM REQ-1 {plan_code("REQ-1")}"
     scenarios.set_disk_fault(:error_after(1))
