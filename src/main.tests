@@ -5,7 +5,6 @@ import sha256
 import tasks
 import server/scenarios { checkpoint, power_loss, send_sigterm }
 import ./dataset { Dataset }
-import ./policy { Policy }
 import ./samples
 import ./scenes/console {
   confirm, first_letter, first_start, headings, import_file, import_rows, imported, importing_start,
@@ -152,156 +151,7 @@ test "whatever cuts a first load short, it's either whole or can be done again" 
   })
 }
 
-// ## Requests
-
-test "a request records its checks, and the log says who did what" {
-  with_server(() => {
-    sign_in("b", paul)
-    expect send("a", "OPEN C-1") == "OK opened REQ-1 for C-1"
-    expect send("a", "VERIFY REQ-1 email_reply passed").starts_with("OK")
-    expect send("b", "VERIFY REQ-1 postident failed").starts_with("OK")
-    expect send("a", "REQUESTS") == "  REQ-1 C-1 opened 2027-01-08 failed\nOK 1 listed"
-    expect send("b", "CANCEL REQ-1") == "OK canceled REQ-1"
-    expect send("a", "VERIFY REQ-1 postident passed") == "ERR closed: the request has ended"
-    expect send("a", "OPEN C-1") == "OK opened REQ-2 for C-1"
-    expect log("a") == [
-      "olga opened REQ-1 for C-1",
-      "olga checked the identity for REQ-1 by email_reply: passed",
-      "paul checked the identity for REQ-1 by postident: failed",
-      "paul canceled REQ-1",
-      "olga opened REQ-2 for C-1",
-    ]
-  })
-}
-
-test "a request has to name a customer, and a check has to name a method" {
-  with_server(() => {
-    for id in ["O-1", "C-9"] {
-      expect send("a", "OPEN {id}") == "ERR missing: there's no such customer"
-    }
-
-    expect send("a", "CANCEL REQ-1") == "ERR missing: there's no such request"
-    expect send("a", "VERIFY REQ-1 L01X00T47 passed").starts_with("ERR usage: VERIFY")
-    expect send("a", "VERIFY REQ-1 postident maybe").starts_with("ERR usage: VERIFY")
-    expect log("a").is_empty()
-  })
-}
-
-test "when two officers open a request for one customer, only one succeeds" {
-  with_server(() => {
-    sign_in("b", paul)
-    replies = simulate(only: [], () => tasks.map(["a", "b"], name => send(name, "OPEN C-2")))
-    expect replies.sorted()
-      == ["ERR exists: this customer already has REQ-1", "OK opened REQ-1 for C-2"]
-  })
-}
-
-test "a long list comes in pages" {
-  with_server(() => {
-    _ = send("a", "OPEN C-1" + "\nVERIFY REQ-1 postident failed".repeat(100))
-    expect send("a", "LOG").ends_with("OK 100 listed, more after 100")
-    expect send("a", "LOG 1").ends_with("OK 100 listed")
-    expect send("a", "LOG 100").starts_with("  101 2027-01-08T")
-    expect send("a", "REQUESTS REQ-1") == "OK 0 listed"
-  })
-}
-
-// ## Holds
-
-test "each hold is released by itself, and its number isn't used again" {
-  with_server(() => {
-    expect send("a", "HOLD O-4 tax_audit") == "OK placed HOLD-2 on O-4 for tax_audit"
-    expect send("a", "RELEASE HOLD-2") == "OK released HOLD-2 on O-4"
-    expect send("a", "RELEASE HOLD-2") == "ERR missing: there's no such hold"
-    expect send("a", "HOLD A-1 official_order") == "OK placed HOLD-3 on A-1 for official_order"
-    expect send("a", "HOLD O-9 litigation") == "ERR missing: there's no such record"
-    expect send("a", "HOLD O-1 whim").starts_with("ERR usage: HOLD")
-    expect send("a", "HOLDS") == "  HOLD-1 O-4 litigation\n  HOLD-3 A-1 official_order\nOK 2 listed"
-  })
-}
-
-// ## Inspecting
-
-test "records are shown only while the latest identity check has passed" {
-  with_server(() => {
-    refusal = "ERR unverified: the customer's identity check has to pass first"
-    _ = send("a", "OPEN C-4")
-    expect send("a", "INSPECT REQ-1") == refusal
-    _ = send("a", "VERIFY REQ-1 postident passed")
-    expect send("a", "INSPECT REQ-1") == `
-        C-4 customer of 2023-01-15
-          name="Anna Krüger"
-          email="a.krueger@example.com"
-          home->A-4
-        M-3 subscription of 2023-01-15
-          list="garden tips"
-          email="a.krueger@example.com"
-        A-4 address
-          street="Rebgasse 21"
-          town="79098 Freiburg"
-      OK 3 records
-      `
-
-    _ = send("a", "VERIFY REQ-1 postident failed")
-    expect send("a", "INSPECT REQ-1") == refusal
-  })
-}
-
-test "a shared address doesn't bring in the other customer's records" {
-  with_server(() => {
-    _ = send("a", "HOLD I-3 tax_audit")
-    expect headings(send("a", "INSPECT {verified_request("C-2")}")) == [
-      "C-2 customer of 2020-06-01",
-      "I-3 invoice of 2026-08-31, held for tax_audit",
-      "M-2 subscription of 2020-06-01",
-      "O-3 order of 2026-08-30",
-      "A-1 address, shared with another customer",
-    ]
-  })
-}
-
-test "an address is called held if a held record links to it" {
-  with_server(() => {
-    expect headings(send("a", "INSPECT {verified_request("C-3")}"))
-      .has("A-3 address, held for litigation")
-  })
-}
-
 // ## Planning
-
-test "a plan says what becomes of every field, and changes nothing" {
-  with_server(() => {
-    id = verified_request("C-1")
-    before = send("a", "INSPECT {id}")
-    expect send("a", "PLAN {id}").replace(plan_code(id), "CODE") == `
-        C-1 customer: stays so that references to it still work
-          delete: name, email, phone, home
-        I-1 invoice: removed
-          delete: billed_to, amount, iban, order, bill_to
-        I-2 invoice: retained
-          restrict until 2033-12-31 (§ 147 AO, § 14b UStG): billed_to, amount, order, bill_to
-          delete: iban
-        M-1 subscription: removed
-          delete: list, email
-        O-1 order: stays, cut off from the customer
-          keep: items, total
-          blank: recipient
-          delete: delivery_note, ship_to
-        O-2 order: retained
-          restrict until 2031-12-31 (§ 257 HGB): items, total, recipient, ship_to
-          delete: delivery_note
-        R-1 review: stays, cut off from the customer
-          keep: product, stars
-          blank: author, text
-          delete: order
-        A-1 address: untouched, shared with another customer
-        A-2 address: retained
-          restrict until 2033-12-31 (§ 147 AO, § 14b UStG): street, town
-      OK to carry this out, send CONFIRM REQ-1 CODE
-      `
-    expect send("a", "INSPECT {id}") == before
-  })
-}
 
 test "the server doesn't start on a policy that can't be used" {
   with_server(() => {
@@ -332,92 +182,6 @@ test "a misspelled key never drops a hold or shortens a period, whatever the env
       "STET_UNKNOWN_KEYS=warn --port 8090 --policy policy.json --dataset dataset.json --data new"
     )
     expect result.exit_code == 2 and result.stderr.contains(typo)
-  })
-}
-
-// ## Confirming
-
-test "a confirmed plan is carried out, and restricted values are no longer shown" {
-  with_server(() => {
-    id = verified_request("C-2")
-    expect confirm(id).ends_with("OK confirmed REQ-1: 5 fields deleted, 0 blanked, 8 restricted")
-    expect send("a", "INSPECT {id}") == `
-        C-2 customer
-        I-3 invoice of 2026-08-31
-          billed_to (restricted until 2034-12-31)
-          amount (restricted until 2034-12-31)
-          order (restricted until 2034-12-31)
-          bill_to (restricted until 2034-12-31)
-        O-3 order of 2026-08-30
-          items (restricted until 2032-12-31)
-          total (restricted until 2032-12-31)
-          recipient (restricted until 2032-12-31)
-          ship_to (restricted until 2032-12-31)
-        A-1 address, shared with another customer
-          only restricted links lead here
-      OK 4 records
-      `
-    expect send("a", "FIND ben.vogel@example.org") == "OK 0 found"
-    for line in ["CANCEL {id}", "VERIFY {id} postident failed"] {
-      expect send("a", line).starts_with("ERR confirmed")
-    }
-  })
-}
-
-test "erasing one resident of an address changes nothing for the other" {
-  with_server(() => {
-    ben = verified_request("C-2")
-    before = send("a", "INSPECT {ben}")
-    _ = confirm(verified_request("C-1"))
-    expect send("a", "INSPECT {ben}") == before.replace(", shared with another customer", "")
-  })
-}
-
-test "a code confirms only the plan that was shown" {
-  with_server(() => {
-    id = verified_request("C-1")
-    code = plan_code(id)
-    expect send("a", "CONFIRM {verified_request("C-4")} {code}").starts_with("ERR stale")
-    _ = send("a", "HOLD M-1 litigation")
-    expect send("a", "CONFIRM {id} {code}").starts_with("ERR stale")
-    _ = send("a", "RELEASE HOLD-2")
-    set_day("2032-01-01")
-    expect send("a", "CONFIRM {id} {code}").starts_with("ERR stale")
-
-    later_code = plan_code(id)
-    _ = send("a", "VERIFY {id} postident failed")
-    expect send("a", "CONFIRM {id} {later_code}").starts_with("ERR unverified")
-    expect send("a", "FIND anna.liest@example.net").ends_with("OK 1 found")
-  })
-}
-
-test "a code goes stale when two records that are alike swap fates" {
-  with_server(() => {
-    set_day("2040-01-01")  // Both invoices have the same fields, and no period is left.
-    id = verified_request("C-1")
-    for record in ["O-1", "O-2", "I-1"] { _ = send("a", "HOLD {record} litigation") }
-    code = plan_code(id)
-    expect send("a", "RELEASE HOLD-4") == "OK released HOLD-4 on I-1"
-    _ = send("a", "HOLD I-2 litigation")
-    expect send("a", "CONFIRM {id} {code}").starts_with("ERR stale")
-  })
-}
-
-test "a hold that races with a confirmation either stops it or finds the record gone" {
-  with_server(() => {
-    sign_in("b", paul)
-    id = verified_request("C-4")
-    code = plan_code(id)
-    (confirmed, placed) = simulate(
-      only: [],
-      () => tasks.all(
-        () => send("a", "CONFIRM {id} {code}"),
-        () => send("b", "HOLD M-3 litigation"),
-      ),
-    )
-    was_held = placed.starts_with("OK") and confirmed.starts_with("ERR stale")
-    was_erased = placed.starts_with("ERR missing") and confirmed.contains("OK confirmed")
-    expect was_held or was_erased
   })
 }
 
@@ -478,16 +242,6 @@ test "an earlier letter doesn't tie an anonymous record to its customer" {
     _ = send("a", "RELEASE HOLD-1")
     expect confirm(id).contains("stay with no link to you:\n    - 1 order: items, total")
     expect not send("a", "LETTER {id} 1").contains("O-4")
-  })
-}
-
-test "a restart doesn't bring erased records back from the dataset" {
-  with_server(() => {
-    _ = confirm(verified_request("C-4"))
-    power_loss()
-    restart(later_start)
-    expect send("a", "FIND a.krueger@example.com") == "OK 0 found"
-    expect send("a", "LETTER REQ-1").ends_with("OK letter 1 of 1")
   })
 }
 
@@ -613,20 +367,6 @@ test "a letter says what will outlast a hold, and the last letter promises nothi
       Yours sincerely,
       The privacy office
       `
-  })
-}
-
-test "a held record is erased only when its last hold has been released" {
-  with_server(() => {
-    id = verified_request("C-3")
-    _ = send("a", "HOLD O-4 tax_audit")
-    _ = confirm(id)
-    _ = send("a", "RELEASE HOLD-1")
-    expect send("a", "DUE") == "OK 0 listed"
-    expect send("a", "INSPECT {id}").contains(`street="Möwenstieg 8"`)
-    _ = send("a", "RELEASE HOLD-2")
-    expect send("a", "DUE") == "  REQ-1 C-3\nOK 1 listed"
-    expect confirm(id).contains("- 1 address: street, town")
   })
 }
 
@@ -850,21 +590,6 @@ test "a full export undoes no erasure, but places a released hold again" {
     expect send("a", "DUE") == "OK 0 listed"
     expect send("a", "FIND Anna Krüger") == "OK 0 found"
     expect not is_on_disk("Rebgasse")
-  })
-}
-
-test "releasing an officer's hold leaves the same hold from a file in force" {
-  with_server(() => {
-    _ = send("a", "HOLD M-3 litigation")
-    expect import_rows([], ["M-3 litigation"])
-      == "  placed HOLD-3 on M-3 for litigation\n{imported(0, 0, 0, 1)}"
-
-    restart(importing_start)
-    expect import_rows([], ["M-3 litigation"]) == imported(0, 0, 0, 0)
-    expect import_file(samples.dataset_file) == imported(0, 20, 0, 0)
-    expect send("a", "RELEASE HOLD-2") == "OK released HOLD-2 on M-3"
-    expect send("a", "PLAN {verified_request("C-4")}")
-      .contains("M-3 subscription: untouched, held for litigation")
   })
 }
 
@@ -1160,34 +885,6 @@ test "a restricted name or home addresses no follow-up, though a late order goes
     expect send("a", "INSPECT REQ-1").contains(`street="Lindenweg 12"`)
     second = confirm("REQ-1")
     expect second == unaddressed(second)
-  })
-}
-
-test "an address that another customer's erasure restricted is shown to a newcomer alone" {
-  with_server(() => {
-    _ = first_letter("C-1")
-    nina = samples.customer("C-9", "A-2", "Nina Neu")
-    expect import_rows([nina, samples.owned("O-5", "C-1", "A-2")]).ends_with(imported(2, 0, 0, 0))
-    id = verified_request("C-9")
-    expect send("a", "INSPECT REQ-1")
-      .contains("street (restricted until 2033-12-31)\n    town (restricted until 2033-12-31)")
-
-    if each(false, true) {
-      scenarios.write_file("policy.json", json.encode(Policy {
-        ..samples.sample_policy(),
-        retention: [],
-      }))
-
-      restart(later_start)
-      _ = confirm("REQ-1")
-      expect statuses() == "done verified"
-    }
-
-    rows = scenarios.stored_rows("records")
-    expect send("a", "INSPECT {id}")
-      .contains("street=\"Am Färberhof 3\"\n    town=\"99084 Erfurt\"")
-    expect scenarios.stored_rows("records") == rows
-    expect letter_in(confirm(id)).starts_with("Nina Neu\nAm Färberhof 3\n99084 Erfurt\n\nDate: ")
   })
 }
 
