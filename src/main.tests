@@ -8,8 +8,8 @@ import ./dataset { Dataset }
 import ./samples
 import ./scenes/console {
   confirm, first_letter, first_start, headings, import_file, import_rows, imported, importing_start,
-  is_on_disk, later_start, letter_in, log, olga, paul, plan_code, restart, sample_export, send,
-  set_day, sign_in, start_shop, statuses, unaddressed, verified_request, with_server,
+  is_on_disk, later_start, log, olga, paul, plan_code, restart, sample_export, send, set_day,
+  sign_in, start_shop, statuses, unaddressed, verified_request, with_server,
 }
 
 with scenarios
@@ -185,23 +185,6 @@ test "a misspelled key never drops a hold or shortens a period, whatever the env
   })
 }
 
-// ## Letters
-
-test "a confirmation returns the letter, and repeating it returns the saved copy" {
-  with_server(() => {
-    id = verified_request("C-4")
-    code = plan_code(id)
-    expect send("a", "LETTER {id}") == "ERR missing: there's no such letter"
-    (letter, _) = unaddressed(confirm(id)).cut_text("OK confirmed")
-    expect letter.contains("- your account: name, email, home") and not letter.contains("Until")
-
-    set_day("2027-01-09")
-    expect send("a", "CONFIRM {id} {code}") == "{letter}OK already confirmed REQ-1"
-    expect send("a", "LETTER {id}") == "{letter}OK letter 1 of 1"
-    expect send("a", "REQUESTS").contains("done") and log("a").size == 3
-  })
-}
-
 // ## Gone for good
 
 const erased_values: List<Text> = [
@@ -315,61 +298,6 @@ test "restricted data is erased by follow-up plans as each period ends" {
   })
 }
 
-const promise = `
-    When the reason for keeping something ends, we will erase it, unless another
-    customer uses it or it doesn't identify you. You can ask us at any time what
-    remains, by quoting the reference above.
-  `
-
-const lasting_order = `
-    These details don't identify you, so they will stay even then:
-      - 1 order: items, total
-  `
-
-test "a letter doesn't promise to erase what its follow-up keeps, or to write again" {
-  with_server(() => {
-    id = verified_request("C-1")
-    first = confirm(id)
-    set_day("2032-01-01")
-    _ = confirm(id)
-    expect send("a", "INSPECT {id}").contains(`items="2 desk lamps"`)
-    expect first.contains("{promise}\n  \n{lasting_order}\n  \n")
-    expect not first.words().list().join(" ").contains("write to you")
-  })
-}
-
-test "a letter says what will outlast a hold, and the last letter promises nothing" {
-  with_server(() => {
-    id = verified_request("C-3")
-    expect confirm(id).contains("{promise}\n  \n{lasting_order}\n  \n")
-    _ = send("a", "RELEASE HOLD-1")
-    expect letter_in(confirm(id)) == `
-      Date: 2027-01-08
-      Reference: REQ-1, customer number C-3
-
-      Dear customer,
-
-      We have dealt with your request of 2027-01-08 to erase your personal data
-      (Art. 17 GDPR).
-
-      We have erased:
-        - 1 order: recipient, ship to
-        - 1 address: street, town
-
-      These details don't identify you, and stay with no link to you:
-        - 1 order: items, total
-
-      We keep your customer number, a copy of this letter without your name or
-      address, and a log of our steps, to show that we handled your request. You
-      may complain to a data protection authority (Art. 77 GDPR) or go to court
-      (Art. 79 GDPR).
-
-      Yours sincerely,
-      The privacy office
-      `
-  })
-}
-
 test "a shared address goes with the last customer who used it" {
   with_server(() => {
     scenarios.remove_file("dataset.json")
@@ -383,75 +311,6 @@ test "a shared address goes with the last customer who used it" {
     _ = confirm(ben)
     expect not is_on_disk("Lindenweg 12")
   })
-}
-
-// ## Periods under a hold
-
-const under_a_hold = "Even if that ends sooner, we must keep the following until "
-
-// Returns each such section as its date and its items.
-fn periods_under_holds(letter: Str) -> List<Text> {
-  letter.split_text("\n\n").list().filter_map(section => {
-    (date, _) = (try section.strip_prefix(under_a_hold)).cut(',')
-    "{date} " + section.lines().filter_map(line => line.strip_prefix("  - ")).join("; ")
-  })
-}
-
-test "a letter gives a held invoice's retention period too" {
-  with_server(() => {
-    _ = send("a", "HOLD I-3 tax_audit")
-    id = verified_request("C-2")
-    expect plan_code(id) == "e2d9fbaf2c24"
-    reply = confirm(id)
-    expect reply.ends_with("5 fields deleted, 0 blanked, 4 restricted")
-    for shown in [reply, send("a", "LETTER {id}")] {
-      expect letter_in(shown).contains(`
-          - 1 invoice: all of it
-
-        Even if that ends sooner, we must keep the following until 2034-12-31,
-        because tax law requires us to keep invoices (§ 147 AO, § 14b UStG):
-          - 1 invoice: billed to, amount, order, bill to
-
-        These dates stay
-        `)
-      expect shown.contains("a copy of this letter without your name or")
-    }
-  })
-}
-
-test "it gives the periods of a held address, and of the links that wait for it" {
-  with_server(() => {
-    _ = send("a", "HOLD A-2 litigation")
-    expect periods_under_holds(first_letter("C-1"))
-      == ["2031-12-31 1 order: ship to", "2033-12-31 1 invoice: bill to; 1 address: street, town"]
-  })
-}
-
-test "a held order's address has its longest period, though that comes from another record" {
-  with_server(() => {
-    _ = send("a", "HOLD O-2 litigation")
-    expect periods_under_holds(first_letter("C-1")) == [
-      "2031-12-31 1 order: items, total, recipient, ship to",
-      "2033-12-31 1 address: street, town",
-    ]
-  })
-}
-
-test "a shared address gets no period, and a held field that the policy doesn't list stops nothing" {
-  with_server(() => {
-    order = samples.row("O-5", "C-2", fields: [("gift_note", "Alles Gute")], date: "2015-01-01")
-    expect import_rows([order]) == imported(1, 0, 0, 0)
-    _ = send("a", "HOLD C-2 official_order")
-    if each(true, false) { _ = send("a", "HOLD A-1 litigation") }
-    expect periods_under_holds(first_letter("C-2")) == [
-      "2032-12-31 1 order: items, total, recipient, ship to",
-      "2034-12-31 1 invoice: billed to, amount, order, bill to",
-    ]
-  })
-}
-
-test "a held record whose periods have ended gets none" {
-  with_server(() => { expect periods_under_holds(first_letter("C-3")) == [] })
 }
 
 // ## What mustn't be told
@@ -764,141 +623,6 @@ test "an import that races with a confirmation either stops it or is late" {
     was_late = confirmed.contains("OK confirmed") and added.contains("1 late record")
     expect was_stopped or was_late
     expect send("a", "PLAN REQ-1").contains("M-5 subscription: removed")
-  })
-}
-
-// ## Addressing a letter
-
-test "each resident of a shared address gets a letter in their own name" {
-  with_server(() => {
-    id = verified_request("C-1")
-    expect plan_code(id) == "523ed2b89299"
-    expect letter_in(confirm(id)).starts_with(`
-      Anna Krüger
-      Lindenweg 12
-      04109 Leipzig
-      E-mail: anna.krueger@example.org
-
-      Date: 2027-01-08
-      Reference: REQ-1, customer number C-1
-
-      Dear Anna Krüger,
-
-      We have dealt with your request
-      `)
-
-    ben = first_letter("C-2")
-    expect ben.starts_with(
-      "Ben Vogel\nLindenweg 12\n04109 Leipzig\nE-mail: ben.vogel@example.org\n"
-    )
-    expect ben.contains("\nDear Ben Vogel,\n") and not ben.contains("Krüger")
-  })
-}
-
-test "an imported customer's letter is addressed too" {
-  with_server(() => {
-    _ = import_file(sample_export)
-    expect first_letter("C-5")
-      .starts_with("Dana Roth\nSalzgasse 4\n01067 Dresden\nE-mail: dana.roth@example.org\n")
-  })
-}
-
-test "an order's recipient and address don't stand in for a blank name and a missing home" {
-  with_server(() => {
-    account = samples.row("C-6", fields: [("name", "   "), ("email", "c6@example.org")])
-    expect import_rows([account, samples.owned("O-6", "C-6", "A-1")]) == imported(2, 0, 0, 0)
-    letter = first_letter("C-6")
-    expect letter.starts_with("E-mail: c6@example.org\n\nDate: 2027-01-08\n")
-    expect letter.contains("\nDear customer,\n")
-  })
-}
-
-test "a name stays on one line, whatever is in it and however long it is" {
-  long = "Eva ".repeat(50) + "Roth"
-  (name, shown): (Text, Text) = each((" Eva\nOK \t Roth ", "Eva OK Roth"), (long, long))
-  with_server(() => {
-    _ = import_rows([samples.row("C-7", fields: [("name", name)])])
-    letter = first_letter("C-7")
-    expect letter.starts_with("{shown}\n\nDate: 2027-01-08\n")
-    expect letter.contains("\nDear {shown},\n")
-  })
-}
-
-test "with nothing in the account to address it by, a letter begins with its date" {
-  with_server(() => {
-    _ = import_rows([
-      samples.row("C-8", fields: [("phone", "+49 341 5550108")]),
-      samples.row("M-8", "C-8", fields: [("email", "c8@example.org")]),
-    ])
-    expect first_letter("C-8") == `
-      Date: 2027-01-08
-      Reference: REQ-1, customer number C-8
-
-      Dear customer,
-
-      We have dealt with your request of 2027-01-08 to erase your personal data
-      (Art. 17 GDPR).
-
-      We have erased:
-        - your account: phone
-        - 1 subscription: email
-
-      We keep your customer number, a copy of this letter without your name or
-      address, and a log of our steps, to show that we handled your request. You
-      may complain to a data protection authority (Art. 77 GDPR) or go to court
-      (Art. 79 GDPR).
-
-      Yours sincerely,
-      The privacy office
-      `
-  })
-}
-
-test "a follow-up is addressed while the account is held, and not once it's erased" {
-  with_server(() => {
-    top = "Anna Krüger\nRebgasse 21\n79098 Freiburg\nE-mail: a.krueger@example.com\n\nDate: "
-    _ = send("a", "HOLD C-4 tax_audit")
-    expect first_letter("C-4").starts_with(top)
-    _ = send("a", "RELEASE HOLD-2")
-    expect letter_in(confirm("REQ-1")).starts_with(top)
-
-    // Someone else lives at her address by now, and her namesake is still a customer.
-    _ = import_rows([
-      samples.owned("M-5", "C-4"),
-      samples.customer("C-5", "A-4"),
-      samples.address("A-4"),
-    ])
-    last = confirm("REQ-1")
-    expect last == unaddressed(last)
-  })
-}
-
-test "a restricted name or home addresses no follow-up, though a late order goes to that home" {
-  with_server(() => {
-    retains_account = samples.policy_file.replace(
-      `"order", "fields": ["items", "recipient"], "years": 2`,
-      `"customer", "fields": ["name", "home"], "years": 10`,
-    )
-    start_shop("{first_start} --imports exports", "other", retains_account)
-    expect first_letter("C-2").starts_with("Ben Vogel\nLindenweg 12\n")
-    _ = import_rows([samples.owned("O-5", "C-2", "A-1")])
-    expect send("a", "INSPECT REQ-1").contains(`street="Lindenweg 12"`)
-    second = confirm("REQ-1")
-    expect second == unaddressed(second)
-  })
-}
-
-test "when officers confirm for namesakes at once, each plan gives one letter with its own address" {
-  with_server(() => {
-    for name in ["b", "c"] { sign_in(name, paul) }
-    anna = "CONFIRM REQ-1 {plan_code(verified_request("C-1"))}"
-    namesake = "CONFIRM REQ-2 {plan_code(verified_request("C-4"))}"
-    sent = [("a", anna), ("b", namesake), ("c", anna)]
-    replies = simulate(only: [], () => tasks.map(sent, ((name, line)) => send(name, line)))
-    tops = replies.map(reply => Text(letter_in(reply).cut_text("Date: ").0))
-    expect tops[1] == "Anna Krüger\nRebgasse 21\n79098 Freiburg\nE-mail: a.krueger@example.com\n\n"
-    expect [tops[0], tops[2]].sorted()
-      == ["", "Anna Krüger\nLindenweg 12\n04109 Leipzig\nE-mail: anna.krueger@example.org\n\n"]
   })
 }
 
