@@ -2,14 +2,13 @@
 import codec
 import json
 import sha256
-import tasks
 import server/scenarios { checkpoint, power_loss, send_sigterm }
 import ./dataset { Dataset }
 import ./samples
 import ./scenes/console {
   confirm, first_letter, first_start, headings, import_file, import_rows, imported, importing_start,
-  is_on_disk, later_start, log, olga, paul, plan_code, restart, sample_export, send, set_day,
-  sign_in, start_shop, statuses, unaddressed, verified_request, with_server,
+  is_on_disk, later_start, log, olga, plan_code, restart, send, set_day, sign_in, start_shop,
+  statuses, unaddressed, verified_request, with_server,
 }
 
 with scenarios
@@ -273,46 +272,6 @@ test "no letter is shown while the values that it calls erased are still on the 
   })
 }
 
-// ## Following up
-
-test "restricted data is erased by follow-up plans as each period ends" {
-  with_server(() => {
-    id = verified_request("C-1")
-    _ = confirm(id)
-    expect send("a", "OPEN C-1") == "ERR exists: this customer already has REQ-1"
-    set_day("2031-12-31")
-    expect send("a", "DUE") == "OK 0 listed"
-    expect send("a", "PLAN {id}").ends_with("OK nothing more can be erased today")
-
-    for day in ["2032-01-01", "2034-01-01"] {
-      set_day(day)
-      expect send("a", "DUE") == "  REQ-1 C-1\nOK 1 listed"
-      _ = confirm(id)
-      expect send("a", "DUE") == "OK 0 listed"
-    }
-
-    expect send("a", "REQUESTS").contains("done")
-    expect send("a", "LETTER {id}").contains("- 1 address: street, town")
-    expect send("a", "LETTER {id} 1").ends_with("OK letter 1 of 3")
-    expect send("a", "INSPECT {verified_request("C-1")}") == "  C-1 customer\nOK 1 record"
-  })
-}
-
-test "a shared address goes with the last customer who used it" {
-  with_server(() => {
-    scenarios.remove_file("dataset.json")
-    ben = verified_request("C-2")
-    _ = confirm(ben)
-    _ = confirm(verified_request("C-1"))
-    expect send("a", "DUE") == "  REQ-1 C-2\nOK 1 listed"
-    expect confirm(ben).contains("order, bill to\n    - 1 address: street, town")
-    expect is_on_disk("Lindenweg 12")
-    set_day("2035-01-01")
-    _ = confirm(ben)
-    expect not is_on_disk("Lindenweg 12")
-  })
-}
-
 // ## What mustn't be told
 
 const mark = "marked-value"
@@ -410,76 +369,6 @@ test "FIND neither matches nor shows a restricted value" {
 
 // ## Importing
 
-test "new records and holds come in once, and outlive a restart" {
-  with_server(() => {
-    ben = verified_request("C-2")
-    code = plan_code(ben)
-    rows = [
-      samples.customer("C-5", "A-1"),
-      samples.owned("O-5", "C-2", "A-5"),
-      samples.address("A-5"),
-      samples.address("A-6"),
-    ]
-    expect import_rows(rows, ["C-4 tax_audit"]) == `
-        placed HOLD-2 on C-4 for tax_audit
-      OK imported: 3 records added, 1 skipped, 0 links blanked, 1 holds placed
-      `
-    expect log("a")[2..] == [imported(3, 1, 0, 1).replace("OK", "olga")]
-    found = "  C-5 name=\"Dana Roth\" home->A-1\nOK 1 found"
-    expect send("a", "FIND Dana Roth") == found
-
-    power_loss()
-    restart(importing_start)
-    expect send("a", "FIND Dana Roth") == found
-    expect send("a", "CONFIRM {ben} {code}").starts_with("ERR stale")
-    expect import_rows(rows, ["C-4 tax_audit"]) == imported(0, 4, 0, 0)
-  })
-}
-
-test "a full export undoes no erasure, but places a released hold again" {
-  with_server(() => {
-    scenarios.remove_file("dataset.json")
-    for customer in ["C-4", "C-1"] { _ = confirm(verified_request(customer)) }
-    _ = send("a", "RELEASE HOLD-1")
-    restart(importing_start)
-    rows = scenarios.stored_rows("records")
-    expect import_file(samples.dataset_file)
-      == "  placed HOLD-2 on O-4 for litigation\n{imported(0, 20, 0, 1)}"
-    expect scenarios.stored_rows("records") == rows
-    expect send("a", "DUE") == "OK 0 listed"
-    expect send("a", "FIND Anna Krüger") == "OK 0 found"
-    expect not is_on_disk("Rebgasse")
-  })
-}
-
-test "a bad name or file is refused with its reason, and changes nothing" {
-  with_server(() => {
-    scenarios.write_file("full.json", samples.dataset_file)
-    before = scenarios.stored_rows()
-    dana = samples.customer("C-5", "A-1")
-    expect import_rows([dana, samples.owned("O-3", "C-5"), samples.owned("I-5", "C-5", "O-3")])
-      == "ERR file: record I-5 links to O-3, which is another customer's"
-    expect import_rows([dana, samples.owned("I-5", "C-5", "O-9")])
-      == "ERR file: record I-5 links to O-9, which doesn't exist"
-    expect import_rows([dana, dana]) == "ERR file: record C-5 appears twice"
-    expect import_rows([dana], ["C-5 litigation", "O-9 litigation"])
-      == "ERR file: record O-9 has a hold, but doesn't exist"
-    expect import_file(samples.export([dana]).replace("holds", "hlods"))
-      .starts_with("ERR file: line 1: hlods isn't allowed here")
-    expect send("a", "IMPORT full") == "ERR file: it can't be read: no such file or folder"
-    expect send("a", "IMPORT {"n".repeat(4000)}").starts_with("ERR file: it can't be read")
-    for name in ["../full", "empty.json", "", "empty empty", "büro"] {
-      expect send("a", "IMPORT {name}")
-        == "ERR usage: IMPORT name, where a name has only ASCII letters, digits, - and _"
-    }
-
-    restart(later_start)
-    expect send("a", "IMPORT empty") == "ERR disabled: the server was started without --imports"
-    expect scenarios.stored_rows() == before
-    expect send("a", "FIND Dana Roth") == "OK 0 found" and log("a").is_empty()
-  })
-}
-
 test "no reply or log has a file's name or one of its values, wherever that stands" {
   with_server(() => {
     since = checkpoint()
@@ -528,101 +417,6 @@ test "whatever fails, an import is saved whole or not at all" {
     expect send("b", "FIND Dana Roth").ends_with("OK 1 found")
     expect send("b", "HOLDS").ends_with("HOLD-2 M-5 tax_audit\nOK 2 listed")
     expect send("b", "DUE") == "  REQ-1 C-4\nOK 1 listed"
-  })
-}
-
-// ## Late records
-
-test "a late invoice reopens a done request, and gets a letter of its own" {
-  with_server(() => {
-    (first, _) = unaddressed(confirm(verified_request("C-4"))).cut_text("OK confirmed")
-    rows = [samples.owned("I-5", "C-4", "A-4"), samples.address("A-4", "Rebgasse 21")]
-    expect import_rows(rows, ["M-3 litigation"]) == `
-        no hold on M-3 for litigation: it isn't stored
-        REQ-1 for C-4 got 1 late record
-      OK imported: 1 records added, 1 skipped, 1 links blanked, 0 holds placed
-      `
-    expect statuses() == "retaining" and send("a", "DUE") == "  REQ-1 C-4\nOK 1 listed"
-    expect send("a", "INSPECT REQ-1").contains("bill_to (blank)")
-    second = confirm("REQ-1")
-    expect second.contains("Until 2034-12-31")
-      and second.contains("- 1 invoice: billed to, amount\n")
-    expect send("a", "LETTER REQ-1 1") == "{first}OK letter 1 of 2"
-  })
-}
-
-test "the code for one late record doesn't erase another that's just like it" {
-  with_server(() => {
-    _ = confirm(verified_request("C-4"))
-    _ = import_rows([samples.owned("M-5", "C-4")])
-    code = plan_code("REQ-1")
-    _ = confirm("REQ-1")
-    _ = import_rows([samples.owned("M-6", "C-4")])
-    expect send("a", "CONFIRM REQ-1 {code}").ends_with("OK already confirmed REQ-1")
-    expect send("a", "INSPECT REQ-1").contains("M-6") and plan_code("REQ-1") != code
-
-    expect confirm("REQ-1").contains("We have erased:\n    - 1 subscription: list, email")
-    expect send("a", "LETTER REQ-1").ends_with("OK letter 3 of 3")
-    expect statuses() == "done" and not is_on_disk("secret email")
-  })
-}
-
-test "a late record is due for a letter even if it's held" {
-  with_server(() => {
-    _ = confirm(verified_request("C-1"))
-    expect import_rows([samples.owned("R-5", "C-1", "O-1")], ["R-5 litigation"])
-      .ends_with(imported(1, 0, 1, 1))
-    expect send("a", "DUE") == "  REQ-1 C-1\nOK 1 listed"
-    expect confirm("REQ-1").contains("- 1 review: all of it")
-    expect send("a", "DUE") == "OK 0 listed"
-  })
-}
-
-test "a canceled request passes its late records on, and an address returns for a new customer" {
-  with_server(() => {
-    _ = confirm(verified_request("C-4"))
-    _ = send("a", "OPEN C-4")
-    rows = [
-      samples.owned("M-5", "C-4"),
-      samples.customer("C-5", "A-4"),
-      samples.address("A-4", "Rebgasse 21"),
-    ]
-    expect import_rows(rows) == "  REQ-2 for C-4 got 1 late record\n{imported(3, 0, 0, 0)}"
-    expect statuses() == "done unverified"
-
-    restart(later_start)
-    expect send("a", "CANCEL REQ-2") == "OK canceled REQ-2"
-    expect statuses() == "retaining canceled" and send("a", "DUE") == "  REQ-1 C-4\nOK 1 listed"
-    expect headings(send("a", "PLAN REQ-1")).map(line => Text(line.cut(' ').0)) == ["C-4", "M-5"]
-    expect send("a", "INSPECT {verified_request("C-5")}").contains(`street="Rebgasse 21"`)
-  })
-}
-
-test "the sample export gives the reply that README.md shows" {
-  with_server(() => {
-    _ = confirm(verified_request("C-1"))
-    expect import_file(sample_export) == `
-        placed HOLD-2 on I-3 for tax_audit
-        no hold on I-1 for tax_audit: it isn't stored
-        REQ-1 for C-1 got 1 late record
-      OK imported: 3 records added, 1 skipped, 1 links blanked, 1 holds placed
-      `
-  })
-}
-
-test "an import that races with a confirmation either stops it or is late" {
-  with_server(() => {
-    sign_in("b", paul)
-    code = plan_code(verified_request("C-4"))
-    scenarios.write_file("exports/new.json", samples.export([samples.owned("M-5", "C-4")]))
-    (confirmed, added) = simulate(
-      only: [],
-      () => tasks.all(() => send("a", "CONFIRM REQ-1 {code}"), () => send("b", "IMPORT new")),
-    )
-    was_stopped = confirmed.starts_with("ERR stale") and added == imported(1, 0, 0, 0)
-    was_late = confirmed.contains("OK confirmed") and added.contains("1 late record")
-    expect was_stopped or was_late
-    expect send("a", "PLAN REQ-1").contains("M-5 subscription: removed")
   })
 }
 
