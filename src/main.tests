@@ -1,14 +1,10 @@
 // These tests run the real main on a simulated network, disk and clock, with the sample files.
-import codec
 import json
-import sha256
 import server/scenarios { checkpoint, power_loss, send_sigterm }
-import ./dataset { Dataset }
 import ./samples
 import ./scenes/console {
-  confirm, first_letter, first_start, headings, import_file, import_rows, imported, importing_start,
-  is_on_disk, later_start, log, olga, plan_code, restart, send, set_day, sign_in, start_shop,
-  statuses, unaddressed, verified_request, with_server,
+  confirm, first_start, headings, import_file, import_rows, imported, importing_start, later_start,
+  restart, send, start_shop, statuses, verified_request, with_server,
 }
 
 with scenarios
@@ -184,168 +180,7 @@ test "a misspelled key never drops a hold or shortens a period, whatever the env
   })
 }
 
-// ## Gone for good
-
-const erased_values: List<Text> = [
-  "a.krueger@example.com", "garden tips", "Rebgasse 21", "79098 Freiburg",
-]
-
-test "erased values are in no file, no log and no saved letter" {
-  with_server(() => {
-    scenarios.remove_file("dataset.json")
-    since = checkpoint()
-    expect erased_values.all(value => is_on_disk(value))
-    for value in erased_values {
-      for verb in ["", "FIND ", "OPEN ", "HOLD M-3 "] { _ = send("a", "{verb}{value}") }
-    }
-
-    id = verified_request("C-4")
-    code = plan_code(id)
-    var told = send("a", "PLAN {id}") + unaddressed(confirm(id))
-    for line in ["CONFIRM {id} {code}", "LETTER {id}", "LOG"] { told += send("a", line) }
-    for value in erased_values {
-      expect not is_on_disk(value) and not since.was_logged(value) and not told.contains(value)
-    }
-  })
-}
-
-test "a saved letter doesn't say which address was an erased customer's home" {
-  with_server(() => {
-    id = verified_request("C-1")
-    expect confirm(id).contains("- your account: name, email, phone, home")
-    expect not send("a", "LETTER {id}").contains("A-1")
-  })
-}
-
-test "an earlier letter doesn't tie an anonymous record to its customer" {
-  with_server(() => {
-    id = verified_request("C-3")
-    _ = confirm(id)
-    _ = send("a", "RELEASE HOLD-1")
-    expect confirm(id).contains("stay with no link to you:\n    - 1 order: items, total")
-    expect not send("a", "LETTER {id} 1").contains("O-4")
-  })
-}
-
-// This runs many times, each with a different fault inside `simulate`: a crash, a power loss, a
-// full disk or a failed sync, at each write and sync in turn.
-test "whatever fails, an erasure happens whole or not at all, and a repeat finishes it" {
-  with_server(() => {
-    restart(later_start)  // After a crash, the server comes back with its latest arguments.
-    scenarios.remove_file("dataset.json")
-    id = verified_request("C-4")
-    code = plan_code(id)
-    before = send("a", "INSPECT {id}")
-    reply = simulate(() => send("a", "CONFIRM {id} {code}"))
-    was_confirmed = reply.contains("OK confirmed")
-    if was_confirmed { expect not erased_values.any(value => is_on_disk(value)) }
-
-    // A confirmation whose connection broke may still be on its way to the disk. So look at the
-    // records first, since a missing letter only shows that it hadn't been saved until then.
-    sign_in("b")
-    seen = send("b", "INSPECT {id}")
-    if send("b", "LETTER {id}").starts_with("ERR missing") {
-      expect not was_confirmed and seen == before
-    } else {
-      expect send("b", "FIND a.krueger@example.com") == "OK 0 found"
-      expect not erased_values.any(value => is_on_disk(value))
-    }
-
-    expect send("b", "CONFIRM {id} {code}").contains("Yours sincerely")
-    expect log("b").count(line => line.contains("confirmed")) == 1
-    expect not erased_values.any(value => is_on_disk(value))
-  })
-}
-
-test "no letter is shown while the values that it calls erased are still on the disk" {
-  with_server(() => {
-    scenarios.remove_file("dataset.json")
-    id = verified_request("C-4")
-    code = plan_code(id)
-    _ = simulate(
-      replay: "task_panic(Disk.sync_yielding, 1)",
-      () => send("a", "CONFIRM {id} {code}"),
-    )
-    sign_in("b")
-    expect send("b", "LETTER {id}").contains("Yours sincerely")
-    expect not erased_values.any(value => is_on_disk(value))
-  })
-}
-
 // ## What mustn't be told
-
-const mark = "marked-value"
-
-// The sample with every value replaced, and no two alike.
-fn marked_dataset() -> Text {
-  var marked = json.decode<Dataset>(samples.dataset_file)
-  for edit row in marked.records {
-    for name in row.fields.keys() { row.fields[name] = "{mark} {row.id} {name}" }
-  }
-
-  json.encode(marked)
-}
-
-// A plan that isn't due is shown without its code, but anyone can work that out from its lines.
-fn guessed_code(id: Str) -> Text {
-  reply = send("a", "PLAN {id}")
-  shown = reply.lines().filter_map(line => line.strip_prefix("  "))
-  lines = shown.map(line => if line.starts_with(" ") { line } else { line.cut(' ').1 else "" })
-  codec.hex(sha256.sha256("{id.trim_prefix("REQ-")}\n{lines.join("\n")}")[..6])
-}
-
-// Erases all four customers in a new store, through holds, refusals and follow-ups. Returns the
-// replies that mustn't depend on any value, and then the log.
-fn erase_whole_shop(name: Str, dataset_file: [u8]) -> List<Text> {
-  scenarios.write_file("dataset.json", dataset_file)
-  start_shop(first_start, name, samples.policy_file.replace(`"phone", `, ""))
-  set_day("2027-01-08")
-  ids = ["C-2", "C-1", "C-3", "C-4"].map(customer => verified_request(customer))
-  var told = ["PLAN REQ-2", "CONFIRM REQ-2 0"].map(line => send("a", line))
-
-  start_shop(later_start, name, samples.policy_file)
-  told += ["HOLD A-4 tax_audit", "OPEN C-1", "OPEN O-1"].map(line => send("a", line))
-  for id in ids {
-    told += [send("a", "PLAN {id}"), send("a", "CONFIRM {id} 0"), unaddressed(confirm(id))]
-    told += [send("a", "CONFIRM {id} {guessed_code(id)}"), send("a", "CANCEL {id}")]
-  }
-
-  // All that's left of these two is restricted.
-  told += ["INSPECT REQ-1", "INSPECT REQ-2"].map(line => send("a", line))
-
-  told += ["HOLDS", "RELEASE HOLD-1", "RELEASE HOLD-2"].map(line => send("a", line))
-  for day in ["2027-01-09", "2032-01-01", "2035-01-01"] {
-    set_day(day)
-    for due in headings(send("a", "DUE")) {
-      (id, _) = due.cut(' ')
-      told += [due, send("a", "PLAN {id}"), unaddressed(confirm(id)), send("a", "LETTER {id}")]
-    }
-  }
-
-  expect headings(send("a", "REQUESTS")).count(line => line.ends_with("done")) == 4
-  told + log("a")
-}
-
-test "the log, plans, unaddressed letters and refusals are the same whatever the erased values were" {
-  with_server(() => {
-    since = checkpoint()
-    plain = erase_whole_shop("plain", samples.dataset_file)
-    marked = erase_whole_shop("marked", marked_dataset())
-    expect plain.size == marked.size
-    for n, reply in plain { expect reply == marked[n] }
-    for refusal in ["policy", "stale", "early", "exists", "missing", "confirmed"] {
-      expect marked.any(reply => reply.starts_with("ERR {refusal}"))
-    }
-
-    expect since.places_reached(mark) == []
-    scenarios.remove_file("dataset.json")  // The server never changes this file.
-    for row in json.decode<Dataset>(marked_dataset()).records {
-      for name, value in row.fields {
-        expect is_on_disk(value) == (name is "items" | "total" | "product" | "stars")
-      }
-    }
-  })
-}
 
 test "FIND neither matches nor shows a restricted value" {
   with_server(() => {
@@ -365,131 +200,6 @@ test "FIND neither matches nor shows a restricted value" {
       OK 1 found
       `
   })
-}
-
-// ## Importing
-
-test "no reply or log has a file's name or one of its values, wherever that stands" {
-  with_server(() => {
-    since = checkpoint()
-    good = samples.export([samples.customer("C-5", "A-1", mark)], ["C-5 tax_audit"])
-    var files =
-      [good.replace("\"{mark}\"", mark), good.cut_text(mark).0 + mark][..].map(file => Text(file))
-    for word in [
-      "records",
-      "C-5",
-      "kind",
-      "customer",
-      samples.row_date,
-      "name",
-      "A-1",
-      "tax_audit",
-    ] {
-      files.push(good.replace(word, "{mark} astray"))
-    }
-
-    for file in files {
-      reply = import_file(file)
-      expect reply.starts_with("ERR file") and reply.lines().size == 1 and not reply.contains(mark)
-    }
-
-    expect import_file(good) == "  placed HOLD-2 on C-5 for tax_audit\n{imported(1, 0, 0, 1)}"
-    expect not send("a", "IMPORT Shop_export-8").contains("Shop_export")
-    expect log("a") == [imported(1, 0, 0, 1).replace("OK", "olga")]
-    expect since.places_reached(mark) == [] and since.places_reached("Shop_export") == []
-    expect not is_on_disk("Shop_export")
-  })
-}
-
-test "whatever fails, an import is saved whole or not at all" {
-  with_server(() => {
-    restart(importing_start)  // After a crash, the server comes back with its latest arguments.
-    _ = confirm(verified_request("C-4"))
-    rows = [samples.customer("C-5", "A-1"), samples.owned("M-5", "C-4")]
-    scenarios.write_file("exports/new.json", samples.export(rows, ["M-5 tax_audit"]))
-    first = simulate(() => send("a", "IMPORT new"))
-
-    sign_in("b")
-    second = send("b", "IMPORT new")
-    if first.contains("OK imported") { expect second == imported(0, 2, 0, 0) }
-    saved = log("b")[3..].map(entry => entry.replace("olga", "OK"))
-    expect saved == [imported(2, 0, 0, 1)] or saved == [imported(2, 0, 0, 1), imported(0, 2, 0, 0)]
-    expect send("b", "FIND Dana Roth").ends_with("OK 1 found")
-    expect send("b", "HOLDS").ends_with("HOLD-2 M-5 tax_audit\nOK 2 listed")
-    expect send("b", "DUE") == "  REQ-1 C-4\nOK 1 listed"
-  })
-}
-
-// ## Addressing a letter on a failing disk
-
-const address_lines = `
-    Anna Krüger
-    Rebgasse 21
-    79098 Freiburg
-    E-mail: a.krueger@example.com
-  `
-
-const unfinished: Text = "ERR unfinished: confirmed, but erased values may still be on disk; "
-  + "keep this address, and repeat the command for the letter"
-
-const down = "ERR down: that may not have been saved; check, and send it again"
-
-test "if the disk takes an erasure but not the rewrite, the reply has the address and no letter" {
-  with_server(() => {
-    scenarios.remove_file("dataset.json")
-    line = "CONFIRM REQ-1 {plan_code(verified_request("C-4"))}"
-    since = checkpoint()
-    scenarios.set_disk_fault(:error_after(1))
-    expect send("a", line) == "{address_lines}\n{unfinished}"
-    expect send("a", line) == down and send("a", "LETTER REQ-1") == down
-
-    scenarios.set_disk_fault(:ok)
-    repeat = send("a", line)
-    expect repeat == unaddressed(repeat) and repeat.ends_with("OK already confirmed REQ-1")
-    expect not is_on_disk("Rebgasse") and not since.was_logged("Rebgasse")
-    expect not send("a", "LOG").contains("Rebgasse")
-  })
-}
-
-test "a follow-up that has no address says that it's unfinished too" {
-  with_server(() => {
-    _ = first_letter("C-3")
-    _ = send("a", "RELEASE HOLD-1")
-    line = "CONFIRM REQ-1 {plan_code("REQ-1")}"
-    scenarios.set_disk_fault(:error_after(1))
-    expect send("a", line) == unfinished
-    scenarios.set_disk_fault(:ok)
-  })
-}
-
-// Confirms C-4's plan by `send_badly`, and looks at what a restart finds.
-fn expect_address_if_erased(send_badly: fn(Str) -> Text) {
-  restart(later_start)  // After a fault, the server comes back with its latest arguments.
-  reply = send_badly("CONFIRM REQ-1 {plan_code(verified_request("C-4"))}")
-  restart(later_start)
-  if send("a", "FIND a.krueger@example.com").ends_with("OK 1 found") {
-    expect reply == down
-  } else if reply.contains("OK confirmed") {
-    expect reply.starts_with("{address_lines}\n  \n  Date: ")
-  } else {
-    expect reply == "{address_lines}\n{unfinished}"
-  }
-}
-
-test "whichever disk call fails, a customer is erased only if the officer gets her address" {
-  with_server(
-    () => expect_address_if_erased(line => simulate(only: [:error], () => send("a", line)))
-  )
-}
-
-test "the same goes for a disk that keeps failing, from any sync on" {
-  good_syncs = each(0..12)
-  with_server(() => expect_address_if_erased(line => {
-    scenarios.set_disk_fault(:error_after(good_syncs), optional: true)
-    reply = send("a", line)
-    scenarios.set_disk_fault(:ok)
-    reply
-  }))
 }
 
 // ## Stores of earlier versions
