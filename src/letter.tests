@@ -1,5 +1,6 @@
 import ./dossier
 import ./policy { Policy }
+import ./reading
 import ./samples { day, sample_policy, sample_state }
 
 fn letter_to(
@@ -116,10 +117,9 @@ test "the letter doesn't plead a duty to keep records when there is none" {
 
 // ## What stays even then
 
-// Returns that section's lines, or none if the letter leaves it out.
+// Returns that section's items, or none if the letter leaves it out.
 fn lasting_in(letter: Str) -> List<Text>? {
-  rest = try letter.cut_text("so they will stay even then:\n").1
-  rest.cut_text("\n\n").0.lines().map(line => Text(line.trim()))
+  reading.sections_in(letter).first_where(it => it.heading.ends_with("will stay even then:"))?.items
 }
 
 test "the section is left out if the policy keeps nothing that's retained" {
@@ -141,26 +141,26 @@ fn keeping_town_and_ship_to() -> Policy {
 test "it has a retained or held address's kept text, but no link and no address listed as shared" {
   lax = keeping_town_and_ship_to()
   expect lasting_in(letter_to(each("C-1", "C-3"), terms: lax))
-    == ["- 1 order: items, total", "- 1 address: town"]
-  expect lasting_in(letter_to("C-2", terms: lax, held: "C-2")) == ["- 1 order: items, total"]
+    == ["1 order: items, total", "1 address: town"]
+  expect lasting_in(letter_to("C-2", terms: lax, held: "C-2")) == ["1 order: items, total"]
 }
 
 test "a shared address that has a hold of its own counts as a held record" {
   expect lasting_in(letter_to("C-1", terms: keeping_town_and_ship_to(), held: "A-1"))
-    == ["- 1 order: items, total", "- 2 addresses: town"]
+    == ["1 order: items, total", "2 addresses: town"]
 }
 
 test "a customer's hold brings in the kept fields of all their records" {
   expect lasting_in(letter_to("C-1", held: "C-1"))
-    == ["- 2 orders: items, total", "- 1 review: product, stars"]
+    == ["2 orders: items, total", "1 review: product, stars"]
 }
 
 test "a held or retained field that the policy doesn't list is left out, and stops nothing" {
   var partial = sample_policy()
   partial.on_erasure[1].delete = ["street"]
-  expect lasting_in(letter_to("C-1", terms: partial)) == ["- 1 order: items, total"]
+  expect lasting_in(letter_to("C-1", terms: partial)) == ["1 order: items, total"]
 
   partial.retention = []
   partial.on_erasure[2].keep = ["total"]
-  expect lasting_in(letter_to("C-3", terms: partial)) == ["- 1 order: total"]
+  expect lasting_in(letter_to("C-3", terms: partial)) == ["1 order: total"]
 }

@@ -30,21 +30,27 @@ pub fn held_in(lines: [Text]) -> List<Text> {
   })
 }
 
+// A paragraph of a letter, on one line, and the items that are listed under it.
+pub data Section { heading: Text, items: List<Text> }
+
+pub fn sections_in(letter: Str) -> List<Section> {
+  letter.split_text("\n\n").map(paragraph => {
+    lines = paragraph.lines()
+    Section {
+      heading: lines.filter(line => not line.starts_with("  - ")).join(" "),
+      items: lines.filter_map(line => Text(try line.strip_prefix("  - "))),
+    }
+  })
+}
+
 // One thing that a letter says, such as "order: items", and the paragraph that it's under.
 pub data Statement { heading: Text, item: Text }
 
 // A line that counts records gives a statement for each of them.
 pub fn statements_in(letter_lines: [Text]) -> List<Statement> {
-  var statements = List<Statement>()
-  for paragraph in letter_lines.split_where(line => line.is_empty()) {
-    heading = paragraph.filter(line => not line.starts_with("  - ")).join(" ")
-    for line in paragraph {
-      listed = line.strip_prefix("  - ") else continue
-      statements += items_in(listed).map(item => Statement { heading, item })
-    }
-  }
-
-  statements
+  sections_in(letter_lines.join("\n")).flat_map((Section { heading, items }) => {
+    items.flat_map(line => items_in(line)).map(item => Statement { heading, item })
+  })
 }
 
 fn items_in(line: Str) -> List<Text> {

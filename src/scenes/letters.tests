@@ -1,5 +1,6 @@
-// What a letter says, and the copy that is saved.
+// What a letter says, and the copy that's saved.
 import server/scenarios
+import ../reading
 import ../samples
 import ./console {
   confirm, first_letter, import_rows, imported, letter_in, log, plan_code, send, set_day,
@@ -88,9 +89,9 @@ const under_a_hold = "Even if that ends sooner, we must keep the following until
 
 // Returns each such section as its date and its items.
 fn periods_under_holds(letter: Str) -> List<Text> {
-  letter.split_text("\n\n").list().filter_map(section => {
-    (date, _) = (try section.strip_prefix(under_a_hold)).cut(',')
-    "{date} " + section.lines().filter_map(line => line.strip_prefix("  - ")).join("; ")
+  reading.sections_in(letter).filter_map(section => {
+    (date, _) = (try section.heading.strip_prefix(under_a_hold)).cut(',')
+    "{date} {section.items.join("; ")}"
   })
 }
 
