@@ -5,15 +5,11 @@ import ./erasure
 import ./plan
 import ./plan_text
 import ./policy { Policy }
-import ./samples { address, customer, day, export, owned, row, sample_policy, sample_state }
+import ./samples {
+  address, checked_request, customer, day, export, owned, row, sample_policy, sample_state,
+}
 
 const today = day("2027-01-08")
-
-fn verified_request(edit state: State, who: RecordId) -> RequestId {
-  id = state.open_request(who, today)
-  state.update_request(id, request => request.record_check(true))
-  id
-}
 
 // Returns the code that it confirmed.
 fn confirm(edit state: State, id: RequestId, by: Policy = sample_policy()) -> Text {
@@ -23,7 +19,7 @@ fn confirm(edit state: State, id: RequestId, by: Policy = sample_policy()) -> Te
 }
 
 fn erase(edit state: State, who: RecordId, by: Policy = sample_policy()) {
-  id = verified_request(edit state, who)
+  id = checked_request(edit state, who)
   _ = confirm(edit state, id, by)
 }
 
@@ -131,7 +127,7 @@ test "a late record reopens only the latest done request" {
 
 test "a record isn't late if no erasure has been confirmed" {
   var state = sample_state()
-  id = verified_request(edit state, "C-4")
+  id = checked_request(edit state, "C-4")
   _ = bring_in(edit state, [owned("M-5", "C-4")])
   expect not state.request(id).has_late_records
   state.cancel_request(id)
@@ -141,7 +137,7 @@ test "a record isn't late if no erasure has been confirmed" {
 test "an old code doesn't erase a record that was imported before the first confirmation" {
   var state = sample_state()
   _ = bring_in(edit state, [row("C-5"), owned("M-5", "C-5")])
-  id = verified_request(edit state, "C-5")
+  id = checked_request(edit state, "C-5")
   shown = erasure.propose(state, id, sample_policy(), today)
 
   _ = bring_in(edit state, [owned("M-6", "C-5")], ["M-6 litigation"])

@@ -2,7 +2,7 @@
 import ./holds
 import ./imports
 import ./plan { Fate, Plan, Step }
-import ./samples { day, sample_policy, sample_state }
+import ./samples { checked_request, day, sample_policy, sample_state }
 
 // Returns the rule that's broken by giving one record this fate, and deleting its fields, in a
 // confirmed erasure of `customer`.
@@ -14,8 +14,7 @@ fn broken_rule(
   hold_on: RecordId? = none,
 ) -> Text {
   var before = sample_state()
-  request = before.open_request(customer, day("2027-01-08"))
-  before.update_request(request, it => it.record_check(is_verified))
+  request = checked_request(edit before, customer, is_verified)
   if hold_on is some(record) {
     _ = before.place_hold(holds.Hold { record, ground: :litigation })
   }
@@ -124,8 +123,7 @@ test "the check and the planner agree on the day that a period ends" (
 // Returns the rule that this import breaks, once C-4 has been erased.
 fn rule_broken_by(bad_import: fn(edit State)) -> Text {
   var before = sample_state()
-  request = before.open_request("C-4", day("2027-01-08"))
-  before.update_request(request, it => it.record_check(true))
+  request = checked_request(edit before, "C-4")
   before.carry_out(plan.for_customer(before, "C-4", sample_policy(), day("2027-01-08")))
   before.update_request(request, it => it.confirm(true))
 

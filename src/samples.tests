@@ -5,6 +5,7 @@ import ./dataset { Dataset, Row }
 import ./holds { Ground, Hold }
 import ./policy { Policy }
 import ./records { FieldName, Kind, RecordId }
+import ./requests { RequestId }
 import ./state { State }
 
 pub const dataset_file: [u8] = embed "../sample/dataset.json"
@@ -22,6 +23,13 @@ pub fn sample_state() -> State {
 }
 
 pub fn day(text: Str) -> time.Date { time.Date.parse(text) else panic("that's a date") }
+
+// Opens a request, and records an identity check for it.
+pub fn checked_request(edit state: State, who: RecordId, has_passed: Bool = true) -> RequestId {
+  id = state.open_request(who, day("2027-01-08"))
+  state.update_request(id, request => request.record_check(has_passed))
+  id
+}
 
 // ## Rows and files to import
 

@@ -42,7 +42,7 @@ fn field_names(kind: Kind) -> List<FieldName> {
 pub fn detail_of(kind: Kind) -> FieldName { field_names(kind)[2] }
 
 // No two values are alike, so one that ends up in the wrong place is noticed.
-fn new_row(id: RecordId, kind: Kind) -> Row {
+fn secret_row(id: RecordId, kind: Kind) -> Row {
   var row = Row { id, kind, owner: none, date: none }
   for name in field_names(kind)[1..3] { row.fields[name] = "secret {name} of {id}" }
   row
@@ -52,7 +52,7 @@ pub fn rows_for(accounts: [Account; 3], purchases: [Purchase]) -> List<Row> {
   var rows = List<Row>(), latest = Map<RecordId, RecordId>()
   for n, purchase in purchases {
     owner: RecordId = "C{purchase.customer}"
-    var row = new_row("P{n}", if purchase.is_invoice { :invoice } else { :order })
+    var row = secret_row("P{n}", if purchase.is_invoice { :invoice } else { :order })
     row.owner = owner
     row.date = purchase.age.date()
     row.links["place"] = purchase.place.id_for(purchase.customer)
@@ -62,10 +62,10 @@ pub fn rows_for(accounts: [Account; 3], purchases: [Purchase]) -> List<Row> {
   }
 
   for n, account in accounts {
-    var customer = new_row("C{n}", :customer)
+    var customer = secret_row("C{n}", :customer)
     customer.date = account.age.date()
     customer.links["home"] = account.home.id_for(n)
-    rows += [customer, new_row("A{n}", :address)]
+    rows += [customer, secret_row("A{n}", :address)]
   }
 
   rows
