@@ -23,6 +23,17 @@ fn expect_refusal(arguments: Str, reason: Str) {
   expect process.stderr().contains(reason) and not process.stderr().contains("later starts")
 }
 
+test "a second server on the same store exits with 3, and the first goes on" {
+  with_server(() => {
+    for dataset_flag in ["", " --dataset dataset.json"] {
+      second = run_briefly("--port 8091 --policy policy.json{dataset_flag}")
+      expect second.exit_code() == 3 and second.stdout() == ""
+    }
+
+    expect send("a", "HOLDS") == "  HOLD-1 O-4 litigation\nOK 1 listed"
+  })
+}
+
 // ## The dataset
 
 test "the dataset is only read once" {

@@ -34,3 +34,12 @@ test "a shutdown doesn't wait for an idle client" {
     expect checkpoint().at - since.at < 1000
   })
 }
+
+test "a line may have 4,096 bytes, and a longer one closes the connection" {
+  with_server(() => {
+    longest = "FIND " + "a".repeat(4_091)
+    expect send("a", longest) == "OK 0 found"
+    reply = write_bytes("a", "{longest}a\n", 1s)
+    expect reply.bytes() == "ERR long: the line is too long\n" and reply.is_closed()
+  })
+}

@@ -3,8 +3,8 @@ import tasks
 import server/scenarios
 import ../samples
 import ./console {
-  confirm, headings, import_rows, imported, is_on_disk, later_start, paul, plan_code, restart, send,
-  set_day, sign_in, statuses, unaddressed, verified_request, with_server,
+  confirm, first_letter, headings, import_rows, imported, is_on_disk, later_start, paul, plan_code,
+  restart, send, set_day, sign_in, statuses, unaddressed, verified_request, with_server,
 }
 
 with scenarios
@@ -46,6 +46,20 @@ test "a shared address goes with the last customer who used it" {
     set_day("2035-01-01")
     _ = confirm(ben)
     expect not is_on_disk("Lindenweg 12")
+  })
+}
+
+test "DUE says why a request has no plan, and goes on from any request" {
+  with_server(() => {
+    for customer in ["C-3", "C-2"] { _ = first_letter(customer) }
+    _ = import_rows([samples.row("M-9", "C-2", fields: [("topic", "bicycles")])])
+    _ = send("a", "RELEASE HOLD-1")
+    stopped = "  REQ-2 C-2 policy: it doesn't say what to do with subscription.topic"
+    expect send("a", "DUE") == "  REQ-1 C-3\n{stopped}\nOK 2 listed"
+    expect send("a", "DUE REQ-1") == "{stopped}\nOK 1 listed"
+    for line in ["LETTER REQ-1 0", "LETTER REQ-1 2", "LETTER REQ-9"] {
+      expect send("a", line) == "ERR missing: there's no such letter"
+    }
   })
 }
 

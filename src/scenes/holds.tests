@@ -21,6 +21,15 @@ test "each hold is released by itself, and its number isn't used again" {
   })
 }
 
+test "many holds are listed in pages" {
+  with_server(() => {
+    for _ in 0..100 { _ = send("a", "HOLD M-3 litigation") }
+    expect send("a", "HOLDS").ends_with("\nOK 100 listed, more after HOLD-100")
+    expect send("a", "HOLDS HOLD-100") == "  HOLD-101 M-3 litigation\nOK 1 listed"
+    expect send("a", "HOLDS HOLD-101") == "OK 0 listed"
+  })
+}
+
 test "a held record is erased only when its last hold has been released" {
   with_server(() => {
     id = verified_request("C-3")

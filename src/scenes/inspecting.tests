@@ -55,6 +55,18 @@ test "an address is called held if a held record links to it" {
   })
 }
 
+test "held records are still called held when the policy stops the plan" {
+  with_server(() => {
+    _ = import_rows([samples.row("M-9", "C-3", fields: [("topic", "heaters")])])
+    id = verified_request("C-3")
+    expect send("a", "PLAN {id}") == "ERR policy: it doesn't say what to do with subscription.topic"
+    reply = send("a", "INSPECT {id}")
+    expect headings(reply).has("O-4 order of 2016-09-12, held for litigation")
+    expect headings(reply).has("A-3 address, held for litigation")
+    expect reply.ends_with("\nOK 5 records")
+  })
+}
+
 test "an address that another customer's erasure restricted is shown to a newcomer alone" {
   with_server(() => {
     _ = first_letter("C-1")
@@ -80,5 +92,21 @@ test "an address that another customer's erasure restricted is shown to a newcom
       .contains("street=\"Am Färberhof 3\"\n    town=\"99084 Erfurt\"")
     expect scenarios.stored_rows("records") == rows
     expect letter_in(confirm(id)).starts_with("Nina Neu\nAm Färberhof 3\n99084 Erfurt\n\nDate: ")
+  })
+}
+
+test "a newcomer's own erasure restricts that address for her too, once her letter has it" {
+  with_server(() => {
+    _ = first_letter("C-1")
+    _ = import_rows([
+      samples.customer("C-9", "A-2", "Nina Neu"),
+      samples.row("O-9", "C-9", fields: [("total", "9.90")], links: [("ship_to", "A-2")]),
+    ])
+    expect first_letter("C-9").starts_with("Nina Neu\nAm Färberhof 3\n99084 Erfurt\n")
+    expect send("a", "INSPECT REQ-2").contains(`
+      A-2 address, shared with another customer
+          street (restricted until 2033-12-31)
+          town (restricted until 2033-12-31)
+      `)
   })
 }

@@ -3,7 +3,7 @@ import server/scenarios
 import ../reading
 import ../samples
 import ./console {
-  confirm, first_letter, import_rows, imported, letter_in, log, plan_code, send, set_day,
+  confirm, first_letter, headings, import_rows, imported, letter_in, log, plan_code, send, set_day,
   unaddressed, verified_request, with_server,
 }
 
@@ -23,6 +23,57 @@ test "a confirmation returns the letter, and repeating it returns the saved copy
     expect send("a", "CONFIRM {id} {code}") == "{letter}OK already confirmed REQ-1"
     expect send("a", "LETTER {id}") == "{letter}OK letter 1 of 1"
     expect send("a", "REQUESTS").contains("done") and log("a").size == 3
+  })
+}
+
+// ## What remains
+
+test "the holds come in a fixed order, and then the periods of what they cover" {
+  with_server(() => {
+    for hold in ["I-3 tax_audit", "I-3 litigation", "O-3 official_order", "M-2 litigation"] {
+      _ = send("a", "HOLD {hold}")
+    }
+
+    id = verified_request("C-2")
+    expect headings(send("a", "PLAN {id}")).has("I-3 invoice: untouched, held for tax_audit")
+    expect plan_code(id) == "d5b62513c552"
+    expect letter_in(confirm(id)).contains(`
+      We can't erase the following while an authority requires us to preserve it
+      (Art. 17(3) GDPR):
+        - 1 order: all of it
+
+      We can't erase the following while it's needed for a legal dispute (Art.
+      17(3) GDPR):
+        - 1 subscription: all of it
+
+      We can't erase the following while it's needed for a tax audit (Art. 17(3)
+      GDPR):
+        - 1 invoice: all of it
+
+      Even if that ends sooner, we must keep the following until 2032-12-31,
+      because commercial law requires us to keep business correspondence (§ 257
+      HGB):
+        - 1 order: items, total, recipient, ship to
+
+      Even if that ends sooner, we must keep the following until 2034-12-31,
+      `)
+  })
+}
+
+test "a record that only a retained link keeps is listed by its number" {
+  with_server(() => {
+    invoice = samples.row("I-9", "C-4", fields: [("amount", "9.90")], links: [("order", "M-3")])
+    _ = import_rows([invoice])
+    id = verified_request("C-4")
+    expect headings(send("a", "PLAN {id}"))
+      .has("M-3 subscription: stays so that references to it still work")
+    reply = confirm(id)
+    expect reading.sections_in(letter_in(reply)).has(reading.Section {
+      heading: "These stay because another record that we keep refers to them:",
+      items: ["1 subscription: only its number"],
+    })
+
+    expect reply.ends_with("OK confirmed REQ-1: 7 fields deleted, 0 blanked, 2 restricted")
   })
 }
 
