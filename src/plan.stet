@@ -47,39 +47,6 @@ pub fn for_customer(state: State, customer: RecordId, policy: Policy, today: tim
 }
 
 pub fn make(dossier: Dossier, policy: Policy, today: time.Date) -> Plan {
-  // plan_promises.stet defines the terms of these claims.
-  claim if succeeds {
-    every step in result.steps {
-      dossier.entries.get(step.id) is some(entry) and step.respects(entry)
-    }
-  }
-
-  claim if succeeds {
-    every step in result.steps {
-      step.obeys(policy, today) and step.restricts_long_enough(dossier, policy, today)
-    }
-  }
-
-  claim if succeeds {
-    every step in result.steps {
-      dossier.entries.get(step.id) is some(entry)
-        and step.erases_the_rest(entry, dossier, policy, today)
-    }
-  }
-
-  // No link that stays leads to a record that goes.
-  claim if succeeds {
-    every step in result.steps {
-      every target in result.steps {
-        if step.before.kind is not :address
-            and step.fate is not :shared
-            and step.still_links_to(target.id) {
-          target.can_be_linked_to()
-        }
-      }
-    }
-  }
-
   // There's a plan whenever the policy knows the fields, with a step for each record and no others.
   claim if dossier.entries.values().all(entry => knows_every_field(policy, entry.record)) {
     succeeds
@@ -87,6 +54,8 @@ pub fn make(dossier: Dossier, policy: Policy, today: time.Date) -> Plan {
 
   claim if succeeds { result.steps.map(step => step.id) == dossier.entries.keys() }
   claim if succeeds { result.customer == dossier.customer }
+
+  // plan_proofs.stet shows that such steps keep the promises in promises.stet.
   claim if succeeds {
     every step in result.steps { step.is_planned(dossier, policy, today) }
   }
@@ -94,20 +63,6 @@ pub fn make(dossier: Dossier, policy: Policy, today: time.Date) -> Plan {
   pins = find_pins(dossier, policy, today)
   var steps = List<Step>()
   for id, entry in dossier.entries {
-    invariant every step in steps {
-      if pins.has(step.id) { step.can_be_linked_to() }
-    }
-
-    invariant every step in steps {
-      every target: RecordId {
-        if step.before.kind is not :address
-            and step.fate is not :shared
-            and step.still_links_to(target) {
-          pins.has(target)
-        }
-      }
-    }
-
     invariant every step in steps { step.is_planned(dossier, policy, today) }
 
     steps.push(plan_record(id, entry, pins.get(id), dossier, policy, today))
@@ -196,22 +151,9 @@ fn plan_record(
   policy: Policy,
   today: time.Date,
 ) -> Step {
-  claim if succeeds { result.id == id and result.respects(entry) }
-  claim if succeeds { result.obeys(policy, today) }
-  claim if succeeds { result.restricts_long_enough(dossier, policy, today) }
   claim if knows_every_field(policy, entry.record) { succeeds }
-  claim if succeeds { result.erases_the_rest(entry, dossier, policy, today) }
+  claim if succeeds { result.id == id and result.before == entry.record }
   claim if succeeds { result.follows_bars(entry, pin, dossier, policy, today) }
-  claim if succeeds and pin is not none { result.can_be_linked_to() }
-  claim if succeeds and entry.record.kind is not :address and result.fate is not :shared {
-    every target: RecordId {
-      if result.still_links_to(target) {
-        any field in entry.record.fields {
-          field.value == :link(target) and own_bar(entry, field, dossier, policy, today) is not none
-        }
-      }
-    }
-  }
 
   record = entry.record
   if untouched_fate(entry, pin) is some(fate) {

@@ -1,5 +1,4 @@
-// What `make` is proved to guarantee about each step of a plan, in terms of the record that will be
-// stored.
+// What a plan is proved to guarantee, in terms of the stored rows and promises.stet.
 part of plan
 
 // Each step leaves what the erasure should, and no record that it may touch is left out.
@@ -21,94 +20,6 @@ pub spec fn Plan.starts_from(self, state: State) -> Bool {
     state.records.row(@steps[j].id) == some(@steps[j].before)
       and every i in 0..j { @steps[i].id != @steps[j].id }
   }
-}
-
-// A held record, and an address that's shared, stay exactly as they are. A customer's number always
-// stays.
-spec fn Step.respects(self, entry: Entry) -> Bool {
-  @before == entry.record
-    and (@after is not none or entry.record.kind is not :customer)
-    and if entry.hold is not none or entry.is_shared { @after == some(entry.record) }
-}
-
-spec fn Step.keeps(self, field: Field) -> Bool {
-  @after is some(record)
-    and any kept in record.fields { kept.name == field.name and kept.value == field.value }
-}
-
-// A field that any running period covers keeps its value. An address has no periods of its own.
-spec fn Step.obeys(self, policy: Policy, today: time.Date) -> Bool {
-  if @before.kind is not :address and @before.date is some(date) {
-    every field in @before.fields {
-      every rule in policy.retention {
-        if rule.is_running(@before.kind, field.name, date, today) { @keeps(field) }
-      }
-    }
-  }
-}
-
-// Unless it's held, such a field is restricted until the last of those periods ends.
-spec fn Step.restricts_long_enough(
-  self,
-  dossier: Dossier,
-  policy: Policy,
-  today: time.Date,
-) -> Bool {
-  if @before.kind is not :address
-      and @fate is not :held(_) | :shared
-      and @before.date is some(date)
-      and @after is some(record) {
-    every field in record.fields {
-      every rule in policy.retention {
-        if rule.is_running(@before.kind, field.name, date, today)
-            and not leads_to_held_address(field, dossier) {
-          field.restricted_until is some(until) and until >= rule.last_day(date)
-        }
-      }
-    }
-  }
-}
-
-spec fn Step.still_links_to(self, id: RecordId) -> Bool {
-  @after is some(record) and any field in record.fields { field.value == :link(id) }
-}
-
-// The record stays, and if it's an address then so do all of its values.
-spec fn Step.can_be_linked_to(self) -> Bool {
-  @after is not none
-    and if @before.kind is :address {
-      every field in @before.fields { @keeps(field) }
-    }
-}
-
-// A value of the customer's own stays only for one of these reasons.
-spec fn Step.erases_the_rest(
-  self,
-  entry: Entry,
-  dossier: Dossier,
-  policy: Policy,
-  today: time.Date,
-) -> Bool {
-  if @before.kind is not :address
-      and entry.hold is none
-      and not entry.is_shared
-      and @after is some(record) {
-    every field in record.fields {
-      is_impersonal =
-        field.value is :text(_) and policy.treatment(record.kind, field.name) == some(:keep)
-      is_restricted = field.restricted_until is not none
-        and @before.date is some(date)
-        and any rule in policy.retention { rule.is_running(record.kind, field.name, date, today) }
-      is_impersonal or is_restricted or leads_to_held_address(field, dossier)
-    }
-  }
-}
-
-spec fn leads_to_held_address(field: Field, dossier: Dossier) -> Bool {
-  field.value is :link(id)
-    and dossier.entries.get(id) is some(target)
-    and target.record.kind is :address
-    and target.hold is not none
 }
 
 pub spec fn knows_all_of(policy: Policy, state: State, customer: RecordId) -> Bool {
@@ -147,19 +58,4 @@ pub proof fn just_the_lasting_fields_stay(
 
   spec stays = left is some(rest) and rest.has_value_of(field)
   claim stays == (field.value is :text(_) and step.lasting_names(later.policy).has(field.name))
-}
-
-// ## For the proofs
-
-spec fn Decision.follows(self, bar: Bar?, record: Record, policy: Policy) -> Bool {
-  match @action {
-    :barred(reason) => bar == some(reason)
-    :keep => bar is none
-      and @field.value is :text(_)
-      and policy.treatment(record.kind, @field.name) == some(:keep)
-    :blank => bar is none
-      and not policy.is_impersonal(record.kind, @field)
-      and policy.treatment(record.kind, @field.name) != some(:delete)
-    :delete => bar is none and policy.treatment(record.kind, @field.name) == some(:delete)
-  }
 }

@@ -45,6 +45,19 @@ spec fn is_pinned_by(pins: Map<RecordId, Bar>, link: Field, bar: Bar?) -> Bool {
   }
 }
 
+spec fn Decision.follows(self, bar: Bar?, record: Record, policy: Policy) -> Bool {
+  match @action {
+    :barred(reason) => bar == some(reason)
+    :keep => bar is none
+      and @field.value is :text(_)
+      and policy.treatment(record.kind, @field.name) == some(:keep)
+    :blank => bar is none
+      and not policy.is_impersonal(record.kind, @field)
+      and policy.treatment(record.kind, @field.name) != some(:delete)
+    :delete => bar is none and policy.treatment(record.kind, @field.name) == some(:delete)
+  }
+}
+
 spec fn Step.treats(self, field: Field, bar: Bar?, policy: Policy) -> Bool {
   if bar is not none or policy.is_impersonal(@before.kind, field) {
     @after is some(rest) and rest.has_value_of(field)
@@ -72,7 +85,9 @@ spec fn Step.follows_bars(
 ) -> Bool {
   opaque
   record = entry.record
-  if untouched_fate(entry, pin) is not none { return @after == some(record) }
+  if untouched_fate(entry, pin) is not none {
+    return @after == some(record) and @fate is :held(_) | :shared
+  }
 
   treats_all = every field in record.fields {
     @treats(field, bar_on(entry, field, pin, dossier, policy, today), policy)
