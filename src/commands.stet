@@ -23,10 +23,8 @@ pub fn run(
   policy: Policy,
   officer: Str,
 ) -> Reply {
-  claim if succeeds {
-    obeys(old state, state, command, policy, calendar.day_of((old tx).now))
-  }
-
+  spec today = calendar.day_of((old tx).now)
+  claim if succeeds { obeys(old state, state, command, policy, today) }
   claim if succeeds { state.is_as_valid_as(old state) }
   claim if succeeds { keeps_holds(old state, state, command) }
   claim if succeeds { heeds_checks(old state, state, command) }
@@ -34,6 +32,10 @@ pub fn run(
   claim if succeeds { follows_up_late_records(old state, state, command) }
   claim if succeeds { keeps_confirmations(old state, state) }
   claim if succeeds { is_logged(old state, state, command, officer, (old tx).now) }
+  claim if command is :confirm(id, code)
+      and erasure.is_on_offer(old state, id, code, policy, today) {
+    succeeds
+  }
 
   claim if succeeds and command is :confirm(id, _) and not is_repeat(old state, command) {
     any erasure.confirm(_, asked, _, _, _) returned confirmation {
@@ -47,35 +49,6 @@ pub fn run(
   claim never uses Log
   claim never uses Stdout
 
-  before = copy state
-  reply = perform(edit state, command, policy, officer, tx.now)
-  safeguards.guard_retention(before, state, policy, edit tx)
-  reply
-}
-
-fn perform(
-  edit state: State,
-  command: Command,
-  policy: Policy,
-  officer: Str,
-  now: Moment,
-) -> Reply {
-  claim if succeeds {
-    obeys(old state, state, command, policy, calendar.day_of(now))
-  }
-
-  claim if succeeds { state.is_as_valid_as(old state) }
-  claim if succeeds { keeps_holds(old state, state, command) }
-  claim if succeeds { heeds_checks(old state, state, command) }
-  claim if succeeds { state.remembers_ids_of(old state) }
-  claim if succeeds { follows_up_late_records(old state, state, command) }
-  claim if succeeds { keeps_confirmations(old state, state) }
-  claim if succeeds { is_logged(old state, state, command, officer, now) }
-  claim if command is :confirm(id, code)
-      and erasure.is_on_offer(old state, id, code, policy, calendar.day_of(now)) {
-    succeeds
-  }
-
   // An officer whose reply was lost can send the same confirmation again, for the saved letter.
   if command is :confirm(id, code)
       and state.latest_letter(id) is some(letter)
@@ -83,9 +56,11 @@ fn perform(
     return Reply { lines: letter.lines, summary: "already confirmed {requests.label(id)}" }
   }
 
+  before = copy state
   var reply = Reply { summary: "" }
-  event = apply(edit state, command, policy, calendar.day_of(now), edit reply)
-  state.add_to_log(audit.Entry { at: now, officer, event })
+  event = apply(edit state, command, policy, calendar.day_of(tx.now), edit reply)
+  state.add_to_log(audit.Entry { at: tx.now, officer, event })
+  safeguards.guard_retention(before, state, policy, edit tx)
   Reply { ..reply, summary: event.describe() }
 }
 
