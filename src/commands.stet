@@ -4,9 +4,10 @@ part command_promises
 
 import time
 import server/saved_state
+import ./addressee { Addressee }
 import ./audit
 import ./calendar
-import ./erasure
+import ./erasure { Confirmation }
 import ./holds { Hold, HoldId }
 import ./imports
 import ./plan { Tally }
@@ -16,13 +17,23 @@ import ./requests { RequestId }
 import ./safeguards
 import ./state { State }
 
+// A reply with a letter has to wait until the disk is purged of what was erased.
+pub type Answer =
+  | plain(Reply)
+
+  // A plan was carried out just now, and this is the only reply whose letter is addressed.
+  | erased(reply: Reply, recipient: Addressee)
+
+  // It had been carried out before, and the reply has the saved copy.
+  | repeated(Reply)
+
 pub fn run(
   edit state: State,
   edit tx: saved_state.Tx,
   command: Command,
   policy: Policy,
   officer: Str,
-) -> Reply {
+) -> Answer {
   spec today = calendar.day_of((old tx).now)
   claim if succeeds { obeys(old state, state, command, policy, today) }
   claim if succeeds { state.is_as_valid_as(old state) }
@@ -40,8 +51,9 @@ pub fn run(
   claim if succeeds and command is :confirm(id, _) and not is_repeat(old state, command) {
     any erasure.confirm(_, asked, _, _, _) returned confirmation {
       asked == id
-        and result.lines == confirmation.letter
-        and result.address == some(confirmation.address)
+        and result is :erased(reply, recipient)
+        and recipient == confirmation.recipient
+        and reply.lines == confirmation.wording.addressed_to(recipient)
     }
   }
 
@@ -53,52 +65,53 @@ pub fn run(
   if command is :confirm(id, code)
       and state.latest_letter(id) is some(letter)
       and letter.code == code {
-    return Reply { lines: letter.lines, summary: "already confirmed {requests.label(id)}" }
+    summary = "already confirmed {requests.label(id)}"
+    return :repeated(Reply { lines: letter.lines, summary })
   }
 
   before = copy state
-  var reply = Reply { summary: "" }
-  event = apply(edit state, command, policy, calendar.day_of(tx.now), edit reply)
+  Applied { event, answer } = apply(edit state, command, policy, calendar.day_of(tx.now))
   state.add_to_log(audit.Entry { at: tx.now, officer, event })
   safeguards.guard_retention(before, state, policy, edit tx)
-  Reply { ..reply, summary: event.describe() }
+  answer
 }
 
-// `reply` is for what the officer is told, but the log mustn't keep.
-fn apply(
-  edit state: State,
-  command: Command,
-  policy: Policy,
-  today: time.Date,
-  edit reply: Reply,
-) -> audit.Event {
+// The log keeps the event, and only the officer gets the answer.
+data Applied { event: audit.Event, answer: Answer }
+
+fn with_plain_reply(take event: audit.Event, take lines: List<Text> = []) -> Applied {
+  answer = Answer.plain(Reply { lines, summary: event.describe() })
+  Applied { event, answer }
+}
+
+fn apply(edit state: State, command: Command, policy: Policy, today: time.Date) -> Applied {
   proved require not is_repeat(state, command)
   claim if succeeds { heeds_checks(old state, state, command) }
   claim if succeeds { follows_up_late_records(old state, state, command) }
   claim if succeeds { keeps_confirmations(old state, state) }
 
   match command {
-    :open(customer) => :opened(state.open_request(customer, today), customer)
+    :open(customer) => with_plain_reply(:opened(state.open_request(customer, today), customer))
     :verify(id, method, has_passed) => {
       state.update_request(id, request => request.record_check(has_passed))
-      :checked(id, method, has_passed)
+      with_plain_reply(:checked(id, method, has_passed))
     }
     :confirm(id, code) => {
-      confirmation = erasure.confirm(edit state, id, code, policy, today)
-      reply.lines = confirmation.letter
-      reply.address = confirmation.address
-      :confirmed(id, confirmation.plan.tally())
+      Confirmation { tally, wording, recipient } =
+        erasure.confirm(edit state, id, code, policy, today)
+      event = audit.Event.confirmed(id, tally)
+      reply = Reply { lines: wording.addressed_to(recipient), summary: event.describe() }
+      Applied { event, answer: :erased(reply, recipient) }
     }
     :cancel(id) => {
       state.cancel_request(id)
-      :canceled(id)
+      with_plain_reply(:canceled(id))
     }
-    :hold(hold) => :placed(state.place_hold(hold), hold)
-    :release(id) => :released(id, state.release_hold(id))
+    :hold(hold) => with_plain_reply(:placed(state.place_hold(hold), hold))
+    :release(id) => with_plain_reply(:released(id, state.release_hold(id)))
     :import(offer) => {
       outcome = imports.run(edit state, offer.value)
-      reply.lines = outcome.lines()
-      :imported(outcome.counts)
+      with_plain_reply(:imported(outcome.counts), outcome.lines())
     }
   }
 }

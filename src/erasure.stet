@@ -2,9 +2,9 @@
 import codec
 import sha256
 import time
-import ./addressee
+import ./addressee { Addressee }
 import ./letter
-import ./plan { Plan }
+import ./plan { Plan, Tally }
 import ./plan_text
 import ./policy { Policy }
 import ./promises { Erasure }
@@ -61,8 +61,9 @@ pub fn propose(state: State, id: RequestId, policy: Policy, today: time.Date) ->
   Proposal { plan: proposed, code: codec.hex(digest[..6]), is_due }
 }
 
-// This letter is addressed, unlike the copy that's saved.
-pub data Confirmation { plan: Plan, letter: List<Text>, address: List<Text> }
+// Only the wording is saved. The plan may have erased the recipient's values, so this can be the
+// last that anyone sees of them.
+pub data Confirmation { tally: Tally, wording: letter.Wording, recipient: Addressee }
 
 // The plan is made again here, since a hold or the date may have changed it since it was shown.
 pub fn confirm(
@@ -99,13 +100,11 @@ pub fn confirm(
 
   // The letter is addressed from the records as they were, and the copy that's saved isn't.
   claim if succeeds and (old state).requests.row(id) is some(asked) {
-    any letter.write returned written {
-      result.letter == written.addressed_to(addressee.look_up(old state, asked.customer))
-    }
+    result.recipient == addressee.look_up(old state, asked.customer)
   }
 
-  claim if succeeds and (old state).requests.row(id) is some(asked) {
-    result.address == addressee.look_up(old state, asked.customer).lines()
+  claim if succeeds {
+    any letter.write returned written { result.wording == written }
   }
 
   claim before State.add_letter(_, _, saved) {
@@ -128,11 +127,7 @@ pub fn confirm(
   state.update_request(id, request => request.confirm(proposal.plan.is_final()))
   wording = letter.write(id, state.request(id).opened, proposal.plan, held_periods, policy, today)
   state.add_letter(id, Letter { code, lines: wording.unaddressed() })
-  Confirmation {
-    plan: proposal.plan,
-    letter: wording.addressed_to(recipient),
-    address: recipient.lines(),
-  }
+  Confirmation { tally: proposal.plan.tally(), wording, recipient }
 }
 
 // PLAN would offer this code.

@@ -27,16 +27,16 @@ type Happening =
 data Shop { state: State, model: Model, canceled: List<RequestId> = [] }
 
 // Runs a command as the store would, with its rules.
-fn Shop.reply_to(edit self, command: Command) -> protocol.Reply {
+fn Shop.answer_to(edit self, command: Command) -> commands.Answer {
   var after = copy @state, tx = saved_state.fake_tx("", @model.today.start_of_day())
-  reply = commands.run(edit after, edit tx, command, @model.policy, "olga")
+  answer = commands.run(edit after, edit tx, command, @model.policy, "olga")
   saved_state.run_rules(@state, after, edit tx)
   expect tx.broken_rule is none
   @state = after
-  reply
+  answer
 }
 
-fn Shop.run(edit self, command: Command) { _ = @reply_to(command) }
+fn Shop.run(edit self, command: Command) { _ = @answer_to(command) }
 
 fn Shop.verified_request(edit self, customer: RecordId) -> RequestId {
   if @state.requests.find(it => it.active_for, customer) is some((id, _)) { return id }
@@ -59,7 +59,8 @@ fn Shop.erase(edit self, customer: RecordId) {
   expect reading.held_in(inspected) == reading.held_in(shown)
 
   if proposal.is_due {
-    reply = @reply_to(:confirm(id, proposal.code))
+    :erased(reply, _) =
+      @answer_to(:confirm(id, proposal.code)) else panic("a due plan is carried out")
     written = @state.latest_letter(id) else panic("a confirmation writes a letter")
     expect reply.lines == @model.addressed(customer, written.lines)
     expect_full_account(@state, customer, written.lines)

@@ -123,11 +123,7 @@ fn parse_hold(word: Str) -> HoldId? {
 }
 
 // A reply is any number of indented lines, and then one that begins with OK or ERR.
-pub data Reply {
-  lines: List<Text> = [],
-  summary: Text,
-  address: List<Text>? = none,  // The top of the letter, if this command carried out an erasure.
-}
+pub data Reply { lines: List<Text> = [], summary: Text }
 
 pub fn Reply.text(self) -> Text { indented(@lines) + "OK {@summary}\n" }
 

@@ -89,20 +89,27 @@ fn run_query(query: Query, policy: Policy) -> Reply {
 
 // Returns once the change is on disk.
 fn run_command(command: Command, officer: Str, policy: Policy) -> Reply {
-  reply = database.change(
+  answer = database.change(
     rules.no_caller(),
     (state, tx) => commands.run(edit state, edit tx, command, policy, officer),
   )
 
-  if command is :confirm(_, _) {
-    purge.catch_up_with(database.state()) catch e {
-      address = reply.address else fail e
-      Log.line("can't yet remove erased data from the disk: {e}")
-      fail Unfinished { address }
+  match take answer {
+    :plain(reply) => reply
+    :erased(reply, recipient) => {
+      // If the letter can't be shown yet, the officer still gets its address, which a repeat lacks.
+      purge.catch_up_with(database.state()) catch e {
+        Log.line("can't yet remove erased data from the disk: {e}")
+        fail Unfinished { address: recipient.lines() }
+      }
+
+      reply
+    }
+    :repeated(reply) => {
+      purge.catch_up_with(database.state())
+      reply
     }
   }
-
-  reply
 }
 
 fn next_line(edit connection: listener.Connection) -> List<u8> {
