@@ -3,6 +3,7 @@
 import unicode
 import ./records { Record, RecordId, Value }
 import ./state { State }
+import ./visibility { Sight }
 
 pub data Addressee {
   name: Text? = none,
@@ -18,28 +19,28 @@ pub fn look_up(state: State, customer: RecordId) -> Addressee {
     and result.lives_at_home_of(customer, own, state)
 
   account = state.records.get(customer) else panic("a customer's number always stays")
-  var found = Addressee { name: shown_text(account, "name"), email: shown_text(account, "email") }
-  if shown_value(account, "home") is some(:link(id))
-      and shown_address(state, id, customer) is some(home) {
-    found.street = shown_text(home, "street")
-    found.town = shown_text(home, "town")
+  var found = Addressee {
+    name: shown_text(account, "name", :unrestricted_fields),
+    email: shown_text(account, "email", :unrestricted_fields),
+  }
+
+  if shown_value(account, "home", :unrestricted_fields) is some(:link(id))
+      and state.records.get(id) is some(home)
+      and home.kind is :address {
+    sight = visibility.viewer_for(state, customer).sight_of(id, home)
+    found.street = shown_text(home, "street", sight)
+    found.town = shown_text(home, "town", sight)
   }
 
   found
 }
 
-fn shown_address(state: State, id: RecordId, customer: RecordId) -> Record? {
-  address = try state.records.get(id)
-  if address.kind is not :address { return none }
-  if state.is_restricted_for(id, customer) { address } else { address.unrestricted() }
+fn shown_value(record: Record, name: Str, sight: Sight) -> Value? {
+  record.fields.first_where(field => field.name == name and sight.shows(field))?.value
 }
 
-fn shown_value(record: Record, name: Str) -> Value? {
-  record.fields.first_where(field => field.name == name and not field.is_restricted())?.value
-}
-
-fn shown_text(record: Record, name: Str) -> Text? {
-  if shown_value(record, name) is some(:text(text)) { text } else { none }
+fn shown_text(record: Record, name: Str, sight: Sight) -> Text? {
+  if shown_value(record, name, sight) is some(:text(text)) { text } else { none }
 }
 
 // ## As a letter shows it

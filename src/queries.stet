@@ -7,10 +7,11 @@ import ./plan
 import ./plan_text
 import ./policy { Policy }
 import ./protocol { Query, Reply }
-import ./records { Field }
+import ./records { Field, Record }
 import ./rejection { Rejection }
 import ./requests { RequestId }
 import ./state { State }
+import ./visibility { Sight }
 
 const page_size = 100
 
@@ -34,7 +35,8 @@ pub fn run(state: State, query: Query, policy: Policy, today: time.Date) -> Repl
 fn find(state: State, contact: Str) -> Reply {
   lines = state.find_customers(contact).map(id => {
     customer = state.records.get(id) else panic("a record's owner exists")
-    ([Text(id)] + customer.fields.map(field => describe_field(field))).join(" ")
+    fields = customer.fields.map(field => describe_field(field, :unrestricted_fields))
+    ([Text(id)] + fields).join(" ")
   })
 
   Reply { lines, summary: "{lines.size} found" }
@@ -46,14 +48,7 @@ fn inspect(state: State, id: RequestId, policy: Policy, today: time.Date) -> Rep
   gathered = dossier.gather(state, request.customer)
   entries = gathered.entries
   held = plan.held_records(gathered, policy, today)
-
-  // No plan marks a shared address as restricted, since the other customer still uses it. When
-  // they have gone, it stays unmarked until the next confirmation.
-  fields = entries.values().flat_map(entry => entry.record.fields)
-  in_use =
-    Set.of(fields.filter(field => not field.is_restricted()).filter_map(field => field.target()))
-  restricted =
-    Set.of(fields.filter_map(field => if field.is_restricted() { field.target() } else { none }))
+  viewer = visibility.viewer_for(state, request.customer)
 
   var lines = List<Text>()
   for record_id, entry in entries {
@@ -62,23 +57,23 @@ fn inspect(state: State, id: RequestId, policy: Policy, today: time.Date) -> Rep
     if entry.is_shared { heading.add(", shared with another customer") }
     if held.get(record_id) is some(ground) { heading.add(", held for {ground.name}") }
     lines.push(heading)
-    is_marked = entry.record.fields.any(field => field.is_restricted())
-    if entry.record.kind is :address and not is_marked and not in_use.has(record_id) {
-      lines.push("  only restricted links lead here")
-      continue
-    }
-
-    is_open = entry.record.kind is :address and not restricted.has(record_id)
-    shown = if is_open { entry.record.unrestricted() } else { entry.record }
-    for field in shown.fields { lines.push("  {describe_field(field)}") }
-    for name in entry.record.blanked { lines.push("  {name} (blank)") }
+    lines += describe_contents(entry.record, viewer.sight_of(record_id, entry.record))
   }
 
   Reply { lines, summary: entries.size.with_noun("record", "records") }
 }
 
-fn describe_field(field: Field) -> Text {
-  if field.restricted_until is some(until) { return "{field.name} (restricted until {until})" }
+fn describe_contents(record: Record, sight: Sight) -> List<Text> {
+  if sight is :no_field { return ["  only restricted links lead here"] }
+  record.fields.map(field => "  {describe_field(field, sight)}")
+    + record.blanked.map(name => "  {name} (blank)")
+}
+
+fn describe_field(field: Field, sight: Sight) -> Text {
+  if field.restricted_until is some(until) and not sight.shows(field) {
+    return "{field.name} (restricted until {until})"
+  }
+
   match field.value {
     :text(text) => "{field.name}={protocol.quote(text)}"
     :link(id) => "{field.name}->{id}"
@@ -86,10 +81,10 @@ fn describe_field(field: Field) -> Text {
 }
 
 // FIND and INSPECT describe a restricted field in the same words whatever its value is.
-pub proof fn restricted_value_is_hidden(field: Field, other: records.Value) {
-  require field.restricted_until is not none
+pub proof fn restricted_value_is_hidden(field: Field, other: records.Value, sight: Sight) {
+  require field.restricted_until is not none, sight is not :every_field
 
-  claim describe_field(field) == describe_field(Field { ..field, value: other })
+  claim describe_field(field, sight) == describe_field(Field { ..field, value: other }, sight)
 }
 
 fn show_plan(state: State, id: RequestId, policy: Policy, today: time.Date) -> Reply {

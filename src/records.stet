@@ -51,12 +51,6 @@ pub fn Record.targets(self) -> List<RecordId> {
   @fields.filter_map(field => field.target())
 }
 
-// An address is shown like this to a customer who has no restricted link to it. The restrictions
-// are then from someone else's erasure, or from links that have gone.
-pub fn Record.unrestricted(self) -> Record {
-  Record { ..self, fields: @fields.map(field => Field { ..field, restricted_until: none }) }
-}
-
 // ## For claims
 
 pub spec fn Record.has_value_of(self, field: Field) -> Bool {
@@ -75,6 +69,16 @@ pub spec fn is_cut_off(left: Record?) -> Bool {
 
 pub spec fn Record.links_to(self, id: RecordId) -> Bool {
   any field in @fields { field.value == :link(id) }
+}
+
+pub spec fn Record.has_restricted_link_to(self, id: RecordId) -> Bool {
+  any field in @fields {
+    field.value == :link(id) and field.restricted_until is not none
+  }
+}
+
+pub spec fn Record.has_unrestricted_link_to(self, id: RecordId) -> Bool {
+  any field in @fields { field.value == :link(id) and field.restricted_until is none }
 }
 
 // An address is the only thing that two customers may have in common, and an anonymous record leads

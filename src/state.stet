@@ -197,9 +197,15 @@ pub spec fn State.has_restricted_link(self, customer: RecordId, to: RecordId) ->
   any from: RecordId {
     @records.row(from) is some(record)
       and record.owner == some(customer)
-      and any link in record.fields {
-        link.value == :link(to) and link.restricted_until is not none
-      }
+      and record.has_restricted_link_to(to)
+  }
+}
+
+pub spec fn State.has_unrestricted_link(self, customer: RecordId, to: RecordId) -> Bool {
+  any from: RecordId {
+    @records.row(from) is some(record)
+      and record.owner == some(customer)
+      and record.has_unrestricted_link_to(to)
   }
 }
 
@@ -300,18 +306,6 @@ pub fn State.records_of(self, customer: RecordId) -> List<(RecordId, Record)> {
 pub fn State.is_linked_from(self, id: RecordId, customer: RecordId) -> Bool {
   for row in @records.all_with_key(it => it.owner, customer) {
     if row.value().targets().has(id) { return true }
-  }
-
-  false
-}
-
-pub fn State.is_restricted_for(self, id: RecordId, customer: RecordId) -> Bool {
-  claim result == @has_restricted_link(customer, id)
-
-  for row in @records.all_with_key(it => it.owner, customer) {
-    if row.value().fields.any(field => field.value == :link(id) and field.is_restricted()) {
-      return true
-    }
   }
 
   false
