@@ -42,11 +42,6 @@ pub fn gather(state: State, customer: RecordId) -> Dossier {
   Dossier { customer, entries }
 }
 
-pub fn Dossier.without_holds(take self) -> Dossier {
-  for _, edit entry in @entries { entry.hold = none }
-  self
-}
-
 fn own_entries(state: State, customer: RecordId) -> Map<RecordId, Entry> {
   claim every id: RecordId { result.has(id) == state.is_owned_by(id, customer) }
   claim every id, entry in result { entry.is_true_to(state, id, customer) }

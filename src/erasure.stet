@@ -116,7 +116,6 @@ pub fn confirm(
   if not proposal.is_due { fail Rejection.early }
 
   recipient = addressee.look_up(state, state.request(id).customer)  // The plan may erase these.
-  held_periods = proposal.plan.held_periods(state, policy, today)
   spec erasure = Erasure { before: state, customer: proposal.plan.customer, policy, today }
   state.carry_out(proposal.plan)
   prove if erasure.before.is_sound() { erasure.ends_in(state) }
@@ -125,7 +124,7 @@ pub fn confirm(
   }
 
   state.update_request(id, request => request.confirm(proposal.plan.is_final()))
-  wording = letter.write(id, state.request(id).opened, proposal.plan, held_periods, policy, today)
+  wording = letter.write(id, state.request(id).opened, proposal.plan, policy, today)
   state.add_letter(id, Letter { code, lines: wording.unaddressed() })
   Confirmation { tally: proposal.plan.tally(), wording, recipient }
 }

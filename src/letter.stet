@@ -5,8 +5,9 @@
 import time
 import unicode/wrapping
 import ./addressee { Addressee }
+import ./held_periods { HeldPeriod }
 import ./holds { Ground }
-import ./plan { Action, Bar, HeldPeriod, Plan, Step }
+import ./plan { Action, Bar, Plan, Step }
 import ./policy { Policy }
 import ./records { FieldName, Kind, RecordId }
 import ./requests { RequestId }
@@ -28,7 +29,6 @@ pub fn write(
   id: RequestId,
   opened: time.Date,
   plan: Plan,
-  held_periods: Map<RecordId, List<HeldPeriod>>,
   policy: Policy,
   today: time.Date,
 ) -> Wording {
@@ -39,7 +39,7 @@ pub fn write(
   var lines = paragraph(
     "We have dealt with your request of {opened} to erase your personal data (Art. 17 GDPR)."
   )
-  lines += erased(plan) + barred(plan) + under_holds(plan, held_periods)
+  lines += erased(plan) + barred(plan) + under_holds(plan, held_periods.find(plan, policy, today))
   lines += attached(plan) + anonymous(plan) + shared(plan)
   if not plan.is_final() {
     lines += paragraph(
@@ -134,9 +134,9 @@ fn barred(plan: Plan) -> List<Text> {
 }
 
 // These follow the holds' sections, whose headings sort after the periods'.
-fn under_holds(plan: Plan, held_periods: Map<RecordId, List<HeldPeriod>>) -> List<Text> {
+fn under_holds(plan: Plan, all_periods: Map<RecordId, List<HeldPeriod>>) -> List<Text> {
   by_reason(plan, step => {
-    periods = held_periods.get(step.id) else return []
+    periods = all_periods.get(step.id) else return []
     periods.map((HeldPeriod { field, retention }) => Reason {
       heading: "Even if that ends sooner, we must keep the following until {retention.until}, "
         + "because {retention.reason} ({retention.basis}):",

@@ -15,10 +15,7 @@ fn letter_to(
   }
 
   made = plan.make(dossier.gather(state, customer), terms, day(today))
-  held_periods = made.held_periods(state, terms, day(today))
-  write(RequestId(1), day("2027-01-04"), made, held_periods, terms, day(today))
-    .unaddressed()
-    .join("\n")
+  write(RequestId(1), day("2027-01-04"), made, terms, day(today)).unaddressed().join("\n")
 }
 
 test "the letter says what was erased, what remains and why" {

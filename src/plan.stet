@@ -18,6 +18,7 @@ pub data Step {
   after: Record?,  // It's none if the record is removed.
   fate: Fate,
   decisions: List<Decision>,  // A shared or held record has none, since it's left as it is.
+  is_shared: Bool = false,    // The fate doesn't show this for an address that's held too.
 }
 
 pub type Fate =
@@ -88,7 +89,7 @@ fn own_bar(entry: Entry, field: Field, dossier: Dossier, policy: Policy, today: 
 }
 
 // A link that has to stay pins the record that it leads to. Returns each one's strongest pin.
-fn find_pins(dossier: Dossier, policy: Policy, today: time.Date) -> Map<RecordId, Bar> {
+pub fn find_pins(dossier: Dossier, policy: Policy, today: time.Date) -> Map<RecordId, Bar> {
   claim every id: RecordId { is_pin(result.get(id), id, dossier, policy, today) }
 
   var pins = Map<RecordId, Bar>()
@@ -157,7 +158,14 @@ fn plan_record(
 
   record = entry.record
   if untouched_fate(entry, pin) is some(fate) {
-    return Step { id, before: record, after: record, fate, decisions: [] }
+    return Step {
+      id,
+      before: record,
+      after: record,
+      fate,
+      decisions: [],
+      is_shared: entry.is_shared,
+    }
   }
 
   var decisions = List<Decision>()
@@ -198,7 +206,7 @@ fn plan_record(
 
 // An address is part of what links to it, so its fields stay as long as the link does. Any other
 // record that's pinned only has to go on existing.
-fn bar_on(
+pub fn bar_on(
   entry: Entry,
   field: Field,
   pin: Bar?,
@@ -278,7 +286,7 @@ pub fn Step.names_where(self, test: fn(Action) -> Bool) -> List<FieldName> {
   @decisions.filter(decision => test(decision.action)).map(decision => decision.field.name)
 }
 
-fn Step.fields_barred_by(self, test: fn(Bar) -> Bool) -> List<Field> {
+pub fn Step.fields_barred_by(self, test: fn(Bar) -> Bool) -> List<Field> {
   if @fate is :held(ground) and test(:hold(ground)) { return @before.fields }
   @decisions
     .filter(decision => decision.action is :barred(bar) and test(bar))
@@ -306,34 +314,4 @@ pub fn held_records(dossier: Dossier, policy: Policy, today: time.Date) -> Map<R
   }
 
   held
-}
-
-pub data HeldPeriod { field: FieldName, retention: Retention }
-
-// Returns each record's fields that this plan leaves for a hold, and that it would restrict if
-// there were no holds at all. That isn't read off a second plan, which a field that the policy
-// doesn't know could stop. `state` is the one that the plan was made from.
-pub fn Plan.held_periods(
-  self,
-  state: State,
-  policy: Policy,
-  today: time.Date,
-) -> Map<RecordId, List<HeldPeriod>> {
-  var periods = Map<RecordId, List<HeldPeriod>>()
-  if not @steps.any(step => step.fate is :held(_)) { return periods }
-
-  unheld = dossier.gather(state, @customer).without_holds()
-  pins = find_pins(unheld, policy, today)
-  for step in @steps {
-    entry = unheld.entries[step.id]
-    if entry.is_shared { continue }
-    for field in step.fields_barred_by(bar => bar is :hold(_)) {
-      bar = bar_on(entry, field, pins.get(step.id), unheld, policy, today)
-      if bar is some(:retention(retention)) {
-        periods.get_or_insert(step.id, []).push(HeldPeriod { field: field.name, retention })
-      }
-    }
-  }
-
-  periods
 }
