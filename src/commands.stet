@@ -53,7 +53,7 @@ pub fn run(
       asked == id
         and result is :erased(reply, recipient)
         and recipient == confirmation.recipient
-        and reply.lines == confirmation.wording.addressed_to(recipient)
+        and reply.lines == confirmation.draft.addressed_to(recipient)
     }
   }
 
@@ -97,10 +97,10 @@ fn apply(edit state: State, command: Command, policy: Policy, today: time.Date) 
       with_plain_reply(:checked(id, method, has_passed))
     }
     :confirm(id, code) => {
-      Confirmation { tally, wording, recipient } =
+      Confirmation { tally, draft, recipient } =
         erasure.confirm(edit state, id, code, policy, today)
       event = audit.Event.confirmed(id, tally)
-      reply = Reply { lines: wording.addressed_to(recipient), summary: event.describe() }
+      reply = Reply { lines: draft.addressed_to(recipient), summary: event.describe() }
       Applied { event, answer: :erased(reply, recipient) }
     }
     :cancel(id) => {

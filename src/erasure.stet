@@ -61,9 +61,9 @@ pub fn propose(state: State, id: RequestId, policy: Policy, today: time.Date) ->
   Proposal { plan: proposed, code: codec.hex(digest[..6]), is_due }
 }
 
-// Only the wording is saved. The plan may have erased the recipient's values, so this can be the
+// Only the draft is saved. The plan may have erased the recipient's values, so this can be the
 // last that anyone sees of them.
-pub data Confirmation { tally: Tally, wording: letter.Wording, recipient: Addressee }
+pub data Confirmation { tally: Tally, draft: letter.Draft, recipient: Addressee }
 
 // The plan is made again here, since a hold or the date may have changed it since it was shown.
 pub fn confirm(
@@ -104,7 +104,7 @@ pub fn confirm(
   }
 
   claim if succeeds {
-    any letter.write returned written { result.wording == written }
+    any letter.write returned written { result.draft == written }
   }
 
   claim before State.add_letter(_, _, saved) {
@@ -124,9 +124,9 @@ pub fn confirm(
   }
 
   state.update_request(id, request => request.confirm(proposal.plan.is_final()))
-  wording = letter.write(id, state.request(id).opened, proposal.plan, policy, today)
-  state.add_letter(id, Letter { code, lines: wording.unaddressed() })
-  Confirmation { tally: proposal.plan.tally(), wording, recipient }
+  draft = letter.write(id, state.request(id).opened, proposal.plan, policy, today)
+  state.add_letter(id, Letter { code, lines: draft.unaddressed() })
+  Confirmation { tally: proposal.plan.tally(), draft, recipient }
 }
 
 // PLAN would offer this code.

@@ -7,23 +7,23 @@ import unicode/wrapping
 import ./addressee { Addressee }
 import ./held_periods { HeldPeriod }
 import ./holds { Ground }
-import ./plan { Action, Bar, Plan, Step }
+import ./plan { Action, Plan, Step }
 import ./policy { Policy }
-import ./records { FieldName, Kind, RecordId }
+import ./records { FieldName, Kind }
 import ./requests { RequestId }
 
 const line_width = 76.0
 
 // All of a letter but its address and greeting.
-pub data Wording { heading: List<Text>, body: List<Text> }
+pub data Draft { heading: List<Text>, body: List<Text> }
 
-pub fn Wording.addressed_to(self, recipient: Addressee) -> List<Text> {
+pub fn Draft.addressed_to(self, recipient: Addressee) -> List<Text> {
   var lines = recipient.lines()
   if not lines.is_empty() { lines.push("") }
   lines + @heading + [Text(), recipient.greeting()] + @body
 }
 
-pub fn Wording.unaddressed(self) -> List<Text> { @addressed_to(Addressee {}) }
+pub fn Draft.unaddressed(self) -> List<Text> { @addressed_to(Addressee {}) }
 
 pub fn write(
   id: RequestId,
@@ -31,7 +31,7 @@ pub fn write(
   plan: Plan,
   policy: Policy,
   today: time.Date,
-) -> Wording {
+) -> Draft {
   heading: List<Text> = [
     "Date: {today}",
     "Reference: {requests.label(id)}, customer number {plan.customer}",
@@ -39,7 +39,10 @@ pub fn write(
   var lines = paragraph(
     "We have dealt with your request of {opened} to erase your personal data (Art. 17 GDPR)."
   )
-  lines += erased(plan) + barred(plan) + under_holds(plan, held_periods.find(plan, policy, today))
+  lines += erased(plan) + under_periods(plan)
+
+  // The second part begins "Even if that ends sooner", so it has to come right after the holds.
+  lines += under_holds(plan) + periods_after_holds(plan, policy, today)
   lines += attached(plan) + anonymous(plan) + shared(plan)
   if not plan.is_final() {
     lines += paragraph(
@@ -55,7 +58,7 @@ pub fn write(
       + "of our steps, to show that we handled your request. You may complain to a data protection "
       + "authority (Art. 77 GDPR) or go to court (Art. 79 GDPR)."
   )
-  Wording { heading, body: lines + paragraph("Yours sincerely,") + ["The privacy office"] }
+  Draft { heading, body: lines + paragraph("Yours sincerely,") + ["The privacy office"] }
 }
 
 fn paragraph(text: Str) -> List<Text> {
@@ -100,58 +103,72 @@ fn erased(plan: Plan) -> List<Text> {
 
 // ## What remains
 
-// A part of a record, and the heading that says why it stays.
-data Reason { heading: Text, part: Text }
-
-// There's a section for each reason, with the parts that stay because of it.
-fn by_reason(plan: Plan, reasons_for: fn(Step) -> List<Reason>) -> List<Text> {
-  var items_by_heading = Map<Text, List<Item>>()
-  for step in plan.steps {
-    var parts_by_heading = Map<Text, List<Text>>()
-    for reason in reasons_for(step) {
-      parts_by_heading.get_or_insert(reason.heading, []).push(reason.part)
-    }
-
-    for heading, parts in parts_by_heading {
-      items_by_heading.get_or_insert(heading, []).push(item_for(step, parts))
-    }
-  }
-
-  items_by_heading.keys().sorted().flat_map(heading => section(heading, items_by_heading[heading]))
-}
-
-fn barred(plan: Plan) -> List<Text> {
-  by_reason(plan, step => {
-    if step.fate is :held(ground) {
-      return [Reason { heading: explain(:hold(ground)), part: "all of it" }]
-    }
-
+fn under_periods(plan: Plan) -> List<Text> {
+  sections_by_date(plan, step => {
     step.decisions.filter_map(decision => {
-      :barred(bar) = decision.action else return none
-      Reason { heading: explain(bar), part: in_words(decision.field.name) }
+      :barred(:retention(retention)) = decision.action else return none
+      DatedField {
+        until: retention.until,
+        heading: "Until {retention.until}, we keep the following for one purpose only, because "
+          + "{retention.reason} ({retention.basis}):",
+        name: decision.field.name,
+      }
     })
   })
 }
 
-// These follow the holds' sections, whose headings sort after the periods'.
-fn under_holds(plan: Plan, all_periods: Map<RecordId, List<HeldPeriod>>) -> List<Text> {
-  by_reason(plan, step => {
-    periods = all_periods.get(step.id) else return []
-    periods.map((HeldPeriod { field, retention }) => Reason {
+fn under_holds(plan: Plan) -> List<Text> {
+  Ground.all.sorted_by(ground => place_in_letter(ground)).flat_map(ground => {
+    section(
+      "We can't erase the following while {describe(ground)} (Art. 17(3) GDPR):",
+      plan.steps.filter_map(step => held_part(step, ground)),
+    )
+  })
+}
+
+fn held_part(step: Step, ground: Ground) -> Item? {
+  if step.fate == :held(ground) { return item_for(step, ["all of it"]) }
+  fields_where(step, action => action is :barred(:hold(found)) and found == ground)
+}
+
+fn periods_after_holds(plan: Plan, policy: Policy, today: time.Date) -> List<Text> {
+  by_record = held_periods.find(plan, policy, today)
+  sections_by_date(plan, step => {
+    periods = by_record.get(step.id) else return []
+    periods.map((HeldPeriod { field, retention }) => DatedField {
+      until: retention.until,
       heading: "Even if that ends sooner, we must keep the following until {retention.until}, "
         + "because {retention.reason} ({retention.basis}):",
-      part: in_words(field),
+      name: field,
     })
   })
 }
 
-fn explain(bar: Bar) -> Text {
-  match bar {
-    :retention(retention) =>
-      "Until {retention.until}, we keep the following for one purpose only, because "
-        + "{retention.reason} ({retention.basis}):"
-    :hold(ground) => "We can't erase the following while {describe(ground)} (Art. 17(3) GDPR):"
+// A field that has to stay until a date, and the heading that says why.
+data DatedField { until: time.Date, heading: Text, name: FieldName }
+
+// There's a section for each heading, with the earliest date first. Those with the same date are in
+// the order of their words.
+fn sections_by_date(plan: Plan, fields_of: fn(Step) -> List<DatedField>) -> List<Text> {
+  var sections = Map<(time.Date, Text), List<Item>>()
+  for step in plan.steps {
+    var parts_by_section = Map<(time.Date, Text), List<Text>>()
+    for field in fields_of(step) {
+      parts_by_section.get_or_insert((field.until, field.heading), []).push(in_words(field.name))
+    }
+
+    for key, parts in parts_by_section {
+      sections.get_or_insert(key, []).push(item_for(step, parts))
+    }
   }
+
+  sections.keys().sorted().flat_map(key => section(key.1, sections[key]))
+}
+
+table place_in_letter(ground: Ground) -> Int {
+  :official_order => 1
+  :litigation     => 2
+  :tax_audit      => 3
 }
 
 table describe(ground: Ground) -> Str {
