@@ -1,10 +1,9 @@
 // The stored tables. safeguards.stet has the rules that every change to them has to follow.
-import sha256
 import time
-import unicode
 import server/saved_state
 import server/store
 import ./audit
+import ./contacts
 import ./dataset { CheckedRecords }
 import ./holds { Ground, Hold, HoldId }
 import ./plan { Plan }
@@ -35,30 +34,10 @@ pub RecordIndexes is store.Indexes<RecordId, Record> {
       if field.name is "name" | "email"
           and field.value is :text(text)
           and not field.is_restricted() {
-        @contact.add(contact_key(text))
+        @contact.add(contacts.key_for(text))
       }
     }
   }
-}
-
-// It's a hash because an index limits the size of its keys.
-fn contact_key(text: Str) -> [u8; 32] {
-  sha256.sha256(with_plain_i(unicode.words(unicode.name_key(text)).join(" ")))
-}
-
-const dot_above: Char = '\u{307}'
-
-// In lower case, ı stays as it is, and İ becomes an i with one more dot, which may follow an
-// accent.
-fn with_plain_i(lower: Str) -> Text {
-  var plain = "", is_on_i = false
-  for c in unicode.nfd(lower).chars {
-    if unicode.category(c) is not :nonspacing_mark { is_on_i = c is 'i' | 'ı' }
-    if is_on_i and c == dot_above { continue }
-    plain.push_char(if c == 'ı' { 'i' } else { c })
-  }
-
-  plain
 }
 
 pub data HoldIndexes { record: store.Index<RecordId> }
@@ -239,7 +218,7 @@ pub fn State.add_records(edit self, added: Map<RecordId, Record>) {
 
 // Returns the customers who have this name or e-mail address in any of their records.
 pub fn State.find_customers(self, contact: Str) -> List<RecordId> {
-  matches = @records.all_with_key(it => it.contact, contact_key(contact)).values()
+  matches = @records.all_with_key(it => it.contact, contacts.key_for(contact)).values()
   Set.of(matches.filter_map(record => record.owner)).keys().sorted()
 }
 

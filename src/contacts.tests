@@ -1,5 +1,6 @@
 import ./dataset { Dataset }
 import ./samples
+import ./state { State }
 
 // Each list has the ways to write one letter, and no two lists are for the same one.
 const letters: List<List<Text>> = [
