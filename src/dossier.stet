@@ -35,7 +35,7 @@ pub fn gather(state: State, customer: RecordId) -> Dossier {
 
     if entries.has(id) { continue }
     address = state.records.get(id) else panic("no link is broken")
-    is_shared = state.is_linked_from_others(id, customer)
+    is_shared = state.finds_used_by_others(id, customer)
     entries[id] = Entry { record: address, hold: state.hold_on(id), is_shared }
   }
 

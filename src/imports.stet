@@ -253,6 +253,6 @@ fn is_lost_to(state: State, offer: Offer, customer: RecordId, id: RecordId) -> B
     some(:cut_off_address) => true
 
     // It has come back, but not for an erased customer, unless they've used it since.
-    some(:removed(_)) => state.was_erased(customer) and not state.is_linked_from(id, customer)
+    some(:removed(_)) => state.was_erased(customer) and not state.finds_used_by(id, customer)
   }
 }

@@ -168,8 +168,28 @@ pub spec fn State.is_used_by(self, id: RecordId, customer: RecordId) -> Bool {
   any from: RecordId { @has_link(from, id) and @is_owned_by(from, customer) }
 }
 
+pub fn State.finds_used_by(self, id: RecordId, customer: RecordId) -> Bool {
+  claim result == @is_used_by(id, customer)
+
+  for row in @records.all_with_key(it => it.owner, customer) {
+    if row.value().targets().has(id) { return true }
+  }
+
+  false
+}
+
 pub spec fn State.is_used_by_others(self, id: RecordId, customer: RecordId) -> Bool {
   any from: RecordId { @has_link(from, id) and not @is_owned_by(from, customer) }
+}
+
+pub fn State.finds_used_by_others(self, id: RecordId, customer: RecordId) -> Bool {
+  claim result == @is_used_by_others(id, customer)
+
+  for row in @records.all_with_key(it => it.target, id) {
+    if row.value().owner != some(customer) { return true }
+  }
+
+  false
 }
 
 pub spec fn State.has_restricted_link(self, customer: RecordId, to: RecordId) -> Bool {
@@ -280,24 +300,6 @@ pub fn State.records_of(self, customer: RecordId) -> List<(RecordId, Record)> {
   }
 
   @records.all_with_key(it => it.owner, customer).to_list()
-}
-
-pub fn State.is_linked_from(self, id: RecordId, customer: RecordId) -> Bool {
-  for row in @records.all_with_key(it => it.owner, customer) {
-    if row.value().targets().has(id) { return true }
-  }
-
-  false
-}
-
-pub fn State.is_linked_from_others(self, id: RecordId, customer: RecordId) -> Bool {
-  claim result == @is_used_by_others(id, customer)
-
-  for row in @records.all_with_key(it => it.target, id) {
-    if row.value().owner != some(customer) { return true }
-  }
-
-  false
 }
 
 // ## Holds
