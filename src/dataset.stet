@@ -2,6 +2,8 @@
 import json { Json }
 import ./holds { Hold }
 import ./records { Field, FieldName, Kind, Record, RecordDate, RecordId }
+import ./references
+import ./state { State }
 
 pub data Dataset is Json { records: List<Row>, holds: List<Hold> = [] }
 
@@ -46,18 +48,9 @@ pub fn Dataset.to_offer(self) -> Offer {
 
 // Fails unless the records and holds fit together.
 pub fn Dataset.to_records(self) -> CheckedRecords {
-  Offer { by_id: all, .. } = @to_offer()
-  for id, record in all {
-    if reference_problem(record, all) is some(problem) { fail BadRecord { id, problem } }
-  }
-
-  for hold in @holds {
-    if not all.has(hold.record) {
-      fail BadRecord { id: hold.record, problem: "has a hold, but doesn't exist" }
-    }
-  }
-
-  CheckedRecords { by_id: all }
+  offer = @to_offer()
+  references.check(State.new(), offer)
+  CheckedRecords { by_id: take offer.by_id }
 }
 
 fn Row.problem(self) -> Text? {
@@ -90,23 +83,4 @@ fn Row.to_record(self) -> Record {
   links = @links.map((name, id) => Field { name, value: :link(id) })
   owner: RecordId? = if @kind is :customer { @id } else { @owner }
   Record { kind: @kind, owner, date: @date, fields: texts + links }
-}
-
-// An address is the only thing that two customers may have in common.
-fn reference_problem(record: Record, all: Map<RecordId, Record>) -> Text? {
-  claim if result is none and is_complete(record) { record.fits_into(SpecMap.of(all)) }
-
-  if record.owner is some(owner) and all.get(owner)?.kind != some(:customer) {
-    return "has an owner that isn't a customer"
-  }
-
-  for field in record.fields {
-    id = field.target() else continue
-    target = all.get(id) else return "links to {id}, which doesn't exist"
-    if target.kind is not :address and target.owner != record.owner {
-      return "links to {id}, which is another customer's"
-    }
-  }
-
-  none
 }

@@ -28,7 +28,7 @@ pub spec fn adds_all_new(offer: Offer, before: State, after: State) -> Bool {
   }
 }
 
-spec fn is_new(state: State, id: RecordId, record: Record) -> Bool {
+pub spec fn is_new(state: State, id: RecordId, record: Record) -> Bool {
   record.owner is some(owner)
     and state.records.row(id) is none
     and state.traces.row(id) is none
@@ -46,32 +46,6 @@ pub spec fn places_all(wanted: [Hold], after: State) -> Bool {
 }
 
 // ## For the proofs
-
-spec fn stored_or_offered(state: State, offer: Offer, id: RecordId) -> Record? {
-  if state.records.row(id) is some(stored) { return stored }
-  if state.traces.row(id) is none { offer.by_id.get(id) } else { none }
-}
-
-// What `check` finds of a record that's to be added.
-spec fn is_checked(state: State, offer: Offer, record: Record) -> Bool {
-  record.owner is some(owner)
-    and stored_or_offered(state, offer, owner) is some(customer)
-    and customer.kind is :customer
-    and every id: RecordId {
-      if record.links_to(id) {
-        match stored_or_offered(state, offer, id) {
-          some(target) => target.owner is none or target.owner == record.owner
-          none => state.traces.row(id) is not none
-        }
-      }
-    }
-}
-
-spec fn are_checked(state: State, offer: Offer) -> Bool {
-  every id, record in offer.by_id {
-    if is_new(state, id, record) { is_checked(state, offer, record) }
-  }
-}
 
 spec fn arrives_as(state: State, offer: Offer, record: Record, arrived: Record) -> Bool {
   record.owner is some(owner)
@@ -132,7 +106,9 @@ proof fn selection_is_harmless(
 }
 
 proof fn selection_fits(before: State, after: State, offer: Offer, added: Map<RecordId, Record>) {
-  require before.is_sound(), are_checked(before, offer), has_all_new(before, offer, added)
+  require before.is_sound(),
+    references.are_checked(before, offer),
+    has_all_new(before, offer, added)
   require is_selection(before, offer, added), after.has_gained(added, before)
 
   claim after.is_sound()

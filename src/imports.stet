@@ -2,9 +2,10 @@
 part import_promises
 
 import ./audit
-import ./dataset { BadRecord, Offer }
+import ./dataset { Offer }
 import ./holds { Hold, HoldId }
 import ./records { Record, RecordId }
+import ./references
 import ./rejection { Rejection }
 import ./requests { RequestId }
 import ./state { State }
@@ -32,7 +33,7 @@ pub fn run(edit state: State, offer: Offer) -> Outcome {
 
   claim identical(state.traces, (old state).traces) and identical(state.log, (old state).log)
 
-  check(state, offer)
+  references.check(state, offer) catch bad { fail Rejection.bad_record(bad) }
   added = select(state, offer)
   spec before = state
   state.add_records(added)
@@ -108,72 +109,6 @@ pub fn Outcome.lines(self) -> List<Text> {
       "{requests.label(late.request)} for {late.customer} got "
         + late.count.with_noun("late record", "late records")
     })
-}
-
-// ## Checking the file
-
-fn check(state: State, offer: Offer) {
-  claim if succeeds { are_checked(state, offer) }
-
-  for id, record in offer.by_id {
-    if reference_problem(state, offer, id, record) is some(problem) {
-      fail Rejection.bad_record(BadRecord { id, problem })
-    }
-  }
-
-  for hold in offer.holds {
-    if look_up(state, offer, hold.record) is none {
-      fail Rejection.bad_record(BadRecord {
-        id: hold.record,
-        problem: "has a hold, but doesn't exist",
-      })
-    }
-  }
-}
-
-// An address has no owner, and nor has a record that an erasure removed or cut off.
-data Known { is_customer: Bool, owner: RecordId? }
-
-// A stored record counts, and not the file's copy of it.
-fn look_up(state: State, offer: Offer, id: RecordId) -> Known? {
-  if state.records.get(id) is some(stored) {
-    return Known { is_customer: stored.kind is :customer, owner: stored.owner }
-  }
-
-  if state.traces.has(id) {
-    return Known { is_customer: false, owner: offer.by_id.get(id)?.owner }
-  }
-
-  offered = try offer.by_id.get(id)
-  Known { is_customer: offered.kind is :customer, owner: offered.owner }
-}
-
-fn reference_problem(state: State, offer: Offer, id: RecordId, record: Record) -> Text? {
-  claim if result is none and offer.by_id.get(id) == some(record) and is_new(state, id, record) {
-    is_checked(state, offer, record)
-  }
-
-  owner = try record.owner  // An address refers to nothing.
-  if record.kind is not :customer and look_up(state, offer, owner)?.is_customer != some(true) {
-    return "has an owner that isn't a customer"
-  }
-
-  for field in record.fields {
-    target = field.target() else continue
-    known = look_up(state, offer, target) else {
-      // An earlier version may have removed it, and this record will be skipped.
-      if state.has_untraced_erasure(owner) { continue }
-      return "links to {target}, which doesn't exist"
-    }
-
-    if known.owner is some(other)
-        and other != owner
-        and state.records.get(id)?.owner != some(other) {
-      return "links to {target}, which is another customer's"
-    }
-  }
-
-  none
 }
 
 // ## What comes in
