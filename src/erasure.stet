@@ -12,11 +12,6 @@ import ./rejection { Rejection }
 import ./requests { RequestId }
 import ./state { Letter, State }
 
-// The code is a digest of the lines that the officer is shown, so it confirms no other plan. It's
-// saved with the letter, so it leaves out the records' ids, or a guess at an erased link could be
-// checked against it. A record's place in the plan stands for its id. An imported record could take
-// the place of an erased one, so the code also counts the imports that have reached this request.
-//
 // A first plan is always due, since the customer is owed a letter even if nothing can go. A later
 // one is due when it would change a record, finish the request or account for a late record.
 pub data Proposal { plan: Plan, code: Text, is_due: Bool }
@@ -51,14 +46,23 @@ pub fn propose(state: State, id: RequestId, policy: Policy, today: time.Date) ->
   request = state.request(id)
   request.check_verified()
   proposed = plan.for_customer(state, request.customer, policy, today)
-  lines = plan_text.lines_without_ids(proposed)
-  subject: Text = if request.intakes == 0 { "{id}" } else { "{id} {request.intakes}" }
-  digest = sha256.sha256("{subject}\n{lines.join("\n")}")
   is_due = request.status is :verified
     or request.has_late_records
     or proposed.changes_records()
     or proposed.is_final()
-  Proposal { plan: proposed, code: codec.hex(digest[..6]), is_due }
+  Proposal { plan: proposed, code: code_for(id, request.intakes, proposed), is_due }
+}
+
+// The code is a digest of the lines that the officer is shown, so it confirms no other plan. It's
+// saved with the letter, so it leaves out the records' ids, or a guess at an erased link could be
+// checked against it. A record's place in the plan stands for its id. An imported record could take
+// the place of an erased one, so the code also counts the imports that have reached this request.
+fn code_for(id: RequestId, intakes: Int, proposed: Plan) -> Text {
+  // Versions without IMPORT had no such count. Leaving out a 0 keeps the codes that they showed
+  // good.
+  subject: Text = if intakes == 0 { "{id}" } else { "{id} {intakes}" }
+  lines = plan_text.lines_without_ids(proposed)
+  codec.hex(sha256.sha256("{subject}\n{lines.join("\n")}")[..6])
 }
 
 // Only the draft is saved. The plan may have erased the recipient's values, so this can be the
