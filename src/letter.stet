@@ -153,11 +153,11 @@ fn sections_by_date(plan: Plan, fields_of: fn(Step) -> List<DatedField>) -> List
   var sections = Map<(time.Date, Text), List<Item>>()
   for step in plan.steps {
     var parts_by_section = Map<(time.Date, Text), List<Text>>()
-    for field in fields_of(step) {
+    for field in take fields_of(step) {
       parts_by_section.get_or_insert((field.until, field.heading), []).push(in_words(field.name))
     }
 
-    for key, parts in parts_by_section {
+    for key, parts in take parts_by_section {
       sections.get_or_insert(key, []).push(item_for(step, parts))
     }
   }

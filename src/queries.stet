@@ -7,7 +7,7 @@ import ./plan
 import ./plan_text
 import ./policy { Policy }
 import ./protocol { Query, Reply }
-import ./records { Field, Record }
+import ./records { Field }
 import ./rejection { Rejection }
 import ./requests { RequestId }
 import ./state { State }
@@ -57,16 +57,17 @@ fn inspect(state: State, id: RequestId, policy: Policy, today: time.Date) -> Rep
     if entry.is_shared { heading.add(", shared with another customer") }
     if held.get(record_id) is some(ground) { heading.add(", held for {ground.name}") }
     lines.push(heading)
-    lines += describe_contents(entry.record, viewer.sight_of(record_id, entry.record))
+    sight = viewer.sight_of(record_id, entry.record)
+    if sight is :no_field {
+      lines.push("  only restricted links lead here")
+      continue
+    }
+
+    for field in entry.record.fields { lines.push("  {describe_field(field, sight)}") }
+    for name in entry.record.blanked { lines.push("  {name} (blank)") }
   }
 
   Reply { lines, summary: entries.size.with_noun("record", "records") }
-}
-
-fn describe_contents(record: Record, sight: Sight) -> List<Text> {
-  if sight is :no_field { return ["  only restricted links lead here"] }
-  record.fields.map(field => "  {describe_field(field, sight)}")
-    + record.blanked.map(name => "  {name} (blank)")
 }
 
 fn describe_field(field: Field, sight: Sight) -> Text {

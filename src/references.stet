@@ -50,7 +50,7 @@ fn reference_problem(state: State, offer: Offer, id: RecordId, record: Record) -
   }
 
   for field in record.fields {
-    target = field.target() else continue
+    :link(target) = field.value else continue
     known = look_up(state, offer, target) else {
       // An earlier version may have removed it, and this record will be skipped.
       if state.has_untraced_erasure(owner) { continue }
