@@ -254,13 +254,29 @@ you confirm. It's lost in these cases:
 
 **An import knows a record only by its id, and never changes one that's stored.**
 - An erased record comes back if the shop gives it a new id.
-- A customer's new e-mail address or home isn't taken over.
+- A customer's new e-mail address or home isn't taken over, so their letter goes to the old one. It also
+  goes to the wrong home if the shop reuses an address's id.
+- A corrected date is ignored, so an invoice can be erased inside its real period.
+- A whole export can be refused after the shop has merged two accounts, or if it links to an address
+  that an earlier import skipped and this file doesn't repeat.
+- A link that arrived blank stays blank. So a new customer at an erased one's address loses it for good
+  if the file lacks that address, or if the policy kept part of it.
 - A returning customer needs a new number. Under the old one, their account stays erased and their new
   records are late.
 
-**Large changes take time,** and other changes wait for them.
+**Some things pass with no warning.**
+- A file's hold on an address that isn't stored yet is forgotten, unless a later file repeats it.
+- `HOLD` succeeds on an anonymous record, though its personal fields are already gone.
+- `DUE` omits a late record that an unverified request took.
+- No later policy reaches text that was kept in an anonymous record, so a wrong `keep` can't be put right.
+- The log keeps the id of a record that was held, which can tie an anonymous review to its author.
+
+**Large changes take time and memory,** and other changes wait for them.
 - Where a first load of 500,000 records takes 7 s, importing them takes 2 s if they're all stored, and
   11 s if they're all new.
+- Thousands of late records are slow to import if they link to an address that came back for someone
+  else. For a customer with 10,000 stored orders, 10,000 more took a minute.
+- An import that exceeds the server's memory closes the connection without an `ERR`.
 - Each confirmation rewrites the store's files, which takes about 0.2 s for 400,000 records.
 
 ## Stores of earlier versions
