@@ -284,7 +284,7 @@ you confirm. It's lost in these cases:
 This version opens the store of any earlier one. Letters that were saved stay as they were written,
 even those that name records, promise more, or lack the periods under a hold.
 
-- The first version could erase the date of a record whose fields it kept. No period covers such a
+- The first version could leave a customer's record with kept fields but no date. No period covers such a
   record, so a policy that now deletes those fields does so at once, even if it also gives them a period.
 - Versions without `IMPORT` kept no list of what they removed. So an import skips every record of a
   customer whom they erased, even a new one, and even after a follow-up or a new request. Such a record

@@ -1,5 +1,5 @@
-// A plain model of erasure, written from the rules in NOTES.md. It calls none of the program's
-// code.
+// A plain model of erasure, written from the rules in README.md and NOTES.md. It calls none of the
+// program's code.
 import time
 import ./dataset { Row }
 import ./holds { Ground, Hold }
