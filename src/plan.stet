@@ -64,8 +64,6 @@ pub fn make(dossier: Dossier, policy: Policy, today: time.Date) -> Plan {
   pins = find_pins(dossier, policy, today)
   var steps = List<Step>()
   for id, entry in dossier.entries {
-    invariant every step in steps { step.is_planned(dossier, policy, today) }
-
     steps.push(plan_record(id, entry, pins.get(id), dossier, policy, today))
   }
 

@@ -81,7 +81,7 @@ fn describe_field(field: Field, sight: Sight) -> Text {
   }
 }
 
-// FIND and INSPECT describe a restricted field in the same words whatever its value is.
+// A restricted field that may not be shown is described in the same words whatever its value is.
 pub proof fn restricted_value_is_hidden(field: Field, other: records.Value, sight: Sight) {
   require field.restricted_until is not none, sight is not :every_field
 
